@@ -1,0 +1,20 @@
+# Notes
+
+## Open questions
+- **Should a dropped line stay dropped?** SPEC.md only says to drop a line and solve again. But the
+  pipe can then sag below a line that was dropped earlier, and a real line would catch it. The
+  program takes such a line back, since otherwise it would call a loaded line slack.
+- **Are the lines rigid, and trimmed level?** SPEC.md gives no line lengths or stiffness, so the
+  program assumes both. Lines that are close together are very sensitive to this.
+- **Where is zero?** Positions run from the pipe's left end. Plots that measure from the center
+  line have to be converted.
+
+## Rules that must always hold
+1. A mark that I write is the position that's used and printed, to the sixteenth. One that falls
+   between sixteenths is refused, and never rounded.
+2. A fixture or line beyond either end of the pipe is refused, with its line number in my file.
+3. No line carries negative tension. One that would have to push is reported as slack.
+4. A line is only called slack if the pipe really hangs at or above it.
+5. The tensions add up to the total load, pipe included, within the tolerance that's printed.
+6. A tension is never understated, and a line that's over its rating is always flagged.
+7. A pipe that would tip gets a refusal, and no numbers.
