@@ -1,0 +1,140 @@
+// The plot: a pipe, the lines that lift it and the fixtures that hang on it.
+import ./marks { Sixteenths }
+import ./sections { Section }
+
+// These limits are far beyond any batten's. They keep the beam's sums inside an i128.
+pub type Position = Int where 0 <= it <= 1_000 * marks.per_foot
+pub type Length = Position where it > 0
+pub type Pounds = Decimal(2)
+pub type Weight = Pounds where 0 < it <= 100_000
+
+// A lift line, whose `pounds` is its rating, or a fixture, whose `pounds` is its weight.
+pub data Item { line_number: Int, name: Text, pounds: Weight, at: Sixteenths }
+
+pub type Plot {
+  pub readonly length: Length,
+  pub readonly section: Section,
+  pub readonly lines: List<Item>,  // These run from left to right.
+  pub readonly fixtures: List<Item>,
+}
+  claim every line in @lines { 0 <= line.at <= @length }
+  claim every fixture in @fixtures { 0 <= fixture.at <= @length }
+  claim @lines.size >= 2
+  claim every i in 1..@lines.size { @lines[i - 1].at < @lines[i].at }
+
+// Why a plot can't be used, and which line of its file is at fault, if any one is.
+pub data Refusal { line_number: Int?, reason: Text }
+
+fn Plot.new(length: Length, section: Section, lines: [Item], fixtures: [Item]) -> Plot {
+  claim if succeeds {
+    is_permutation(result.lines, lines) and result.fixtures == fixtures
+  }
+
+  claim if succeeds { result.length == length }
+
+  refuse_any_off_pipe(lines, length, "lift line")
+  refuse_any_off_pipe(fixtures, length, "fixture")
+  if lines.size < 2 {
+    fail Refusal { line_number: none, reason: "a pipe needs at least two lift lines" }
+  }
+
+  in_order = lines.sorted_by(line => line.at)
+  for i in 1..in_order.size {
+    if in_order[i].at <= in_order[i - 1].at {
+      fail in_order[i].refusal("there's already a lift line at {marks.write(in_order[i].at)}")
+    }
+  }
+
+  Plot { length, section, lines: in_order, fixtures }
+}
+
+fn refuse_any_off_pipe(items: [Item], length: Length, kind: Str) {
+  claim succeeds == every item in items { 0 <= item.at <= length }
+  claim if fails Refusal { line_number, .. } {
+    any item in items {
+      line_number == item.line_number and not (0 <= item.at <= length)
+    }
+  }
+
+  stray = items.first_where(item => item.at < 0 or item.at > length) else return
+  end = if stray.at < 0 { "left" } else { "right" }
+  place = "the {end} end of the {marks.write(length)} pipe"
+  fail stray.refusal("the {kind} at {marks.write(stray.at)} is beyond {place}")
+}
+
+fn Item.refusal(self, reason: Str) -> Refusal { Refusal { line_number: @line_number, reason } }
+
+// What one line of a plot's file says.
+type Statement = length(Length) | section(Section) | line(Item) | fixture(Item)
+
+// What's wrong with one line of a plot's file.
+data Mistake { reason: Text }
+
+pub fn read(text: Str) -> Plot {
+  var length: Length? = none, section: Section? = none
+  var lines = List<Item>(), fixtures = List<Item>()
+  for index, written in text.trim_prefix("\u{feff}").lines() {
+    line_number = index + 1
+    if written.is_blank() or written.trim().starts_with("#") { continue }
+    {
+      match read_statement(written, line_number) {
+        :length(_) if length is not none => fail Mistake { reason: "the length is given twice" }
+        :section(_) if section is not none => fail Mistake { reason: "the section is given twice" }
+        :length(given) => length = given
+        :section(given) => section = given
+        :line(line) => lines.push(line)
+        :fixture(fixture) => fixtures.push(fixture)
+      }
+    } catch mistake {
+      fail Refusal { line_number, reason: mistake.reason }
+    }
+  }
+
+  Plot.new(
+    length else fail Refusal { line_number: none, reason: "the pipe's length is missing" },
+    section else fail Refusal { line_number: none, reason: "the pipe's section is missing" },
+    lines,
+    fixtures,
+  )
+}
+
+fn read_statement(text: Str, line_number: Int) -> Statement {
+  // The last colon ends the label, so a name can have colons of its own.
+  (label, value) = text.cut_last(':')
+  (keyword, name) = label.trim().replace("\t", " ").cut(' ')
+  match (keyword, name, value) {
+    ("length", none, some(written)) => :length(read_length(written.trim()))
+    ("section", none, some(written)) => :section(read_section(written))
+    ("line", _, some(written)) => :line(read_item(name else "", written, line_number))
+    ("fixture", _, some(written)) => :fixture(read_item(name else "", written, line_number))
+    else => fail Mistake { reason: "expected length:, section:, line NAME: or fixture NAME:" }
+  }
+}
+
+fn read_length(text: Str) -> Length {
+  Length.of(read_mark(text))
+    else fail Mistake { reason: "the length has to be more than 0 and at most 1,000 feet" }
+}
+
+fn read_section(text: Str) -> Section {
+  sections.read(text) else fail Mistake {
+    reason: "expected a section such as 1-1/2 sch40 steel or 2 x 0.125 aluminum",
+  }
+}
+
+fn read_item(name: Str, text: Str, line_number: Int) -> Item {
+  words = text.words().list()
+  [number, "lb", "at", _, ..] = words
+    else fail Mistake { reason: `expected pounds and a position, such as 25 lb at 12'-6"` }
+  pounds = read_weight(number)
+  Item { line_number, name: name.trim(), pounds, at: read_mark(words[3..].join(" ")) }
+}
+
+fn read_weight(text: Str) -> Weight {
+  if Pounds.read(text) is some(pounds) and Weight.of(pounds) is some(weight) { return weight }
+  fail Mistake { reason: "{text} isn't a number of pounds from 0.01 to 100000" }
+}
+
+fn read_mark(text: Str) -> Sixteenths {
+  marks.read(text) catch problem { fail Mistake { reason: "{text} {problem.message}" } }
+}

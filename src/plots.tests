@@ -1,0 +1,72 @@
+const heading = "length: 20'\nsection: 1-1/2 sch40 steel\n"
+const two_lines = "{heading}line: 500 lb at 2'\nline: 500 lb at 18'\n"
+
+// The refusal, as "line number: reason".
+fn refusal(text: Str) -> Text {
+  _ = read(text) catch e { return "{e.line_number else 0}: {e.reason}" }
+  "accepted"
+}
+
+test "a plot can be in any order, with names, comments and blank lines" {
+  plot = read("""
+    # First electric
+    fixture #3: spot :  18.25 lb at 6'-4 1/2"
+
+    line stage left: 750 lb at 20'
+    line: 500 lb at 0"
+    {heading}
+    """)
+
+  expect plot.length == 3840
+  expect plot.fixtures == [Item { line_number: 2, name: "#3: spot", pounds: 18.25, at: 1224 }]
+  expect plot.lines == [
+    Item { line_number: 5, name: "", pounds: 500, at: 0 },
+    Item { line_number: 4, name: "stage left", pounds: 750, at: 3840 },
+  ]
+}
+
+expect refusal("\u{feff}" + two_lines.replace("\n", "\r\n")) == "accepted"
+
+test "a sixteenth beyond either end is refused with its line number" {
+  (keyword, kind) = each(("line", "lift line"), ("fixture", "fixture"))
+  (mark, end) = each((`-0'-0 1/16"`, "left"), (`20'-0 1/16"`, "right"), (`4294967295'-0"`, "right"))
+  expect refusal("{two_lines}\n# Oops\n{keyword}: 5 lb at {mark}")
+    == "7: the {kind} at {mark} is beyond the {end} end of the 20'-0\" pipe"
+}
+
+test "a line that can't be read is refused with its line number" {
+  (line, reason) = each(
+    (`line: 5 lb at 24"`, `there's already a lift line at 2'-0"`),
+    (`length: 30'`, "the length is given twice"),
+    (`length: 0'`, "the length has to be more than 0 and at most 1,000 feet"),
+    (`length: 1001'`, "the length has to be more than 0 and at most 1,000 feet"),
+    ("section: 2 sch40 steel", "the section is given twice"),
+    ("section: oak", "expected a section such as 1-1/2 sch40 steel or 2 x 0.125 aluminum"),
+    ("fixtures: 5 lb at 2'", "expected length:, section:, line NAME: or fixture NAME:"),
+    ("fixture 5 lb at 2'", "expected length:, section:, line NAME: or fixture NAME:"),
+    ("fixture: 5 kg at 2'", `expected pounds and a position, such as 25 lb at 12'-6"`),
+    ("fixture: -5 lb at 2'", "-5 isn't a number of pounds from 0.01 to 100000"),
+    ("fixture: 1.005 lb at 2'", "1.005 isn't a number of pounds from 0.01 to 100000"),
+    ("line: 0 lb at 3'", "0 isn't a number of pounds from 0.01 to 100000"),
+    ("line: 1,000 lb at 3'", "1,000 isn't a number of pounds from 0.01 to 100000"),
+    (`fixture: 5 lb at 1/32"`, `1/32" isn't a whole number of sixteenths of an inch`),
+    (`fixture: 5 lb at 6' 4`, `6' 4 isn't feet and inches, such as 12'-6 1/2"`),
+  )
+
+  expect refusal(two_lines + line) == "5: {reason}"
+}
+
+expect refusal("") == "0: the pipe's length is missing"
+expect refusal("length: 20'") == "0: the pipe's section is missing"
+expect refusal("{heading}line: 500 lb at 10'") == "0: a pipe needs at least two lift lines"
+
+test "the largest numbers that a mark can hold are refused" {
+  expect refusal("{two_lines}fixture: 5 lb at 4294967295'-11 15/16\"").starts_with("5: the fixture")
+}
+
+test "a damaged plot is read or refused" (position: u16, new_byte: u8?) {
+  var bytes = copy "{two_lines}fixture spot: 18.5 lb at 6'-4 1/2\"".bytes
+  index = Int(position) % bytes.size
+  if new_byte is some(byte) { bytes[index] = byte } else { bytes.truncate(index) }
+  _ = refusal(bytes.utf8_lossy())
+}
