@@ -1,0 +1,142 @@
+// The pipe as a continuous beam on the lines that are taut, which hold it level where they meet it.
+//
+// Take x from the left end. The bending moment at x is the moment of the tensions to its left, less
+// that of the weight to its left. Integrating twice gives the pipe's height, times its stiffness:
+//
+//     height(x) = spline(x) - droop(x)
+//
+// The tensions' part is a cubic spline, with a knot at each taut line. The height is 0 there, so
+// the spline passes through the droop, and each tension is the step in its third derivative. This
+// is the three-moment equation in another form. It's solved exactly, so whether a line pushes or
+// pulls never depends on rounding.
+import big { Integer }
+import ./loading { Loading }
+import ./marks
+import ./plots { Plot }
+import ./splines { Knot, Spline }
+
+pub type Beam { pub readonly loading: Loading, pub readonly lines: List<Knot> }
+
+pub fn Beam.of(plot: Plot) -> Beam {
+  weight = Loading.of(plot)
+  lines = plot.lines.map(line => Knot { x: line.at, y: weight.droop(line.at) })
+  Beam { loading: weight, lines }
+}
+
+// How the beam hangs from some of its lines. Each tension is a numerator over `denominator()`, in
+// the loading's unit. It's negative if the line has to push, and 0 if the line isn't taut.
+pub type Hang {
+  beam: read Beam,
+  pub readonly is_taut: List<Bool>,
+  pub readonly tensions: List<Integer>,
+  spline: Spline,
+}
+
+pub fn Beam.hang_from(self, is_taut: [Bool]) -> Hang {
+  require is_taut.size == @lines.size
+
+  taut = List.filled_by(@lines.size, line => line).filter(line => is_taut[line])
+  last = taut.last() else panic("at least two lines are taut")
+
+  // The moments about the last line balance, or the pipe would turn.
+  spline = splines.through(taut.map(line => @lines[line]), @loading.moment_about(@lines[last].x))
+
+  var tensions = List.filled(@lines.size, Integer.from_int(0)), carried = Integer.from_int(0)
+  for span in 0..taut.size - 1 {
+    with_this_line = spline.third_derivative(span)
+    tensions[taut[span]] = with_this_line.sub(carried)
+    carried = with_this_line
+  }
+
+  tensions[last] = Integer.from_i128(@loading.total()).mul(spline.denominator).sub(carried)
+  Hang { beam: self, is_taut, tensions, spline }
+}
+
+pub fn Hang.denominator(self) -> read Integer { @spline.denominator }
+
+// The bending moment at `x`, in inch-pounds. It's positive where the pipe curves up like a bowl.
+pub fn Hang.moment(self, x: Int) -> F64 {
+  ratio(@exact_moment(x), @denominator().mul_int(loading.per_pound * marks.per_inch))
+}
+
+// The height at `x` above the taut lines' ends, in inches, times the stiffness.
+pub fn Hang.height(self, x: Int) -> F64 {
+  place = @place(x)
+  per_inch_cubed = marks.per_inch.pow(3)
+  unit = @denominator().mul_int(6 * place.gap).mul_int(loading.per_pound * per_inch_cubed)
+  ratio(@exact_height(x), unit)
+}
+
+pub fn Hang.is_below_level(self, x: Int) -> Bool { @exact_height(x).sign() < 0 }
+
+// The sixteenth at which the bending moment is largest, whichever way it bends the pipe.
+pub fn Hang.most_bent(self) -> Int {
+  // Weight only pulls down, so between two lines the moment rises to one crest and then falls, and
+  // on an overhang it grows toward the line.
+  knots = @spline.knots
+  crests = List.filled_by(knots.size - 1, span => @crest(knots[span].x, knots[span + 1].x))
+  candidates = (knots.map(knot => knot.x) + crests).sorted()
+  candidates.max_by(x => @moment(x).abs()) else panic("at least two lines are taut")
+}
+
+fn Hang.crest(self, from: Int, to: Int) -> Int {
+  var low = from, high = to
+  while low < high {
+    middle = (low + high) / 2
+    is_rising = @exact_moment(middle + 1).compare(@exact_moment(middle)) > 0
+    if is_rising { low = middle + 1 } else { high = middle }
+  }
+
+  low
+}
+
+// Where a point is, relative to the nearest span between taut lines.
+data Place {
+  span: Int,
+  gap: Int,
+  from_left: Int,  // This is negative on the left overhang.
+  to_right: Int,   // This is negative on the right overhang.
+  overhang: Int,   // The distance past the outermost line, or 0.
+}
+
+fn Hang.place(self, x: Int) -> Place {
+  knots = @spline.knots
+  span = knots[1..knots.size - 1].partition_point(knot => knot.x <= x)
+  (from_left, to_right) = (x - knots[span].x, knots[span + 1].x - x)
+  overhang = max(max(-from_left, -to_right), 0)
+  Place { span, gap: from_left + to_right, from_left, to_right, overhang }
+}
+
+// An overhang continues the nearest span's cubic, apart from the step that its line makes.
+fn Hang.outer_tension(self, place: Place) -> read Integer {
+  knot = @spline.knots[if place.from_left < 0 { place.span } else { place.span + 1 }]
+  @tensions[@beam.lines.partition_point(line => line.x < knot.x)]
+}
+
+// The moment's numerator, over the denominator.
+fn Hang.exact_moment(self, x: Int) -> Integer {
+  place = @place(x)
+  @spline.numerators[place.span]
+    .add(@spline.third_derivative(place.span).mul_int(place.from_left))
+    .add(@outer_tension(place).mul_int(place.overhang))
+    .sub(Integer.from_i128(@beam.loading.moment_left_of(x)).mul(@denominator()))
+}
+
+// The height's numerator, over the denominator times six times the span's gap.
+fn Hang.exact_height(self, x: Int) -> Integer {
+  place = @place(x)
+  Place { span, gap, from_left, to_right, overhang } = place
+  chord = @spline.knots[span].y * to_right + @spline.knots[span + 1].y * from_left
+  bulge = @spline.numerators[span].mul_int(gap + to_right)
+    .add(@spline.numerators[span + 1].mul_int(gap + from_left))
+    .mul_int(from_left * to_right)
+  Integer.from_i128(chord - @beam.loading.droop(x) * gap)
+    .mul_int(6)
+    .mul(@denominator())
+    .sub(bulge)
+    .add(@outer_tension(place).mul_int(overhang.pow(3)).mul_int(gap))
+}
+
+fn ratio(numerator: Integer, denominator: Integer) -> F64 {
+  numerator.divide_to_float(denominator) else panic("a plot's limits keep its answers finite")
+}

@@ -1,0 +1,64 @@
+// The expected values are the formulas in any table of beams, in inches and pounds.
+import ./samples { is_close, pipe_weight, plot_in_feet }
+
+const foot = marks.per_foot
+
+fn Hang.pounds(self, line: Int) -> F64 {
+  ratio(@tensions[line], @denominator().mul_int(loading.per_pound))
+}
+
+test "one span with a weight in the middle" {
+  beam = Beam.of(plot_in_feet(10, [0, 10], [(100, 5)]))
+  hang = beam.hang_from([true, true])
+  (span, own) = (120.0, 120 * pipe_weight)
+  expect is_close(hang.pounds(each(0, 1)), 50 + own / 2)
+  expect hang.most_bent() == 5 * foot
+  expect is_close(hang.moment(5 * foot), 100 * span / 4 + own * span / 8)
+  expect is_close(hang.height(5 * foot), -(100.0 / 48 + 5 * own / 384) * span.powi(3))
+}
+
+test "two equal spans share their weight 3 to 10 to 3" {
+  beam = Beam.of(plot_in_feet(20, [0, 10, 20]))
+  hang = beam.hang_from([true, true, true])
+  own = 120 * pipe_weight
+  for line, share in [3.0, 10.0, 3.0] { expect is_close(hang.pounds(line), own * share / 8) }
+  expect hang.most_bent() == 10 * foot
+  expect is_close(hang.moment(10 * foot), -own * 120 / 8)
+  expect hang.crest(0, 10 * foot) == 10 * foot * 3 / 8
+}
+
+test "a weight on one of two spans makes the far line push" {
+  beam = Beam.of(plot_in_feet(20, [0, 10, 20], [(320, 5)]))
+  hang = beam.hang_from([true, true, true])
+  own = 120 * pipe_weight
+  expect is_close(hang.pounds(0), 130 + own * 3 / 8)
+  expect is_close(hang.pounds(1), 220 + own * 10 / 8)
+  expect is_close(hang.pounds(2), -30 + own * 3 / 8)
+}
+
+test "two unequal spans" {
+  beam = Beam.of(plot_in_feet(20, [0, 5, 20]))
+  hang = beam.hang_from([true, true, true])
+  expect is_close(hang.moment(5 * foot), -pipe_weight * (60.0.powi(3) + 180.0.powi(3)) / (8 * 240))
+}
+
+test "a weight at the tip of either overhang" {
+  (lines, tip) = each(([0, 10], 13), ([3, 13], 0))
+  beam = Beam.of(plot_in_feet(13, lines, [(40, tip)]))
+  hang = beam.hang_from([true, true])
+  (span, out) = (120.0, 36.0)
+  from_fixture = 40 * out * out * (span + out) / 3
+  from_pipe = pipe_weight * out * (4 * out * out * span - span.powi(3) + 3 * out.powi(3)) / 24
+  expect is_close(hang.height(tip * foot), -from_fixture - from_pipe)
+  expect hang.moment(tip * foot) == 0
+  expect is_close(hang.moment(hang.most_bent()), -40 * out - pipe_weight * out * out / 2)
+}
+
+test "a line that isn't taut might as well not be there" {
+  with_it = Beam.of(plot_in_feet(30, [0, 4, 12, 19, 27], [(80, 9)]))
+  without = Beam.of(plot_in_feet(30, [4, 19, 27], [(80, 9)]))
+  a = with_it.hang_from([false, true, false, true, true])
+  b = without.hang_from([true, true, true])
+  expect a.pounds(0) == 0 and a.pounds(2) == 0 and a.pounds(3) == b.pounds(1)
+  for feet in 0..=30 { expect a.height(feet * foot) == b.height(feet * foot) }
+}

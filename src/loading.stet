@@ -1,0 +1,41 @@
+// The weight that pulls the pipe down: its own, and its fixtures'.
+//
+// Distances are in sixteenths. Forces are in a unit so small that a sixteenth of pipe weighs a
+// multiple of 24 of them, and a fixture a multiple of 6, so no division here has a remainder.
+import ./marks
+import ./plots { Plot }
+
+pub const per_pound = 24 * marks.per_foot * 1_000
+pub const per_hundredth = per_pound / 100
+
+data PointLoad { at: Int, force: Int }
+
+pub type Loading { pub readonly length: Int, per_sixteenth: Int, points: List<PointLoad> }
+
+pub fn Loading.of(plot: Plot) -> Loading {
+  Loading {
+    length: plot.length,
+    per_sixteenth: 24 * plot.section.pounds_per_foot().units,
+    points: plot.fixtures.map(it => PointLoad { at: it.at, force: it.pounds.units * per_hundredth }),
+  }
+}
+
+pub fn Loading.total(self) -> i128 {
+  i128(@per_sixteenth) * @length + @points.sum(point => i128(point.force))
+}
+
+// The moment about `x` of all the weight, which is positive if its center is to the left of `x`.
+pub fn Loading.moment_about(self, x: Int) -> i128 {
+  @moment_left_of(@length) - @total() * (@length - x)
+}
+
+// The moment about `x` of just the weight to its left.
+pub fn Loading.moment_left_of(self, x: Int) -> i128 {
+  i128(@per_sixteenth / 2) * x * x + @points.sum(point => i128(point.force) * max(x - point.at, 0))
+}
+
+// That moment, integrated twice from the pipe's left end.
+pub fn Loading.droop(self, x: Int) -> i128 {
+  i128(@per_sixteenth / 24) * x * x * x * x
+    + @points.sum(point => i128(point.force / 6) * max(x - point.at, 0).pow(3))
+}
