@@ -54,6 +54,10 @@ pub fn Beam.hang_from(self, is_taut: [Bool]) -> Hang {
 
 pub fn Hang.denominator(self) -> read Integer { @spline.denominator }
 
+pub fn Hang.pounds(self, line: Int) -> F64 {
+  ratio(@tensions[line], @denominator().mul_int(loading.per_pound))
+}
+
 // The bending moment at `x`, in inch-pounds. It's positive where the pipe curves up like a bowl.
 pub fn Hang.moment(self, x: Int) -> F64 {
   ratio(@exact_moment(x), @denominator().mul_int(loading.per_pound * marks.per_inch))

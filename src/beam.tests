@@ -3,10 +3,6 @@ import ./samples { is_close, pipe_weight, plot_in_feet }
 
 const foot = marks.per_foot
 
-fn Hang.pounds(self, line: Int) -> F64 {
-  ratio(@tensions[line], @denominator().mul_int(loading.per_pound))
-}
-
 test "one span with a weight in the middle" {
   beam = Beam.of(plot_in_feet(10, [0, 10], [(100, 5)]))
   hang = beam.hang_from([true, true])
