@@ -1,4 +1,5 @@
 // Finds which lines are taut, given that a line can pull and can't push.
+import big { Integer }
 import ./beam { Beam, Hang }
 
 // The weight's center isn't between the outermost lines, so the pipe would drop on this side.
@@ -10,7 +11,16 @@ pub fn settle(beam: Beam) -> Hang {
   }
 
   if tips(beam, List.filled(beam.lines.size, true)) is some(side) { fail side }
-  drop_pushing_lines(beam)
+
+  // Dropping one line can let the pipe sag onto another that was dropped before it.
+  var hang = drop_pushing_lines(beam)
+  while most_stretched(beam, hang) is some(line) {
+    var is_taut = hang.is_taut
+    is_taut[line] = true
+    hang = take_back(beam, is_taut, copy hang.tensions)
+  }
+
+  hang
 }
 
 // A pipe that's balanced exactly under its outermost line counts as tipping, since a touch would
@@ -48,4 +58,42 @@ fn can_spare(beam: Beam, is_taut: [Bool], line: Int) -> Bool {
   var others = copy is_taut
   others[line] = false
   tips(beam, others) is none
+}
+
+// The dropped line that the pipe hangs furthest below, if it hangs below any.
+fn most_stretched(beam: Beam, hang: Hang) -> Int? {
+  List
+    .filled_by(beam.lines.size, line => line)
+    .filter(line => not hang.is_taut[line] and hang.is_below_level(beam.lines[line].x))
+    .min_by(line => hang.height(beam.lines[line].x))
+}
+
+// Solves with one more line taut than the tensions in `start` had. If others then push, the
+// tensions move from `start` toward the new answer until the first of them goes slack, and that's
+// the one to drop. This is Lawson and Hanson's rule. It lowers the pipe's bending energy, so the
+// search can't go around in circles, as it might by dropping the one that pushes hardest.
+fn take_back(beam: Beam, take is_taut: List<Bool>, take start: List<Integer>) -> Hang {
+  loop {
+    hang = beam.hang_from(is_taut)
+    first = first_to_go_slack(start, hang) else return hang
+
+    // Only the tensions' proportions matter, so this needs no denominator.
+    start = List.filled_by(start.size, line => tension_when_slack(start, hang, first, line))
+    is_taut[first] = false
+  }
+}
+
+fn first_to_go_slack(start: [Integer], goal: Hang) -> Int? {
+  pushing = pushing_lines(goal)
+  var first = try pushing.first()
+  for line in pushing {
+    if tension_when_slack(start, goal, first, line).sign() < 0 { first = line }
+  }
+
+  first
+}
+
+// A multiple of `line`'s tension at the point between `start` and `goal` where `slack` has none.
+fn tension_when_slack(start: [Integer], goal: Hang, slack: Int, line: Int) -> Integer {
+  goal.tensions[line].mul(start[slack]).sub(start[line].mul(goal.tensions[slack]))
 }

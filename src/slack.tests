@@ -1,3 +1,5 @@
+import random
+import ./model { Rig }
 import ./samples { is_close, pipe_weight, plot_in_feet, plot_of }
 
 test "lines that all pull are all kept" {
@@ -27,4 +29,81 @@ test "so does one that's balanced under its outermost line, but not one a sixtee
   expect settle(Beam.of(plot_of(2000, [1000, 1500], []))) fails :left
   expect settle(Beam.of(plot_of(2000, [500, 1000], []))) fails :right
   expect settle(Beam.of(plot_of(2000, [999, 1001], []))).is_taut == [true, true]
+}
+
+// Up to seven lines anywhere on the pipe, under fixtures heavy enough to lift it off some of them.
+fn random_rig(seed: Int) -> Rig {
+  var rng = random.new(seed)
+  length = 8 + rng.below(33)
+  var feet = List.filled_by(length + 1, at => at)
+  rng.shuffle(edit feet)
+  lines = feet[..2 + rng.below(6)].sorted()
+  fixtures = List.filled_by(rng.below(6), _ => (1 + rng.below(300), rng.below(length + 1)))
+  Rig { length, lines, fixtures }
+}
+
+fn expect_same_as_model(rig: Rig) {
+  beam = Beam.of(plot_in_feet(rig.length, rig.lines, rig.fixtures))
+  expected = model.solve(rig)
+  hang = settle(beam) catch _ {
+    // The model lets a pipe balance under its outermost line alone.
+    if expected is some(balanced) {
+      expect rig.lines.size - 1 == balanced.unknowns[..rig.lines.size].count(it => it.abs() < 1e-7)
+      expect max(balanced.tension(0), balanced.tension(rig.lines.size - 1)) > 1
+    }
+
+    return
+  }
+
+  answer = expected else panic("the model's pipe tips")
+  for line in 0..rig.lines.size {
+    expect (hang.pounds(line) - answer.tension(line)).abs() < 1e-5
+  }
+
+  peak = hang.moment(hang.most_bent()).abs()
+  for quarter in 0..=4 * rig.length {
+    (x, feet) = (48 * quarter, F64(quarter) / 4)
+    expect (hang.moment(x) / 12 - answer.moment(feet)).abs() < 1e-4
+    expect (hang.height(x) / 1728 - answer.height(feet)).abs() < 1e-3
+    expect hang.moment(x).abs() <= peak
+  }
+}
+
+test "tensions, moments and heights match the model's" {
+  for seed in 0..1_000 { expect_same_as_model(random_rig(seed)) }
+}
+
+// Dropping alone leaves this pipe hanging below a line that it calls slack.
+test "a dropped line is taken back if the pipe then sags onto it" {
+  rig = Rig { length: 23, lines: [1, 11, 17, 19, 20], fixtures: [(223, 17), (256, 0)] }
+  beam = Beam.of(plot_in_feet(rig.length, rig.lines, rig.fixtures))
+  dropped = drop_pushing_lines(beam)
+  expect beam.lines.any(line => dropped.is_below_level(line.x))
+  expect_same_as_model(rig)
+}
+
+// These are too large for the model, but only one answer can meet all of these conditions.
+test "with many lines, some a sixteenth apart, each is level and pulling or slack and clear" {
+  for seed in 0..300 {
+    var rng = random.new(seed)
+    var lines: List<Int> = [rng.below(500)]
+    for _ in 0..30 {
+      lines.push(lines[lines.size - 1] + 1 + rng.below(1 << rng.below(10)))
+    }
+
+    length = lines[30] + rng.below(500)
+    fixtures = List.filled_by(4, _ => (1 + rng.below(2_000), rng.below(length + 1)))
+    beam = Beam.of(plot_of(length, lines, fixtures))
+    hang = settle(beam) catch _ { continue }
+
+    var moment = Integer.from_int(0)
+    for line, at in lines {
+      tension = hang.tensions[line]
+      expect tension.sign() >= 0 and hang.height(at) >= 0
+      expect tension.is_zero() or hang.height(at) == 0
+      moment = moment.add(tension.mul_int(length - at))
+    }
+
+    expect moment == Integer.from_i128(beam.loading.moment_about(length)).mul(hang.denominator())
+  }
 }
