@@ -1,0 +1,87 @@
+// The answer for a plot, in the units that a rigger uses.
+import big { Integer }
+import ./beam { Beam, Hang }
+import ./loading
+import ./plots { Item, Plot, Pounds }
+import ./sections { Section }
+import ./slack
+
+// How many steps the pipe's shape is sampled in, which is more than the picture has pixels.
+const shape_steps = 2_000
+
+// A place on the pipe. Its height is in inches above level, and its stress is in psi.
+pub data Point { at: Int, height: F64, stress: F64 }
+
+// A lift line and what it carries. The tension is rounded up, so it's only 0 if the line is slack,
+// and it's over the rating exactly when the true tension is.
+pub data Lift { line: Item, tension: Pounds, height: F64 }
+
+pub type Status = holds | slack | overloaded
+
+pub fn Lift.status(self) -> Status {
+  claim (result is :overloaded) == (@tension > @line.pounds)
+  claim (result is :slack) == (@tension == 0)
+
+  if @tension == 0 { :slack } else if @tension > @line.pounds { :overloaded } else { :holds }
+}
+
+// This is rounded up, so it's only over 100 if the line is overloaded.
+pub fn Lift.percent_of_rating(self) -> Int { (100 * @tension.units).ceil_div(@line.pounds.units) }
+
+pub type Solution {
+  pub readonly lifts: List<Lift>,
+  pub readonly total_load: Pounds,  // This is rounded up too.
+  pub readonly shape: List<Point>,  // These run from one end to the other.
+  pub readonly most_stressed: Point,
+}
+  claim every lift in @lifts { lift.tension >= 0 }
+  claim 0 <= @lifts.sum(lift => lift.tension.units) - @total_load.units <= @lifts.size
+
+// How far the tensions' sum can be above the total load: a hundredth of a pound for each line.
+pub fn Solution.tolerance(self) -> Pounds { Pounds.units(@lifts.size) }
+
+pub fn solve(plot: Plot) -> Solution {
+  beam = Beam.of(plot)
+  hang = slack.settle(beam)
+  stiffness = plot.section.stiffness()
+  lifts = List.filled_by(plot.lines.size, i => Lift {
+    line: plot.lines[i],
+    tension: pounds_rounded_up(hang.tensions[i], hang.denominator()),
+    height: hang.height(plot.lines[i].at) / stiffness,
+  })
+
+  most_bent = hang.most_bent()
+  Solution {
+    lifts,
+    total_load: pounds_rounded_up(Integer.from_i128(beam.loading.total()), Integer.from_int(1)),
+    shape: sample_positions(plot, most_bent).map(at => point_at(hang, plot.section, at)),
+    most_stressed: point_at(hang, plot.section, most_bent),
+  }
+}
+
+fn pounds_rounded_up(numerator: Integer, denominator: Integer) -> Pounds {
+  division = numerator.neg().div_rem_floor(denominator.mul_int(loading.per_hundredth))
+    else panic("a denominator isn't 0")
+  Pounds.units(division.quotient.neg().to_int() else panic("the load fits in an Int"))
+}
+
+fn sample_positions(plot: Plot, most_bent: Int) -> List<Int> {
+  var positions = List.filled_by(shape_steps + 1, step => plot.length * step / shape_steps)
+  positions.push(most_bent)
+  for line in plot.lines { positions.push(line.at) }
+  positions.sort()
+  positions.dedup()
+  positions
+}
+
+fn point_at(hang: Hang, section: Section, at: Int) -> Point {
+  Point {
+    at,
+    height: hang.height(at) / section.stiffness(),
+    stress: section.stress(hang.moment(at)),
+  }
+}
+
+pub fn Solution.lowest(self) -> Point {
+  @shape.min_by(point => point.height) else panic("a pipe has two ends")
+}
