@@ -16,7 +16,10 @@ pub fn Loading.of(plot: Plot) -> Loading {
   Loading {
     length: plot.length,
     per_sixteenth: 24 * plot.section.pounds_per_foot().units,
-    points: plot.fixtures.map(it => PointLoad { at: it.at, force: it.pounds.units * per_hundredth }),
+    points: plot.fixtures.map(it => PointLoad {
+      at: it.at,
+      force: it.pounds.units * per_hundredth,
+    }),
   }
 }
 

@@ -43,11 +43,13 @@ fn hang(rig: Rig, is_taut: [Bool]) -> Answer {
   end = F64(rig.length)
   var rows = List<List<F64>>()
   for line, at in rig.lines {
-    rows.push(if is_taut[line] {
-      height_factors(rig, F64(at)) + [weight_integral(rig, F64(at), 3)]
-    } else {
-      List.filled_by(rig.lines.size + 3, column => if column == line { 1.0 } else { 0.0 })
-    })
+    rows.push(
+      if is_taut[line] {
+        height_factors(rig, F64(at)) + [weight_integral(rig, F64(at), 3)]
+      } else {
+        List.filled_by(rig.lines.size + 3, column => if column == line { 1.0 } else { 0.0 })
+      }
+    )
   }
 
   // The forces balance, and so do their moments.

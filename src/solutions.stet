@@ -85,3 +85,15 @@ fn point_at(hang: Hang, section: Section, at: Int) -> Point {
 pub fn Solution.lowest(self) -> Point {
   @shape.min_by(point => point.height) else panic("a pipe has two ends")
 }
+
+pub fn Solution.yields(self, section: Section) -> Bool {
+  @most_stressed.stress > F64(section.material.yield_psi)
+}
+
+pub fn Solution.is_within_limits(self, section: Section) -> Bool {
+  claim if result {
+    every lift in @lifts { lift.tension <= lift.line.pounds }
+  }
+
+  not @yields(section) and not @lifts.any(lift => lift.status() is :overloaded)
+}

@@ -1,0 +1,74 @@
+// What the command prints.
+import unicode
+import ./marks
+import ./plots { Plot, Pounds }
+import ./slack { Tips }
+import ./solutions { Lift, Solution }
+
+pub fn write(plot: Plot, solution: Solution) -> Text {
+  section = plot.section
+  tube = "{section.diameter} x {section.wall} in {section.material.name}"
+  fixtures = plot.fixtures.size.with_noun("fixture", "fixtures")
+  sum = solution.lifts.sum(lift => lift.tension)
+  tolerance = "rounded up, so at most {pounds(solution.tolerance())} over the load"
+  lowest = solution.lowest()
+  """
+    Pipe         {marks.write(plot.length)} of {tube}, {section.pounds_per_foot()} lb/ft
+    Total load   {pounds(solution.total_load)}, from the pipe and {fixtures}
+
+    {lift_table(solution.lifts)}
+    Tensions     {pounds(sum)} in all ({tolerance})
+    Peak stress  {stress(plot, solution)}
+    Lowest point {inches(lowest.height)} below level, near {marks.write(nearest_inch(lowest.at, plot))}
+
+    """
+}
+
+fn lift_table(lifts: [Lift]) -> Text {
+  var rows: List<List<Text>> = [["Line", "Name", "Position", "Tension", "Rating", "Used"]]
+  for index, lift in lifts {
+    var row: List<Text> = [
+      "{index + 1}",
+      lift.line.name,
+      marks.write(lift.line.at),
+      pounds(lift.tension),
+      pounds(lift.line.pounds),
+      "{lift.percent_of_rating()}%",
+    ]
+
+    match lift.status() {
+      :holds => {}
+      :slack => row.push("SLACK: the pipe rises {inches(lift.height)}")
+      :overloaded => row.push("OVERLOADED by {pounds(lift.tension - lift.line.pounds)}")
+    }
+
+    rows.push(row)
+  }
+
+  unicode.format_table(rows, [:right, :left, :left, :right, :right, :right])
+}
+
+fn stress(plot: Plot, solution: Solution) -> Text {
+  peak = solution.most_stressed
+  limit = psi(F64(plot.section.material.yield_psi))
+  verdict = if solution.yields(plot.section) {
+    "PAST YIELD ({limit}), so these figures can't be trusted"
+  } else {
+    "yield is {limit}"
+  }
+
+  "{psi(peak.stress)} at {marks.write(peak.at)}; {verdict}"
+}
+
+// The shape is only sampled, so its lowest point isn't known to a sixteenth.
+fn nearest_inch(at: Int, plot: Plot) -> Int {
+  min((at + marks.per_inch / 2) / marks.per_inch * marks.per_inch, plot.length)
+}
+
+pub fn tipping(side: Tips) -> Text {
+  "the pipe would tip: its load is centered at or beyond the {side.name}most lift line"
+}
+
+pub fn pounds(force: Pounds) -> Text { "{force.text().with_commas()} lb" }
+pub fn psi(stress: F64) -> Text { "{stress.ceil().to_fixed(0).with_commas()} psi" }
+pub fn inches(height: F64) -> Text { "{height.abs().to_fixed(2)} in" }
