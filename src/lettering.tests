@@ -1,0 +1,20 @@
+import shading { black, white }
+
+fn drawn(text: Str) -> List<u8> {
+  var canvas = Canvas(20, 20, black)
+  Label { text, at: vec2(10, 4), color: white }.draw(edit canvas)
+  canvas.ppm()
+}
+
+test "no two letters look alike, apart from zero and O" {
+  letters = ` "%',-./123456789ABCDEFGHIJKLMNOPQRSTUVWXYZ`
+  expect Set.of(letters.char_list().map(letter => drawn("{letter}"))).size == letters.size
+}
+
+expect drawn("a") == drawn("A")
+
+test "a label is placed by its left end, its middle or its right end" {
+  (align, left) = each((F32(0), F32(100)), (0.5, 95), (1, 90))
+  area = Label { text: "H", at: vec2(100, 7), color: white, height: 16, align }.area()
+  expect area == Area { top_left: vec2(left, 7), bottom_right: vec2(left + 10, 23) }
+}
