@@ -1,15 +1,17 @@
-// The command: reads a plot, solves it and prints the answer.
+// The command: reads a plot, solves it, saves the picture and prints the answer.
 import cli
 import io
 import system
+import ./picture
 import ./plots
 import ./report
 import ./solutions
 
-// Works out what each lift line of a batten carries, and where the pipe is most stressed.
-data Options { plot: cli.File }
+// Works out what each lift line of a batten carries, and where the pipe is most stressed. It
+// reads PLOT, prints a report, and saves a drawing as the PPM file PICTURE.
+data Options { plot: cli.File, picture: cli.File }
 
-Options is cli.Cli { plot as "PLOT" }
+Options is cli.Cli { plot as "PLOT", picture as "PICTURE" }
 
 const over_limit = 1
 const refused = 2
@@ -19,10 +21,7 @@ const output_lost = 3
 data Failure { exit_code: u8, message: Text }
 
 fn run(options: Options) -> u8 {
-  text = io.read_text(options.plot.path()) catch e {
-    fail Failure { exit_code: refused, message: "{e}" }
-  }
-
+  text = read_plot_file(options)
   plot = plots.read(text) catch refusal {
     place = if refusal.line_number is some(number) { "line {number}: " } else { "" }
     fail Failure { exit_code: refused, message: place + refusal.reason }
@@ -32,11 +31,27 @@ fn run(options: Options) -> u8 {
     fail Failure { exit_code: refused, message: report.tipping(side) }
   }
 
+  io.save(options.picture.path(), picture.draw(plot, solution)) catch e {
+    fail Failure { exit_code: output_lost, message: "the picture wasn't saved: {e}" }
+  }
+
   io.with_stdout(add => add(report.write(plot, solution))) catch e {
     fail Failure { exit_code: output_lost, message: "the report is incomplete: {e}" }
   }
 
   if solution.is_within_limits(plot.section) { 0 } else { over_limit }
+}
+
+fn read_plot_file(options: Options) -> Text {
+  {
+    if io.is_same_file(options.plot.path(), options.picture.path()) {
+      fail Failure { exit_code: refused, message: "the picture would overwrite the plot" }
+    }
+
+    io.read_text(options.plot.path())
+  } catch io.Error(e) {
+    fail Failure { exit_code: refused, message: "{e}" }
+  }
 }
 
 fn main() -> u8 {

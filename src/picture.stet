@@ -1,0 +1,187 @@
+// The drawing of the bent pipe, its lift lines and its fixtures.
+import math
+import shading { Rgb, Vec2, abs, mix, saturate, sin, smoothstep, sqrt, srgb, vec2, white }
+import ./canvas { Area, Canvas, coverage }
+import ./plots { Item, Plot, Pounds }
+import ./solutions { Lift, Point, Solution }
+
+const width = 1400
+const height = 720
+
+// Where things are, in pixels.
+const left: F32 = 80
+const right: F32 = 1320
+const grid_y: F32 = 150   // The lines hang from here.
+const level_y: F32 = 390  // A taut line meets the pipe here.
+const most_bend: F32 = 70
+const pipe_radius: F32 = 9
+
+const background = srgb(0x11141b)
+const faint = srgb(0x3a4150)
+const muted = srgb(0x8d96a8)
+const alarm = srgb(0xff2840)
+
+const stress_colors = [
+  srgb(0x3156c8),
+  srgb(0x9a4ad0),
+  srgb(0xf0608c),
+  srgb(0xffa860),
+  srgb(0xfff6c0),
+]
+
+const tension_colors = [srgb(0x1fb8a6), srgb(0x7fd34e), srgb(0xf2d338), srgb(0xff8a1e)]
+
+// A solved plot, and the scales that it's drawn to.
+data Scene { plot: read Plot, solution: read Solution, most_inches: F64, most_tension: Pounds }
+
+fn Scene.of(plot: Plot, solution: Solution) -> Scene {
+  Scene {
+    plot,
+    solution,
+    most_inches: solution.shape.map(point => point.height.abs()).max()
+      else panic("a pipe has ends"),
+    most_tension: solution.lifts.map(lift => lift.tension).max() else panic("a pipe has lines"),
+  }
+}
+
+// Returns a PPM file.
+pub fn draw(plot: Plot, solution: Solution) -> List<u8> {
+  scene = Scene.of(plot, solution)
+  var canvas = Canvas(width, height, background)
+  draw_level(edit canvas)
+  for lift in solution.lifts.sorted_by(it => it.percent_of_rating()) {
+    scene.draw_line(edit canvas, lift)
+  }
+
+  canvas.fill(
+    Area { top_left: vec2(left - 40, grid_y - 8), bottom_right: vec2(right + 40, grid_y) },
+    faint,
+  )
+  for fixture in plot.fixtures { scene.draw_fixture(edit canvas, fixture) }
+  scene.draw_pipe(edit canvas)
+  canvas.ppm()
+}
+
+fn Scene.x(self, at: Int) -> F32 { mix(left, right, share(F64(at), F64(@plot.length))) }
+
+// The bend is stretched so that it always shows, however slight it is.
+fn Scene.place(self, point: Point) -> Vec2 {
+  vec2(@x(point.at), level_y - most_bend * share(point.height, @most_inches))
+}
+
+// The two samples of the pipe's shape that are on either side of a pixel's x.
+fn Scene.samples_around(self, x: F32) -> (Point, Point) {
+  shape = @solution.shape
+  before = shape[1..shape.size - 1].partition_point(point => @x(point.at) <= x)
+  (shape[before], shape[before + 1])
+}
+
+// The pipe as it crosses one column of pixels. Its stress is a share of the peak.
+data Column { y: F32, slope: F32, stress: F32 }
+
+fn Scene.column(self, x: F32) -> Column {
+  (before, after) = @samples_around(x)
+  (from, to) = (@place(before), @place(after))
+  along = (x - from.x) / (to.x - from.x)
+  peak = @solution.most_stressed.stress
+  Column {
+    y: mix(from.y, to.y, along),
+    slope: (to.y - from.y) / (to.x - from.x),
+    stress: mix(share(before.stress, peak), share(after.stress, peak), along),
+  }
+}
+
+fn Scene.pipe_at(self, at: Int) -> Vec2 { vec2(@x(at), @column(@x(at)).y) }
+
+fn Scene.draw_pipe(self, edit canvas: Canvas) {
+  for step in 0..(right - left).to_int_clamped(0, width) {
+    x = left + F32(step)
+    column = @column(x + 0.5)
+    color = blend(stress_colors, column.stress)
+
+    // A column cuts a sloping pipe on the slant.
+    slant = sqrt(1 + column.slope * column.slope)
+    reach = (pipe_radius + 1) * slant
+    strip = Area {
+      top_left: vec2(x, column.y - reach),
+      bottom_right: vec2(x + 1, column.y + reach),
+    }
+
+    canvas.shade(strip, at => {
+      across = (at.y - column.y) / slant
+      lit(color, across / pipe_radius).with_alpha(coverage(abs(across) - pipe_radius))
+    })
+  }
+}
+
+// Lights a color as a cylinder, from -1 at its top to 1 at its bottom. The middle keeps the color
+// that's in the legend.
+fn lit(color: Rgb, across: F32) -> Rgb {
+  rounded = color * mix(0.25, 1, sqrt(saturate(1 - across * across)))
+  rounded.mix(white, 0.22 * smoothstep(0.3, 0, abs(across + 0.55)))
+}
+
+fn Scene.draw_line(self, edit canvas: Canvas, lift: Lift) {
+  end = @pipe_at(lift.line.at)
+  if lift.status() is :slack {
+    canvas.stroke(wave(vec2(end.x, grid_y), end), 1.5, line_color(lift))
+  } else {
+    canvas.stroke([vec2(end.x, grid_y), end], @line_width(lift), line_color(lift))
+  }
+}
+
+// A slack line snakes from side to side.
+fn wave(from: Vec2, to: Vec2) -> List<Vec2> {
+  List.filled_by(41, step => {
+    along = F32(step) / 40
+    from.mix(to, along) + vec2(9 * along * sin(along * 5 * F32(math.pi)), 0)
+  })
+}
+
+// The width shows a line's tension beside the other lines'.
+fn Scene.line_width(self, lift: Lift) -> F32 {
+  mix(1.5, 12, share(F64(lift.tension.units), F64(@most_tension.units)))
+}
+
+// The color shows its tension beside its own rating.
+fn line_color(lift: Lift) -> Rgb {
+  match lift.status() {
+    :slack => muted
+    :holds => blend(tension_colors, F32(lift.percent_of_rating()) / 100)
+    :overloaded => alarm
+  }
+}
+
+// A fixture is a lamp on a short drop. A heavier one is bigger, up to a point.
+fn Scene.draw_fixture(self, edit canvas: Canvas, fixture: Item) {
+  clamp = @pipe_at(fixture.at)
+  size = 8 + 22 * shading.tanh(sqrt(F32(fixture.pounds.units) / 100) / 12)
+  top = clamp + vec2(0, 20)
+  canvas.stroke([clamp, top], 2, muted)
+
+  half = vec2(size / 2, 0)
+  body = Area { top_left: top - half, bottom_right: top + half + vec2(0, size) }
+  canvas.shade(body.grown(1), at => {
+    down = (at.y - top.y) / size
+    outside = max(abs(at.x - top.x) - mix(0.28, 0.5, down) * size, (abs(down - 0.5) - 0.5) * size)
+    muted.mix(faint, down * 0.8).with_alpha(coverage(outside))
+  })
+}
+
+// A dashed line shows where the pipe would be if it didn't bend.
+fn draw_level(edit canvas: Canvas) {
+  strip = Area { top_left: vec2(left - 40, level_y), bottom_right: vec2(right + 40, level_y + 1) }
+  canvas.shade(strip, at => faint.with_alpha(shading.step(5, shading.modulo(at.x, 12))))
+}
+
+// The color that's `along` of the way through the list, from 0 to 1.
+fn blend(colors: [Rgb], along: F32) -> Rgb {
+  steps = along * F32(colors.size - 1)
+  before = steps.to_int_clamped(0, colors.size - 2)
+  colors[before].mix(colors[before + 1], steps - F32(before))
+}
+
+// A pipe a sixteenth long is only sampled at its lines, so its height and stress can all be 0.
+fn share(part: F64, whole: F64) -> F32 {
+  if whole == 0 { 0 } else { F32(part / whole) }
+}
