@@ -1,8 +1,13 @@
 // The drawing of the bent pipe, its lift lines and its fixtures.
+part captions
+
 import math
 import shading { Rgb, Vec2, abs, mix, saturate, sin, smoothstep, sqrt, srgb, vec2, white }
 import ./canvas { Area, Canvas, coverage }
+import ./lettering { Label }
+import ./marks
 import ./plots { Item, Plot, Pounds }
+import ./report
 import ./solutions { Lift, Point, Solution }
 
 const width = 1400
@@ -15,6 +20,7 @@ const grid_y: F32 = 150   // The lines hang from here.
 const level_y: F32 = 390  // A taut line meets the pipe here.
 const most_bend: F32 = 70
 const pipe_radius: F32 = 9
+const lamp_drop: F32 = 20
 
 const background = srgb(0x11141b)
 const faint = srgb(0x3a4150)
@@ -49,6 +55,7 @@ pub fn draw(plot: Plot, solution: Solution) -> List<u8> {
   scene = Scene.of(plot, solution)
   var canvas = Canvas(width, height, background)
   draw_level(edit canvas)
+  scene.draw_peak_callout(edit canvas)
   for lift in solution.lifts.sorted_by(it => it.percent_of_rating()) {
     scene.draw_line(edit canvas, lift)
   }
@@ -59,6 +66,7 @@ pub fn draw(plot: Plot, solution: Solution) -> List<u8> {
   )
   for fixture in plot.fixtures { scene.draw_fixture(edit canvas, fixture) }
   scene.draw_pipe(edit canvas)
+  scene.draw_captions(edit canvas)
   canvas.ppm()
 }
 
@@ -152,11 +160,15 @@ fn line_color(lift: Lift) -> Rgb {
   }
 }
 
-// A fixture is a lamp on a short drop. A heavier one is bigger, up to a point.
+// A heavier fixture is bigger, up to a point.
+fn lamp_size(fixture: Item) -> F32 {
+  8 + 22 * shading.tanh(sqrt(F32(fixture.pounds.units) / 100) / 12)
+}
+
 fn Scene.draw_fixture(self, edit canvas: Canvas, fixture: Item) {
   clamp = @pipe_at(fixture.at)
-  size = 8 + 22 * shading.tanh(sqrt(F32(fixture.pounds.units) / 100) / 12)
-  top = clamp + vec2(0, 20)
+  size = lamp_size(fixture)
+  top = clamp + vec2(0, lamp_drop)
   canvas.stroke([clamp, top], 2, muted)
 
   half = vec2(size / 2, 0)

@@ -47,3 +47,18 @@ test "the shortest and longest pipes can be drawn" {
   expect file.size == header.size + 3 * width * height
   expect line_pixels(file, 80) == 12
 }
+
+fn line_label_texts(plot: Plot) -> List<Text> {
+  solution = solutions.solve(plot)
+  Scene.of(plot, solution).line_labels().map(label => label.text)
+}
+
+test "each line is labeled with its number in the report, its tension and how much it's used" {
+  expect line_label_texts(plot_in_feet(20, [0, 10, 20], [(300, 5)]))
+    == ["Line 2", "204.42 lb", "41%", "Line 1", "150.00 lb", "30%", "Line 3", "0.00 lb", "slack"]
+}
+
+test "of two lines too close to label both, the more loaded one is labeled" {
+  texts = line_label_texts(plot_of(3840, [0, 16, 3840], []))
+  expect texts.has("Line 2") and texts.has("Line 3") and not texts.has("Line 1")
+}

@@ -1,0 +1,123 @@
+// The picture's words and numbers: its heading, labels, ruler and legends.
+part of picture
+
+const ink = srgb(0xe6e9f0)
+const callout_y: F32 = 548
+const ruler_y: F32 = 582
+const legend_y: F32 = 662
+
+fn Scene.draw_captions(self, edit canvas: Canvas) {
+  @draw_heading(edit canvas)
+  for label in @line_labels() + @fixture_labels() { label.draw(edit canvas) }
+  @draw_ruler(edit canvas)
+
+  peak = report.psi(@solution.most_stressed.stress)
+  draw_legend(edit canvas, left, stress_colors, "Bending stress", "0", peak)
+  draw_legend(edit canvas, right - legend_width, tension_colors, "Tension, of rating", "0", "100%")
+}
+
+fn Scene.draw_heading(self, edit canvas: Canvas) {
+  title = "{marks.write(@plot.length)} batten, {report.pounds(@solution.total_load)}"
+  Label { text: title, at: vec2(left - 40, 26), color: ink, height: 20, align: 0 }.draw(edit canvas)
+
+  // Labels are left out where lines crowd together, so the heading counts the overloaded ones.
+  overloaded = @solution.lifts.count(lift => lift.status() is :overloaded)
+  if overloaded > 0 {
+    text = "{overloaded.with_noun("line", "lines")} overloaded"
+    Label { text, at: vec2(right + 40, 26), color: alarm, height: 20, align: 1 }.draw(edit canvas)
+  }
+
+  sag = report.inches(@solution.lowest().height)
+  middle = (left + right) / 2
+  notes = ["Bend not to scale", "Lowest point {sag} below level"]
+  for row, text in notes {
+    Label { text, at: vec2(middle, legend_y - 10 + 20 * F32(row)), color: muted }.draw(edit canvas)
+  }
+}
+
+// Where there isn't room for every line's label, those nearest their ratings win.
+fn Scene.line_labels(self) -> List<Label> {
+  lifts = @solution.lifts
+  by_urgency = List.filled_by(lifts.size, i => i).sorted_by(i => -lifts[i].percent_of_rating())
+  without_overlaps(by_urgency.map(i => @line_label(i + 1, lifts[i])))
+}
+
+fn Scene.line_label(self, number: Int, lift: Lift) -> List<Label> {
+  (x, color) = (@x(lift.line.at), line_color(lift))
+  used = if lift.status() is :slack { "slack" } else { "{lift.percent_of_rating()}%" }
+  [
+    Label { text: "Line {number}", at: vec2(x, grid_y - 68), color: muted },
+    Label { text: report.pounds(lift.tension), at: vec2(x, grid_y - 50), color: ink, height: 13 },
+    Label { text: used, at: vec2(x, grid_y - 30), color, height: 13 },
+  ]
+}
+
+fn Scene.fixture_labels(self) -> List<Label> {
+  heaviest_first = @plot.fixtures.sorted_by(fixture => -fixture.pounds.units)
+  without_overlaps(heaviest_first.map(fixture => [
+    Label {
+      text: "{fixture.pounds.text().without_trailing_zeros()} lb",
+      at: @pipe_at(fixture.at) + vec2(0, lamp_drop + lamp_size(fixture) + 7),
+      color: muted,
+      height: 9,
+    },
+  ]))
+}
+
+// Keeps each group of labels that's clear of the groups kept before it.
+fn without_overlaps(groups: [List<Label>]) -> List<Label> {
+  var kept = List<Label>()
+  for group in groups {
+    collides = group.any(label => kept.any(other => label.area().grown(6).overlaps(other.area())))
+    if not collides { kept.extend(group) }
+  }
+
+  kept
+}
+
+fn Scene.draw_peak_callout(self, edit canvas: Canvas) {
+  peak = @solution.most_stressed
+  from = @pipe_at(peak.at)
+  canvas.stroke([from, vec2(from.x, callout_y - 7)], 1, faint)
+
+  yields = @solution.yields(@plot.section)
+  Label {
+    text: "{if yields { "Past yield" } else { "Peak" }}, {report.psi(peak.stress)} at {marks.write(peak.at)}",
+    at: vec2(from.x, callout_y),
+    color: if yields { alarm } else { blend(stress_colors, 1) },
+    height: 12,
+    align: share(F64(peak.at), F64(@plot.length)),  // This keeps it inside the picture.
+  }.draw(edit canvas)
+}
+
+fn Scene.draw_ruler(self, edit canvas: Canvas) {
+  canvas.stroke([vec2(left, ruler_y), vec2(right, ruler_y)], 1, muted)
+  feet = @plot.length / marks.per_foot
+  (per_tick, per_label) = ruler_steps(feet)
+  for foot in 0..=feet by per_tick {
+    top = vec2(@x(foot * marks.per_foot), ruler_y)
+    is_labeled = foot % per_label == 0
+    canvas.stroke([top, top + vec2(0, if is_labeled { 9 } else { 4 })], 1, muted)
+    if is_labeled {
+      Label { text: "{foot}'", at: top + vec2(0, 16), color: muted }.draw(edit canvas)
+    }
+  }
+}
+
+// The feet between ticks, and between labels.
+table ruler_steps(feet: Int) -> (Int, Int) {
+  0..=15    => (1, 1)
+  16..=100  => (1, 5)
+  101..=400 => (5, 25)
+  else      => (20, 100)
+}
+
+const legend_width: F32 = 340
+
+fn draw_legend(edit canvas: Canvas, x: F32, colors: [Rgb], title: Str, low: Str, high: Str) {
+  bar = Area { top_left: vec2(x, legend_y), bottom_right: vec2(x + legend_width, legend_y + 12) }
+  canvas.shade(bar, at => blend(colors, (at.x - x) / legend_width).opaque())
+  Label { text: title, at: vec2(x, legend_y - 20), color: ink, align: 0 }.draw(edit canvas)
+  Label { text: low, at: vec2(x, legend_y + 20), color: muted, align: 0 }.draw(edit canvas)
+  Label { text: high, at: bar.bottom_right + vec2(0, 8), color: muted, align: 1 }.draw(edit canvas)
+}
