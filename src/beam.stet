@@ -32,8 +32,19 @@ pub type Hang {
   spline: Spline,
 }
 
+// Each line has a tension, and they add up to exactly the whole load.
+pub spec fn Hang.carries(self, beam: Beam) -> Bool {
+  @tensions.size == beam.lines.size
+    and @tensions.sum(it => it.value()) == beam.loading.total() * @denominator().value()
+}
+
+pub spec fn Hang.only_pulls(self) -> Bool {
+  every tension in @tensions { tension.value() >= 0 }
+}
+
 pub fn Beam.hang_from(self, is_taut: [Bool]) -> Hang {
   require is_taut.size == @lines.size
+  claim result.carries(self)
 
   taut = List.filled_by(@lines.size, line => line).filter(line => is_taut[line])
   last = taut.last() else panic("at least two lines are taut")
@@ -41,14 +52,26 @@ pub fn Beam.hang_from(self, is_taut: [Bool]) -> Hang {
   // The moments about the last line balance, or the pipe would turn.
   spline = splines.through(taut.map(line => @lines[line]), @loading.moment_about(@lines[last].x))
 
-  var tensions = List.filled(@lines.size, Integer.from_int(0)), carried = Integer.from_int(0)
-  for span in 0..taut.size - 1 {
-    with_this_line = spline.third_derivative(span)
-    tensions[taut[span]] = with_this_line.sub(carried)
+  // The third derivative in a span is what all the lines to its left carry.
+  whole_load = Integer.from_i128(@loading.total()).mul(spline.denominator)
+  var tensions = List<Integer>(), carried = Integer.from_int(0), span = 0
+  for line in 0..@lines.size {
+    invariant tensions.size == line and tensions.sum(it => it.value()) == carried.value()
+    invariant if line > last { carried.value() == whole_load.value() }
+
+    with_this_line = if line >= last {
+      whole_load
+    } else if is_taut[line] {
+      span += 1
+      spline.third_derivative(span - 1)
+    } else {
+      carried
+    }
+
+    tensions.push(with_this_line.sub(carried))
     carried = with_this_line
   }
 
-  tensions[last] = Integer.from_i128(@loading.total()).mul(spline.denominator).sub(carried)
   Hang { beam: self, is_taut, tensions, spline }
 }
 

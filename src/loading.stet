@@ -13,6 +13,8 @@ data PointLoad { at: Int, force: Int }
 pub type Loading { pub readonly length: Int, per_sixteenth: Int, points: List<PointLoad> }
 
 pub fn Loading.of(plot: Plot) -> Loading {
+  claim result.total() == 24 * plot.load()
+
   Loading {
     length: plot.length,
     per_sixteenth: 24 * plot.section.pounds_per_foot().units,

@@ -22,6 +22,12 @@ pub type Plot {
   claim @lines.size >= 2
   claim every i in 1..@lines.size { @lines[i - 1].at < @lines[i].at }
 
+// What the pipe and its fixtures weigh, in 192,000ths of a pound. That's what a sixteenth of an
+// inch of pipe weighs at a thousandth of a pound per foot.
+pub spec fn Plot.load(self) -> Int {
+  @section.pounds_per_foot().units * @length + 1_920 * @fixtures.sum(it => it.pounds.units)
+}
+
 // Why a plot can't be used, and which line of its file is at fault, if any one is.
 pub data Refusal { line_number: Int?, reason: Text }
 

@@ -6,15 +6,15 @@ import ./beam { Beam, Hang }
 pub type Tips = left | right
 
 pub fn settle(beam: Beam) -> Hang {
-  claim if succeeds {
-    every tension in result.tensions { tension.value() >= 0 }
-  }
+  claim if succeeds { result.only_pulls() and result.carries(beam) }
 
   if tips(beam, List.filled(beam.lines.size, true)) is some(side) { fail side }
 
   // Dropping one line can let the pipe sag onto another that was dropped before it.
   var hang = drop_pushing_lines(beam)
   while most_stretched(beam, hang) is some(line) {
+    invariant hang.only_pulls() and hang.carries(beam)
+
     var is_taut = hang.is_taut
     is_taut[line] = true
     hang = take_back(beam, is_taut, copy hang.tensions)
@@ -35,6 +35,8 @@ fn tips(beam: Beam, is_taut: [Bool]) -> Tips? {
 
 // Starts with every line taut, and drops the one that pushes hardest until none pushes.
 fn drop_pushing_lines(beam: Beam) -> Hang {
+  claim result.only_pulls() and result.carries(beam)
+
   var is_taut = List.filled(beam.lines.size, true)
   loop {
     hang = beam.hang_from(is_taut)
@@ -51,7 +53,14 @@ fn drop_pushing_lines(beam: Beam) -> Hang {
 }
 
 fn pushing_lines(hang: Hang) -> List<Int> {
-  List.filled_by(hang.tensions.size, line => line).filter(line => hang.tensions[line].sign() < 0)
+  claim if result.is_empty() { hang.only_pulls() }
+
+  var pushing = List<Int>()
+  for line, tension in hang.tensions {
+    if tension.sign() < 0 { pushing.push(line) }
+  }
+
+  pushing
 }
 
 fn can_spare(beam: Beam, is_taut: [Bool], line: Int) -> Bool {
@@ -73,6 +82,8 @@ fn most_stretched(beam: Beam, hang: Hang) -> Int? {
 // the one to drop. This is Lawson and Hanson's rule. It lowers the pipe's bending energy, so the
 // search can't go around in circles, as it might by dropping the one that pushes hardest.
 fn take_back(beam: Beam, take is_taut: List<Bool>, take start: List<Integer>) -> Hang {
+  claim result.only_pulls() and result.carries(beam)
+
   loop {
     hang = beam.hang_from(is_taut)
     first = first_to_go_slack(start, hang) else return hang
@@ -84,6 +95,8 @@ fn take_back(beam: Beam, take is_taut: List<Bool>, take start: List<Integer>) ->
 }
 
 fn first_to_go_slack(start: [Integer], goal: Hang) -> Int? {
+  claim if result is none { goal.only_pulls() }
+
   pushing = pushing_lines(goal)
   var first = try pushing.first()
   for line in pushing {

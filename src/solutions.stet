@@ -41,15 +41,12 @@ pub type Solution {
 pub fn Solution.tolerance(self) -> Pounds { Pounds.units(@lifts.size) }
 
 pub fn solve(plot: Plot) -> Solution {
+  claim if succeeds { 0 <= 1_920 * result.total_load.units - plot.load() < 1_920 }
+  claim if succeeds { result.lifts.map(lift => lift.line) == plot.lines }
+
   beam = Beam.of(plot)
   hang = slack.settle(beam)
-  stiffness = plot.section.stiffness()
-  lifts = List.filled_by(plot.lines.size, i => Lift {
-    line: plot.lines[i],
-    tension: pounds_rounded_up(hang.tensions[i], hang.denominator()),
-    height: hang.height(plot.lines[i].at) / stiffness,
-  })
-
+  lifts = lifts_of(plot, hang)
   most_bent = hang.most_bent()
   Solution {
     lifts,
@@ -59,7 +56,45 @@ pub fn solve(plot: Plot) -> Solution {
   }
 }
 
+fn lifts_of(plot: Plot, hang: Hang) -> List<Lift> {
+  proved require hang.only_pulls() and hang.tensions.size == plot.lines.size
+  spec hundredth = hang.denominator().value() * loading.per_hundredth
+  claim result.map(lift => lift.line) == plot.lines
+  claim every lift in result { lift.tension >= 0 }
+  claim every i, lift in result {
+    0 <= lift.tension.units * hundredth - hang.tensions[i].value() < hundredth
+  }
+
+  claim sum_is_close(result, hang.tensions, hundredth)
+
+  var lifts = List<Lift>()
+  for i, line in plot.lines {
+    invariant lifts.map(lift => lift.line) == plot.lines[..i]
+    invariant every lift in lifts { lift.tension >= 0 }
+    invariant every j, lift in lifts {
+      0 <= lift.tension.units * hundredth - hang.tensions[j].value() < hundredth
+    }
+
+    invariant sum_is_close(lifts, hang.tensions[..i], hundredth)
+
+    tension = pounds_rounded_up(hang.tensions[i], hang.denominator())
+    lifts.push(Lift { line, tension, height: hang.height(line.at) / plot.section.stiffness() })
+  }
+
+  lifts
+}
+
+// The rounded tensions add up to at least the exact ones, and to at most a hundredth more for each.
+spec fn sum_is_close(lifts: [Lift], exact: [Integer], hundredth: Int) -> Bool {
+  excess = lifts.sum(lift => lift.tension.units) * hundredth - exact.sum(it => it.value())
+  0 <= excess <= lifts.size * hundredth
+}
+
 fn pounds_rounded_up(numerator: Integer, denominator: Integer) -> Pounds {
+  proved require denominator.value() > 0
+  spec hundredth = denominator.value() * loading.per_hundredth
+  claim 0 <= result.units * hundredth - numerator.value() < hundredth
+
   division = numerator.neg().div_rem_floor(denominator.mul_int(loading.per_hundredth))
     else panic("a denominator isn't 0")
   Pounds.units(division.quotient.neg().to_int() else panic("the load fits in an Int"))
