@@ -105,8 +105,8 @@ pub fn read(text: Str) -> Plot {
 }
 
 fn read_statement(text: Str, line_number: Int) -> Statement {
-  // The last colon ends the label, so a name can have colons of its own.
-  (label, value) = text.cut_last(':')
+  // A name can't have a colon. If it could, two statements that ran together would read as one.
+  (label, value) = text.cut(':')
   (keyword, name) = label.trim().replace("\t", " ").cut(' ')
   match (keyword, name, value) {
     ("length", none, some(written)) => :length(read_length(written.trim()))

@@ -10,7 +10,7 @@ fn refusal(text: Str) -> Text {
 test "a plot can be in any order, with names, comments and blank lines" {
   plot = read("""
     # First electric
-    fixture #3: spot :  18.25 lb at 6'-4 1/2"
+    fixture #3 spot :  18.25 lb at 6'-4 1/2"
 
     line stage left: 750 lb at 20'
     line: 500 lb at 0"
@@ -18,7 +18,7 @@ test "a plot can be in any order, with names, comments and blank lines" {
     """)
 
   expect plot.length == 3840
-  expect plot.fixtures == [Item { line_number: 2, name: "#3: spot", pounds: 18.25, at: 1224 }]
+  expect plot.fixtures == [Item { line_number: 2, name: "#3 spot", pounds: 18.25, at: 1224 }]
   expect plot.lines == [
     Item { line_number: 5, name: "", pounds: 500, at: 0 },
     Item { line_number: 4, name: "stage left", pounds: 750, at: 3840 },
@@ -54,6 +54,11 @@ test "a line that can't be read is refused with its line number" {
   )
 
   expect refusal(two_lines + line) == "5: {reason}"
+}
+
+test "a second statement on a line isn't read in place of the first" {
+  joined = each("fixture B: 30 lb at 6'", "# was: 30 lb at 6'")
+  expect refusal("{two_lines}fixture A: 20 lb at 5' {joined}").starts_with("5: 5' ")
 }
 
 expect refusal("") == "0: the pipe's length is missing"
