@@ -11,7 +11,8 @@ import ./solutions
 // reads PLOT, prints a report, and saves a drawing as the PPM file PICTURE.
 data Options { plot: cli.File, picture: cli.File }
 
-Options is cli.Cli { plot as "PLOT", picture as "PICTURE" }
+// The picture is an option, so that `batten *.txt` can't save it over a second plot.
+Options is cli.Cli { plot as "PLOT", picture as "-o --picture PICTURE" }
 
 const over_limit = 1
 const refused = 2

@@ -37,13 +37,13 @@ test "a pipe that's within its limits" with scenarios {
 
     """
   with_plot("", () => {
-    expect run_command("plot out.ppm") == CommandResult { stdout: expected }
+    expect run_command("plot -o out.ppm") == CommandResult { stdout: expected }
   })
 }
 
 test "a slack line and an overloaded one are both flagged" with scenarios {
   with_plot("fixture: 300 lb at 5'", () => {
-    result = run_command("plot out.ppm")
+    result = run_command("plot -o out.ppm")
     expect result.exit_code == 1
     expect read_file_bytes("out.ppm") is some(file) and file.starts_with("P6\n")
     expect result.stdout.lines()[4..7] == [
@@ -56,14 +56,14 @@ test "a slack line and an overloaded one are both flagged" with scenarios {
 
 test "a slack line alone isn't a failure" with scenarios {
   with_plot("fixture: 200 lb at 5'", () => {
-    result = run_command("plot out.ppm")
+    result = run_command("plot -o out.ppm")
     expect result.exit_code == 0 and result.stdout.contains("SLACK")
   })
 }
 
 test "a pipe past yield is flagged, though its lines hold" with scenarios {
   with_plot("fixture: 440 lb at 3'", () => {
-    result = run_command("plot out.ppm")
+    result = run_command("plot -o out.ppm")
     expect result.exit_code == 1 and not result.stdout.contains("OVERLOADED")
     expect result.stdout.contains(`33,541 psi at 3'-0"; PAST YIELD (30,000 psi)`)
   })
@@ -71,23 +71,23 @@ test "a pipe past yield is flagged, though its lines hold" with scenarios {
 
 test "a refused plot gets a reason, and no numbers or picture" with scenarios {
   with_plot(`fixture: 20 lb at 20'-0 1/16"`, () => {
-    expect run_command("plot out.ppm")
+    expect run_command("plot -o out.ppm")
       == refusal(`line 6: the fixture at 20'-0 1/16" is beyond the right end of the 20'-0" pipe`)
 
     write_file("plot", "length: 20'\nsection: 2 sch40 steel\nline: 9 lb at 1'\nline: 9 lb at 9'")
-    expect run_command("plot out.ppm")
+    expect run_command("plot -o out.ppm")
       == refusal("the pipe would tip: its load is centered at or beyond the rightmost lift line")
 
     write_file("plot", "")
-    expect run_command("plot out.ppm") == refusal("the pipe's length is missing")
-    expect run_command("missing out.ppm") == refusal(`"missing": no such file or folder`)
+    expect run_command("plot -o out.ppm") == refusal("the pipe's length is missing")
+    expect run_command("missing -o out.ppm") == refusal(`"missing": no such file or folder`)
     expect read_file_bytes("out.ppm") is none
   })
 }
 
 test "a reader that goes away ends the tool with 141" with scenarios {
   with_plot("", () => {
-    process = start_command("plot out.ppm")
+    process = start_command("plot -o out.ppm")
     process.close_output()
     expect process.wait_for_exit(1m) == 141
   })
@@ -95,14 +95,17 @@ test "a reader that goes away ends the tool with 141" with scenarios {
 
 test "the picture never overwrites the plot" with scenarios {
   with_plot("", () => {
-    expect run_command("plot ./plot") == refusal("the picture would overwrite the plot")
+    expect run_command("plot -o ./plot") == refusal("the picture would overwrite the plot")
     expect read_file("plot") == three_lines
+
+    write_file("other", three_lines)
+    expect run_command("plot other").exit_code == 2 and read_file("other") == three_lines
   })
 }
 
 test "a picture that can't be saved is reported" with scenarios {
   with_plot("", () => {
-    expect run_command("plot nowhere/out.ppm") == CommandResult {
+    expect run_command("plot -o nowhere/out.ppm") == CommandResult {
       exit_code: 3,
       stderr: "batten: the picture wasn't saved: \"nowhere/out.ppm\": no such file or folder\n",
     }

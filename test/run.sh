@@ -27,14 +27,14 @@ line: 500 lb at 20'
 fixture: 200 lb at 5'
 END
 
-expect_exit 0 "$PROGRAM" plot out.ppm
+expect_exit 0 "$PROGRAM" plot -o out.ppm
 expect_text out '154.42 lb'
 expect_text out SLACK
 [ "$(head -n 2 out.ppm | tr '\n' ' ')" = 'P6 1400 720 ' ]
 [ "$(wc -c < out.ppm)" -eq $((16 + 3 * 1400 * 720)) ]
 
 echo "fixture: 5 lb at 21'" >> plot
-expect_exit 2 "$PROGRAM" plot out.ppm
+expect_exit 2 "$PROGRAM" plot -o out.ppm
 expect_text err 'line 7'
 
 expect_exit 0 "$PROGRAM" --help
