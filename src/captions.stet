@@ -68,7 +68,7 @@ fn Scene.fixture_labels(self) -> List<Label> {
 fn without_overlaps(groups: [List<Label>]) -> List<Label> {
   var kept = List<Label>()
   for group in groups {
-    collides = group.any(label => kept.any(other => label.area().grown(6).overlaps(other.area())))
+    collides = group.any(label => kept.any(other => label.area().grown(9).overlaps(other.area())))
     if not collides { kept.extend(group) }
   }
 

@@ -38,16 +38,31 @@ const stress_colors = [
 const tension_colors = [srgb(0x1fb8a6), srgb(0x7fd34e), srgb(0xf2d338), srgb(0xff8a1e)]
 
 // A solved plot, and the scales that it's drawn to.
-data Scene { plot: read Plot, solution: read Solution, most_inches: F64, most_tension: Pounds }
+data Scene { plot: read Plot, solution: read Solution, inches_per_pixel: F64, most_tension: Pounds }
 
 fn Scene.of(plot: Plot, solution: Solution) -> Scene {
   Scene {
     plot,
     solution,
-    most_inches: solution.shape.map(point => point.height.abs()).max()
-      else panic("a pipe has ends"),
+    inches_per_pixel: bend_scale(plot, solution.shape),
     most_tension: solution.lifts.map(lift => lift.tension).max() else panic("a pipe has lines"),
   }
+}
+
+// The bend is stretched as far as there's room for, but no part is drawn steeper than 45 degrees.
+fn bend_scale(plot: Plot, shape: [Point]) -> F64 {
+  pixels_per_sixteenth = F64(right - left) / F64(plot.length)
+  var inches_per_pixel = 0.0
+  for point in shape {
+    inches_per_pixel = max(inches_per_pixel, point.height.abs() / F64(most_bend))
+  }
+
+  for i in 1..shape.size {
+    run = F64(shape[i].at - shape[i - 1].at) * pixels_per_sixteenth
+    inches_per_pixel = max(inches_per_pixel, (shape[i].height - shape[i - 1].height).abs() / run)
+  }
+
+  inches_per_pixel
 }
 
 // Returns a PPM file.
@@ -72,9 +87,8 @@ pub fn draw(plot: Plot, solution: Solution) -> List<u8> {
 
 fn Scene.x(self, at: Int) -> F32 { mix(left, right, share(F64(at), F64(@plot.length))) }
 
-// The bend is stretched so that it always shows, however slight it is.
 fn Scene.place(self, point: Point) -> Vec2 {
-  vec2(@x(point.at), level_y - most_bend * share(point.height, @most_inches))
+  vec2(@x(point.at), level_y - share(point.height, @inches_per_pixel))
 }
 
 // The two samples of the pipe's shape that are on either side of a pixel's x.

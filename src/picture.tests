@@ -41,6 +41,14 @@ test "an overloaded line is red, and a slack one is thin, with the pipe above le
   expect looks_like(pixel(file, 1319, 320), stress_colors[0])
 }
 
+test "a sharp bend on a long pipe is drawn no steeper than 45 degrees" {
+  plot = plot_in_feet(60, List.filled_by(60, feet => feet), [(1, 60)])
+  solution = solutions.solve(plot)
+  scene = Scene.of(plot, solution)
+  for x in 80..1320 { expect abs(scene.column(F32(x)).slope) < 1.01 }
+  expect scene.pipe_at(plot.length).y > level_y + 10
+}
+
 test "the shortest and longest pipes can be drawn" {
   length = each(1, 2, 192_000)
   file = drawn(plot_of(length, [0, length], [(100_000, 0), (1, length)]))
