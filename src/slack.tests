@@ -107,3 +107,16 @@ test "with many lines, some a sixteenth apart, each is level and pulling or slac
     expect moment == Integer.from_i128(beam.loading.moment_about(length)).mul(hang.denominator())
   }
 }
+
+// Symmetry makes ties: lines that push equally, and loads that are centered right under a line.
+test "every set of lines on a short pipe matches the model, under balanced and lopsided loads" {
+  for set in 0..1 << 7 {
+    lines = List.filled_by(7, feet => feet).filter(feet => ((set >> feet) & 1) == 1)
+    if lines.size < 2 { continue }
+    for a in 0..=6 {
+      for b in a..=6 {
+        expect_same_as_model(Rig { length: 6, lines, fixtures: [(100, a), (100, b)] })
+      }
+    }
+  }
+}

@@ -1,0 +1,37 @@
+#!/bin/sh
+# Runs plots far larger than any real one through the built program, $PROGRAM.
+set -eu
+
+# Writes a 1,000 foot plot of a section, with this many lines and fixtures of this weight.
+plot() {
+  awk -v section="$1" -v lines="$2" -v fixtures="$3" -v pounds="$4" '
+    function mark(at) { return int(at / 16) " " at % 16 "/16\"" }
+    BEGIN {
+      print "length: 12000\"\nsection: " section
+      for (i = 0; i < lines; i++) print "line: 500 lb at " mark(i * 118663 % 192001)
+      for (i = 0; i < fixtures; i++) print "fixture: " pounds " lb at " mark(i * i * 7919 % 192001)
+    }' > plot
+}
+
+# Checks the exit code, and that the table has this many tensions, which add up to this load.
+expect_answer() {
+  code=0
+  "$PROGRAM" plot -o out.ppm > out || code=$?
+  [ "$code" -eq "$1" ]
+  [ "$(wc -c < out.ppm)" -eq $((16 + 3 * 1400 * 720)) ]
+  tr -d , < out | awk -v lines="$2" -v load="$3" '
+    /^ *[0-9]+ / {
+      for (i = 1; $(i + 1) != "lb"; i++) {}
+      if ($i < 0) negative = 1
+      count++
+      sum += $i
+    }
+    END { exit negative || count != lines || sum < load - 0.001 || sum > load + lines / 100 }'
+}
+
+plot '1-1/2 sch40 steel' 1000 300 50
+expect_answer 0 1000 17721
+grep -q SLACK out
+
+plot '0.002 x 0.001 aluminum' 20 100000 100000
+expect_answer 1 20 10000000001
