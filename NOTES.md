@@ -18,3 +18,16 @@
 5. The tensions add up to the total load, pipe included, within the tolerance that's printed.
 6. A tension is never understated, and a line that's over its rating is always flagged.
 7. A pipe that would tip gets a refusal, and no numbers.
+
+## Other rules
+- A pipe needs two lines, and no two can be at the same position, since their shares would be unknown.
+- A pipe whose load is centered exactly under its outermost line counts as tipping.
+- The report numbers lines from left to right, whatever their order in the file.
+- A pipe can be up to 1,000 feet long and 100 inches across. A weight or rating is from 0.01 to
+  100,000 lb, with no commas. These limits keep the exact arithmetic from overflowing.
+- A mark needs its `'` or `"`, and has no decimals. `4'-14"` and `4'-61/2"` are refused as slips.
+- Yield is taken as 30,000 psi for steel and 25,000 psi for aluminum, the weaker of the usual grades.
+- The pipe's weight per foot, percentages and stresses are rounded up, as tensions are.
+- A refused plot saves no picture, and leaves any earlier one as it was. The picture can't be saved
+  over the plot.
+- Where labels in the picture would collide, the more loaded line or heavier fixture keeps its own.
