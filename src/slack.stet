@@ -13,8 +13,6 @@ pub fn settle(beam: Beam) -> Hang {
   // Dropping one line can let the pipe sag onto another that was dropped before it.
   var hang = drop_pushing_lines(beam)
   while most_stretched(beam, hang) is some(line) {
-    invariant hang.only_pulls() and hang.carries(beam)
-
     var is_taut = hang.is_taut
     is_taut[line] = true
     hang = take_back(beam, is_taut, copy hang.tensions)

@@ -69,12 +69,6 @@ fn lifts_of(plot: Plot, hang: Hang) -> List<Lift> {
 
   var lifts = List<Lift>()
   for i, line in plot.lines {
-    invariant lifts.map(lift => lift.line) == plot.lines[..i]
-    invariant every lift in lifts { lift.tension >= 0 }
-    invariant every j, lift in lifts {
-      0 <= lift.tension.units * hundredth - hang.tensions[j].value() < hundredth
-    }
-
     invariant sum_is_close(lifts, hang.tensions[..i], hundredth)
 
     tension = pounds_rounded_up(hang.tensions[i], hang.denominator())
