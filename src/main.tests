@@ -69,6 +69,30 @@ test "a pipe past yield is flagged, though its lines hold" with scenarios {
   })
 }
 
+// A solid 2 inch bar has a section modulus of pi / 4, and on a 10 foot span the moment in
+// inch-pounds is 30 times the weight in the middle plus 15 times its own, which is 106.9 or 36.9
+// lb.
+test "a hundredth of a pound takes a pipe past its own material's yield" with scenarios {
+  (material, pounds, exit_code, verdict) = each(
+    ("steel", "731.94", 0, `30,000 psi at 5'-0"; yield is 30,000 psi`),
+    ("steel", "731.95", 1, `30,001 psi at 5'-0"; PAST YIELD (30,000 psi)`),
+    ("aluminum", "636.04", 0, `25,000 psi at 5'-0"; yield is 25,000 psi`),
+    ("aluminum", "636.05", 1, `25,001 psi at 5'-0"; PAST YIELD (25,000 psi)`),
+  )
+
+  plot = """
+    length: 10'
+    section: 2 x 1 {material}
+    line: 500 lb at 0'
+    line: 500 lb at 10'
+    fixture: {pounds} lb at 5'
+    """
+  scenarios.run(main, autostart: false, files: [("plot", plot)], () => {
+    result = run_command("plot -o out.ppm")
+    expect result.exit_code == exit_code and result.stdout.contains("Peak stress  {verdict}")
+  })
+}
+
 test "a refused plot gets a reason, and no numbers or picture" with scenarios {
   with_plot(`fixture: 20 lb at 20'-0 1/16"`, () => {
     expect run_command("plot -o out.ppm")

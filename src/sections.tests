@@ -1,3 +1,5 @@
+import ./samples { is_close }
+
 fn section(text: Str) -> Section { read(text) else panic("{text} is a section") }
 
 // The figures are from the steel and aluminum makers' tables, which give three digits.
@@ -19,8 +21,33 @@ test "standard pipes have their published weight and second moment" {
   expect (pipe.second_moment() / second_moment - 1).abs() < 0.005
 }
 
+// The moduli are the handbooks', and the yield stresses are those in NOTES.md.
+test "each material has its own stiffness and strength" {
+  (name, modulus_psi, yield_psi) = each(("steel", 29e6, 30_000), ("aluminum", 10e6, 25_000))
+
+  // A solid bar that's 2 inches across has a second moment of a quarter of pi.
+  bar = section("2 x 1 {name}")
+  expect is_close(bar.stiffness(), modulus_psi * pi / 4)
+  expect bar.material.yield_psi == yield_psi
+}
+
 test "stress is the moment over the section modulus, whichever way the pipe bends" {
   expect section("1-1/2 sch40 steel").stress(each(3262.0, -3262.0)).round() == 10_000
+}
+
+test "standard pipes have their published diameter and wall" {
+  (name, tube) = each(
+    ("1 sch40", "1.315 x 0.133"),
+    ("1 sch80", "1.315 x 0.179"),
+    ("1-1/4 sch40", "1.66 x 0.14"),
+    ("1-1/4 sch80", "1.66 x 0.191"),
+    ("1-1/2 sch40", "1.9 x 0.145"),
+    ("1-1/2 sch80", "1.9 x 0.2"),
+    ("2 sch40", "2.375 x 0.154"),
+    ("2 sch80", "2.375 x 0.218"),
+  )
+
+  expect section("{name} steel") == section("{tube} steel")
 }
 
 expect read(`1.9" x 0.145" steel`) == read(`1-1/2" sch40 steel`)
