@@ -70,3 +70,83 @@ test "of two lines too close to label both, the more loaded one is labeled" {
   texts = line_label_texts(plot_of(3840, [0, 16, 3840], []))
   expect texts.has("Line 2") and texts.has("Line 3") and not texts.has("Line 1")
 }
+
+test "where two fixtures' labels would collide, the heavier one keeps its own" {
+  (first, second) = each(((20, 1900), (75, 1920)), ((75, 1900), (20, 1920)))
+  plot = plot_of(3840, [0, 3840], [first, second, (5, 3000)])
+  solution = solutions.solve(plot)
+  labels = Scene.of(plot, solution).fixture_labels()
+  expect labels.map(label => label.text) == ["75 lb", "5 lb"]
+  expect shows(draw(plot, solution), labels[1])
+}
+
+// Whether the finished picture has this label, with nothing else in its area or just around it.
+fn shows(file: [u8], label: Label) -> Bool {
+  Area { top_left, bottom_right } = label.area().grown(4)
+  (x, y) = (top_left.x.to_int_clamped(0, width), top_left.y.to_int_clamped(0, height))
+  columns = bottom_right.x.to_int_clamped(0, width) - x
+  rows = bottom_right.y.to_int_clamped(0, height) - y
+  var alone = Canvas(columns, rows, background)
+  Label { ..label, at: label.at - vec2(F32(x), F32(y)) }.draw(edit alone)
+  expected = alone.ppm().last_items(3 * columns * rows).chunks(3 * columns).map(row => copy row)
+  for row, bytes in expected {
+    start = header.size + 3 * ((y + row) * width + x)
+
+    // Moving the label can round a pixel the other way.
+    for i, byte in bytes {
+      if (Int(file[start + i]) - byte).abs() > 1 { return false }
+    }
+  }
+
+  true
+}
+
+fn warning(text: Str, color: Rgb) -> Label {
+  Label { text, at: vec2(1360, 26), color, height: 20, align: 1 }
+}
+
+test "the heading gives the length and the load, and counts any overloaded lines" {
+  (pounds, load, expected) = each(
+    (945, "999.42", warning("0 lines overloaded", background)),  // That corner is blank.
+    (1_000, "1,054.42", warning("2 lines overloaded", alarm)),
+  )
+
+  file = drawn(plot_in_feet(20, [0, 20], [(pounds, 10)]))
+  title = "20'-0\" batten, {load} lb"
+  expect shows(file, Label { text: title, at: vec2(40, 26), color: ink, height: 20, align: 0 })
+  expect shows(file, expected)
+}
+
+test "an overloaded line is counted and drawn in red, however close its neighbor is" {
+  // The first line, a sixteenth away, is slack.
+  plot = plot_of(3840, [0, 1, 3840], [(600, 100)])
+  expect line_label_texts(plot)[..3] == ["Line 2", "611.75 lb", "123%"]
+
+  file = drawn(plot)
+  expect shows(file, warning("1 line overloaded", alarm))
+  expect pixel(file, 80, 200) == alarm
+}
+
+test "the callout gives the peak stress, and warns if it's past yield" {
+  (pounds, text, color) = each(
+    (135, `Peak, 29,836 psi at 10'-0"`, stress_colors[4]),
+    (136, `Past yield, 30,020 psi at 10'-0"`, alarm),
+  )
+
+  file = drawn(plot_in_feet(20, [0, 20], [(pounds, 10)]))
+  expect shows(file, Label { text, at: vec2(700, 548), color, height: 12 })
+}
+
+test "the lines' labels, the notes, the ruler and the legends all reach the picture" {
+  file = drawn(plot_in_feet(20, [0, 20], [(100, 10)]))
+  for label in [
+    Label { text: "Line 2", at: vec2(1320, 82), color: muted },
+    Label { text: "77.21 lb", at: vec2(1320, 100), color: ink, height: 13 },
+    Label { text: "15'", at: vec2(1010, 598), color: muted },
+    Label { text: "Lowest point 4.29 in below level", at: vec2(700, 672), color: muted },
+    Label { text: "23,399 psi", at: vec2(420, 682), color: muted, align: 1 },
+    Label { text: "100%", at: vec2(1320, 682), color: muted, align: 1 },
+  ] {
+    expect shows(file, label)
+  }
+}
