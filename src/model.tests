@@ -1,10 +1,9 @@
 // A slow, plain model of a hanging pipe, in feet and pounds. It shares no code with the program.
 // It tries every set of lines, and keeps the one that holds the pipe with no line pushing and none
-// stretched. Positions are whole feet, so that floats are accurate enough.
+// stretched. It works in floats, so it's only for a few lines on a pipe of an ordinary length.
 
-const pounds_per_foot = 2.721
-
-pub data Rig { length: Int, lines: List<Int>, fixtures: List<(Int, Int)> }
+// Each fixture is (pounds, position).
+pub data Rig { length: F64, pounds_per_foot: F64, lines: List<F64>, fixtures: List<(F64, F64)> }
 
 // `unknowns` has each line's tension, and then the height and slope of the pipe's left end.
 pub data Answer { rig: Rig, unknowns: List<F64> }
@@ -14,7 +13,7 @@ pub fn Answer.tension(self, line: Int) -> F64 { @unknowns[line] }
 // In foot-pounds.
 pub fn Answer.moment(self, x: F64) -> F64 {
   var moment = -weight_integral(@rig, x, 1)
-  for line, at in @rig.lines { moment += @tension(line) * ramp(x - F64(at), 1) }
+  for line, at in @rig.lines { moment += @tension(line) * ramp(x - at, 1) }
   moment
 }
 
@@ -32,7 +31,7 @@ pub fn solve(rig: Rig) -> Answer? {
     if is_taut.count(it => it) < 2 { continue }
     answer = hang(rig, is_taut)
     none_pushes = answer.unknowns[..rig.lines.size].all(tension => tension > -1e-7)
-    none_stretched = rig.lines.all(at => answer.height(F64(at)) > -1e-5)
+    none_stretched = rig.lines.all(at => answer.height(at) > -1e-5)
     if none_pushes and none_stretched { return answer }
   }
 
@@ -40,12 +39,12 @@ pub fn solve(rig: Rig) -> Answer? {
 }
 
 fn hang(rig: Rig, is_taut: [Bool]) -> Answer {
-  end = F64(rig.length)
+  end = rig.length
   var rows = List<List<F64>>()
   for line, at in rig.lines {
     rows.push(
       if is_taut[line] {
-        height_factors(rig, F64(at)) + [weight_integral(rig, F64(at), 3)]
+        height_factors(rig, at) + [weight_integral(rig, at, 3)]
       } else {
         List.filled_by(rig.lines.size + 3, column => if column == line { 1.0 } else { 0.0 })
       }
@@ -54,21 +53,19 @@ fn hang(rig: Rig, is_taut: [Bool]) -> Answer {
 
   // The forces balance, and so do their moments.
   for power in 0..=1 {
-    factors = rig.lines.map(at => ramp(end - F64(at), power))
+    factors = rig.lines.map(at => ramp(end - at, power))
     rows.push(factors + [0.0, 0.0, weight_integral(rig, end, power)])
   }
 
   Answer { rig, unknowns: eliminate(rows) }
 }
 
-fn height_factors(rig: Rig, x: F64) -> List<F64> {
-  rig.lines.map(at => ramp(x - F64(at), 3)) + [1.0, x]
-}
+fn height_factors(rig: Rig, x: F64) -> List<F64> { rig.lines.map(at => ramp(x - at, 3)) + [1.0, x] }
 
 // The weight to the left of `x`, integrated `power` times.
 fn weight_integral(rig: Rig, x: F64, power: Int) -> F64 {
-  var total = pounds_per_foot * ramp(x, power + 1)
-  for (pounds, at) in rig.fixtures { total += F64(pounds) * ramp(x - F64(at), power) }
+  var total = rig.pounds_per_foot * ramp(x, power + 1)
+  for (pounds, at) in rig.fixtures { total += pounds * ramp(x - at, power) }
   total
 }
 

@@ -1,5 +1,5 @@
 import random
-import ./model { Rig }
+import ./model
 import ./samples { is_close, pipe_weight, plot_in_feet, plot_of }
 
 test "lines that all pull are all kept" {
@@ -31,6 +31,9 @@ test "so does one that's balanced under its outermost line, but not one a sixtee
   expect settle(Beam.of(plot_of(2000, [999, 1001], []))).is_taut == [true, true]
 }
 
+// A 1-1/2 sch40 steel pipe, in whole feet and pounds.
+data Rig { length: Int, lines: List<Int>, fixtures: List<(Int, Int)> }
+
 // Up to seven lines anywhere on the pipe, under fixtures heavy enough to lift it off some of them.
 fn random_rig(seed: Int) -> Rig {
   var rng = random.new(seed)
@@ -44,7 +47,13 @@ fn random_rig(seed: Int) -> Rig {
 
 fn expect_same_as_model(rig: Rig) {
   beam = Beam.of(plot_in_feet(rig.length, rig.lines, rig.fixtures))
-  expected = model.solve(rig)
+  expected = model.solve(model.Rig {
+    length: F64(rig.length),
+    pounds_per_foot: 12 * pipe_weight,
+    lines: rig.lines.map(at => F64(at)),
+    fixtures: rig.fixtures.map(((pounds, at)) => (F64(pounds), F64(at))),
+  })
+
   hang = settle(beam) catch _ {
     // The model lets a pipe balance under its outermost line alone.
     if expected is some(balanced) {
