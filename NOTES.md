@@ -26,6 +26,8 @@
 - A pipe can be up to 1,000 feet long and 100 inches across. A weight or rating is from 0.01 to
   100,000 lb, with no commas. These limits keep the exact arithmetic from overflowing.
 - A mark needs its `'` or `"`, and has no decimals. `4'-14"` and `4'-61/2"` are refused as slips.
+- A plot's lines end in LF or CR LF. Any other line break inside one is refused, even in a comment,
+  where it could hide a fixture.
 - Yield is taken as 30,000 psi for steel and 25,000 psi for aluminum, the weaker of the usual grades.
 - The pipe's weight per foot, percentages and stresses are rounded up, as tensions are.
 - A refused plot saves no picture, and leaves any earlier one as it was. The picture can't be saved

@@ -81,6 +81,10 @@ pub fn read(text: Str) -> Plot {
   var lines = List<Item>(), fixtures = List<Item>()
   for index, written in text.trim_prefix("\u{feff}").lines() {
     line_number = index + 1
+    if has_stray_break(written) {
+      fail Refusal { line_number, reason: "there's a stray line break inside this line" }
+    }
+
     if written.is_blank() or written.trim().starts_with("#") { continue }
     {
       match read_statement(written, line_number) {
@@ -102,6 +106,11 @@ pub fn read(text: Str) -> Plot {
     lines,
     fixtures,
   )
+}
+
+// Many editors start a new line at these, so what looks like a fixture could be part of a comment.
+fn has_stray_break(line: Str) -> Bool {
+  line.trim().chars.any(c => c is '\r' | '\u{b}' | '\u{c}' | '\u{85}' | '\u{2028}' | '\u{2029}')
 }
 
 fn read_statement(text: Str, line_number: Int) -> Statement {

@@ -61,6 +61,14 @@ test "a second statement on a line isn't read in place of the first" {
   expect refusal("{two_lines}fixture A: 20 lb at 5' {joined}").starts_with("5: 5' ")
 }
 
+test "a fixture can't be lost in a comment, behind a line break of another kind" {
+  line_break = each("\r", "\u{b}", "\u{c}", "\u{85}", "\u{2028}", "\u{2029}")
+  expect refusal("{two_lines}# Added{line_break}fixture: 900 lb at 3'")
+    == "5: there's a stray line break inside this line"
+}
+
+expect refusal(two_lines.replace("\n", "\r\r\n") + "\u{c}\n") == "accepted"
+
 expect refusal("") == "0: the pipe's length is missing"
 expect refusal("length: 20'") == "0: the pipe's section is missing"
 expect refusal("{heading}line: 500 lb at 10'") == "0: a pipe needs at least two lift lines"
