@@ -16,8 +16,12 @@ import ./plots { Plot }
 import ./splines { Knot, Spline }
 
 pub type Beam { pub readonly loading: Loading, pub readonly lines: List<Knot> }
+  claim @lines.size == @loading.plot.lines.size
+  claim every i, line in @lines { line.x == @loading.plot.lines[i].at }
 
 pub fn Beam.of(plot: Plot) -> Beam {
+  claim result.loading.plot == plot
+
   weight = Loading.of(plot)
   lines = plot.lines.map(line => Knot { x: line.at, y: weight.droop(line.at) })
   Beam { loading: weight, lines }

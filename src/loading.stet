@@ -3,19 +3,35 @@
 // Distances are in sixteenths. Forces are in a unit so small that a sixteenth of pipe weighs a
 // multiple of 24 of them, and a fixture a multiple of 6, so no division here has a remainder.
 import ./marks
-import ./plots { Plot }
+import ./plots { Item, Plot }
+import ./statics
 
 pub const per_pound = 24 * marks.per_foot * 1_000
 pub const per_hundredth = per_pound / 100
 
 data PointLoad { at: Int, force: Int }
 
-pub type Loading { pub readonly length: Int, per_sixteenth: Int, points: List<PointLoad> }
+pub type Loading {
+  pub readonly plot: ProofOnly<Plot>,
+  pub readonly length: Int,
+  per_sixteenth: Int,
+  points: List<PointLoad>,
+}
+  claim @length == @plot.length and @per_sixteenth == 24 * @plot.section.pounds_per_foot().units
+  claim are_loads_of(@points, @plot.fixtures)
+
+spec fn are_loads_of(points: [PointLoad], fixtures: [Item]) -> Bool {
+  points.size == fixtures.size and every i, point in points {
+    point.at == fixtures[i].at and point.force == 24 * 1_920 * fixtures[i].pounds.units
+  }
+}
 
 pub fn Loading.of(plot: Plot) -> Loading {
+  claim result.plot == plot
   claim result.total() == 24 * plot.load()
 
   Loading {
+    plot: proof_only(plot),
     length: plot.length,
     per_sixteenth: 24 * plot.section.pounds_per_foot().units,
     points: plot.fixtures.map(it => PointLoad {
@@ -26,12 +42,26 @@ pub fn Loading.of(plot: Plot) -> Loading {
 }
 
 pub fn Loading.total(self) -> i128 {
+  claim result == 24 * @plot.load()
+
   i128(@per_sixteenth) * @length + @points.sum(point => i128(point.force))
 }
 
 // The moment about `x` of all the weight, which is positive if its center is to the left of `x`.
 pub fn Loading.moment_about(self, x: Int) -> i128 {
+  claim result == 24 * @plot.load() * x - 12 * statics.twice_load_moment(@plot)
+
+  proof moments_add_up(@points, @plot.fixtures, @length)
   @moment_left_of(@length) - @total() * (@length - x)
+}
+
+proof fn moments_add_up(points: [PointLoad], fixtures: [Item], end: Int) {
+  require are_loads_of(points, fixtures), every it in fixtures { it.at <= end }
+  claim points.sum(point => point.force * max(end - point.at, 0))
+    == 46_080
+      * (end * fixtures.sum(it => it.pounds.units) - fixtures.sum(it => it.pounds.units * it.at))
+
+  if points.size > 0 { moments_add_up(points[1..], fixtures[1..], end) }
 }
 
 // The moment about `x` of just the weight to its left.

@@ -1,11 +1,14 @@
 // Finds which lines are taut, given that a line can pull and can't push.
 import big { Integer }
 import ./beam { Beam, Hang }
+import ./statics { tips_left, tips_right }
 
 // The weight's center isn't between the outermost lines, so the pipe would drop on this side.
 pub type Tips = left | right
 
 pub fn settle(beam: Beam) -> Hang {
+  claim (fails Tips.left) == tips_left(beam.loading.plot)
+  claim (fails Tips.right) == tips_right(beam.loading.plot)
   claim if succeeds { result.only_pulls() and result.carries(beam) }
 
   if tips(beam, List.filled(beam.lines.size, true)) is some(side) { fail side }

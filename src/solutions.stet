@@ -4,7 +4,8 @@ import ./beam { Beam, Hang }
 import ./loading
 import ./plots { Item, Plot, Pounds }
 import ./sections { Section }
-import ./slack
+import ./slack { Tips }
+import ./statics { tips_left, tips_right }
 
 // How many steps the pipe's shape is sampled in, which is more than the picture has pixels.
 const shape_steps = 2_000
@@ -41,6 +42,10 @@ pub type Solution {
 pub fn Solution.tolerance(self) -> Pounds { Pounds.units(@lifts.size) }
 
 pub fn solve(plot: Plot) -> Solution {
+  // A plot is refused just when its pipe would tip, and the refusal names the side that drops.
+  claim fails == (tips_left(plot) or tips_right(plot))
+  claim (fails Tips.left) == tips_left(plot) and (fails Tips.right) == tips_right(plot)
+
   claim if succeeds { 0 <= 1_920 * result.total_load.units - plot.load() < 1_920 }
   claim if succeeds { result.lifts.map(lift => lift.line) == plot.lines }
 
@@ -48,9 +53,17 @@ pub fn solve(plot: Plot) -> Solution {
   hang = slack.settle(beam)
   lifts = lifts_of(plot, hang)
   most_bent = hang.most_bent()
+  total_load = pounds_rounded_up(Integer.from_i128(beam.loading.total()), Integer.from_int(1))
+  proof rounded_sum_is_close(
+    lifts,
+    hang.tensions,
+    hang.denominator().value(),
+    24 * plot.load(),
+    total_load.units,
+  )
   Solution {
     lifts,
-    total_load: pounds_rounded_up(Integer.from_i128(beam.loading.total()), Integer.from_int(1)),
+    total_load,
     shape: sample_positions(plot, most_bent).map(at => point_at(hang, plot.section, at)),
     most_stressed: point_at(hang, plot.section, most_bent),
   }
@@ -82,6 +95,23 @@ fn lifts_of(plot: Plot, hang: Hang) -> List<Lift> {
 spec fn sum_is_close(lifts: [Lift], exact: [Integer], hundredth: Int) -> Bool {
   excess = lifts.sum(lift => lift.tension.units) * hundredth - exact.sum(it => it.value())
   0 <= excess <= lifts.size * hundredth
+}
+
+proof fn rounded_sum_is_close(
+  lifts: [Lift],
+  exact: [Integer],
+  denominator: Int,
+  load: Int,
+  rounded: Int,
+) {
+  require denominator > 0, sum_is_close(lifts, exact, denominator * loading.per_hundredth)
+  require exact.sum(it => it.value()) == load * denominator
+  require 0 <= rounded * loading.per_hundredth - load < loading.per_hundredth
+  claim 0 <= lifts.sum(lift => lift.tension.units) - rounded <= lifts.size
+
+  prove 0
+    <= lifts.sum(lift => lift.tension.units) * loading.per_hundredth - load
+    <= lifts.size * loading.per_hundredth
 }
 
 fn pounds_rounded_up(numerator: Integer, denominator: Integer) -> Pounds {
