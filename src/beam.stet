@@ -9,15 +9,22 @@
 // the spline passes through the droop, and each tension is the step in its third derivative. This
 // is the three-moment equation in another form. It's solved exactly, so whether a line pushes or
 // pulls never depends on rounding.
+part proofs/beam
+
 import big { Integer }
 import ./loading { Loading }
 import ./marks
 import ./plots { Plot }
 import ./splines { Knot, Spline }
+import ./statics { Pose, Pull, lift, moment, total }
 
 pub type Beam { pub readonly loading: Loading, pub readonly lines: List<Knot> }
   claim @lines.size == @loading.plot.lines.size
   claim every i, line in @lines { line.x == @loading.plot.lines[i].at }
+  claim every line in @lines { line.y == statics.droop(@loading.plot, line.x) }
+  claim every j in 0..@lines.size {
+    every i in 0..j { @lines[i].x < @lines[j].x }
+  }
 
 pub fn Beam.of(plot: Plot) -> Beam {
   claim result.loading.plot == plot
@@ -34,6 +41,7 @@ pub type Hang {
   pub readonly is_taut: List<Bool>,
   pub readonly tensions: List<Integer>,
   spline: Spline,
+  pub readonly pose: ProofOnly<Pose>,
 }
 
 // Each line has a tension, and they add up to exactly the whole load.
@@ -42,15 +50,28 @@ pub spec fn Hang.carries(self, beam: Beam) -> Bool {
     and @tensions.sum(it => it.value()) == beam.loading.total() * @denominator().value()
 }
 
+// The tensions are those of a pose that's in balance, and level at each taut line.
+pub spec fn Hang.is_pose_on(self, beam: Beam) -> Bool {
+  plot = beam.loading.plot
+  @pose.balances(plot)
+    and @pose.denominator == 24 * @denominator().value()
+    and @is_taut.size == @tensions.size == @pose.pulls.size
+    and every i, pull in @pose.pulls {
+      pull.tension == @tensions[i].value()
+        and if @is_taut[i] { @pose.height(plot, pull.at) == 0 } else { pull.tension == 0 }
+    }
+}
+
 pub spec fn Hang.only_pulls(self) -> Bool {
   every tension in @tensions { tension.value() >= 0 }
 }
 
 pub fn Beam.hang_from(self, is_taut: [Bool]) -> Hang {
   require is_taut.size == @lines.size
-  claim result.carries(self)
+  claim result.carries(self) and result.is_taut == is_taut
+  claim result.is_pose_on(self)
 
-  taut = List.filled_by(@lines.size, line => line).filter(line => is_taut[line])
+  taut = taut_lines(is_taut)
   last = taut.last() else panic("at least two lines are taut")
 
   // The moments about the last line balance, or the pipe would turn.
@@ -59,9 +80,19 @@ pub fn Beam.hang_from(self, is_taut: [Bool]) -> Hang {
   // The third derivative in a span is what all the lines to its left carry.
   whole_load = Integer.from_i128(@loading.total()).mul(spline.denominator)
   var tensions = List<Integer>(), carried = Integer.from_int(0), span = 0
+  spec var pulls: [Pull] = [], steps: [Pull] = []
   for line in 0..@lines.size {
     invariant tensions.size == line and tensions.sum(it => it.value()) == carried.value()
     invariant if line > last { carried.value() == whole_load.value() }
+    invariant pulls.size == line and total(pulls) == carried.value()
+    invariant every i, pull in pulls {
+      pull.at == @lines[i].x and pull.tension == tensions[i].value()
+    }
+
+    invariant every i, pull in pulls { is_taut[i] or pull.tension == 0 }
+    invariant steps.size <= taut.size and span == min(steps.size, taut.size - 1)
+    invariant every k, index in taut { (k < steps.size) == (index < line) }
+    invariant are_steps(spline, steps) and act_alike(pulls, steps)
 
     with_this_line = if line >= last {
       whole_load
@@ -72,11 +103,40 @@ pub fn Beam.hang_from(self, is_taut: [Bool]) -> Hang {
       carried
     }
 
+    spec pull = Pull { at: @lines[line].x, tension: with_this_line.value() - carried.value() }
+    prove is_taut[line] == (steps.size < taut.size and taut[steps.size] == line)
+    proof one_more_pull(pulls, steps, pull)
+    proof if is_taut[line] { one_more_step(spline, steps, pull) }
+    spec pulls = pulls + [pull]
+    spec steps = if is_taut[line] { steps + [pull] } else { steps }
     tensions.push(with_this_line.sub(carried))
     carried = with_this_line
   }
 
-  Hang { beam: self, is_taut, tensions, spline }
+  spec plot = @loading.plot
+  spec pose = pose_of(spline, steps, pulls)
+  prove steps.size == taut.size
+  prove is_solved(spline, steps)
+  proof moments_balance(spline, steps, plot.load(), statics.twice_load_moment(plot))
+  prove pose.balances(plot)
+  prove every k, index in taut { pose.height(plot, @lines[index].x) == 0 } by {
+    level_at_knot(plot, spline, steps, pulls, k)
+  }
+
+  Hang { beam: self, is_taut, tensions, spline, pose: proof_only(pose) }
+}
+
+fn taut_lines(is_taut: [Bool]) -> List<Int> {
+  claim every line in result { 0 <= line < is_taut.size and is_taut[line] }
+  claim every line in 0..is_taut.size {
+    if is_taut[line] { result.has(line) }
+  }
+
+  claim every j in 0..result.size {
+    every i in 0..j { result[i] < result[j] }
+  }
+
+  List.filled_by(is_taut.size, line => line).filter(line => is_taut[line])
 }
 
 pub fn Hang.denominator(self) -> read Integer { @spline.denominator }

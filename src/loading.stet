@@ -71,6 +71,17 @@ pub fn Loading.moment_left_of(self, x: Int) -> i128 {
 
 // That moment, integrated twice from the pipe's left end.
 pub fn Loading.droop(self, x: Int) -> i128 {
+  claim result == statics.droop(@plot, x)
+
+  proof droops_add_up(@points, @plot.fixtures, x)
   i128(@per_sixteenth / 24) * x * x * x * x
     + @points.sum(point => i128(point.force / 6) * max(x - point.at, 0).pow(3))
+}
+
+proof fn droops_add_up(points: [PointLoad], fixtures: [Item], x: Int) {
+  require are_loads_of(points, fixtures)
+  claim points.sum(point => point.force / 6 * max(x - point.at, 0).power(3))
+    == 4 * 1_920 * fixtures.sum(it => it.pounds.units * statics.cube_past(it.at, x))
+
+  if points.size > 0 { droops_add_up(points[1..], fixtures[1..], x) }
 }

@@ -33,6 +33,7 @@ pub fn through(take knots: List<Knot>, at_last: i128) -> Spline {
   claim result.numerators[0].value() == 0
   claim result.numerators[knots.size - 1].value() == at_last * result.denominator.value()
   claim every i in 1..knots.size - 1 { result.has_no_kink(i) }
+  claim result.denominator.value() * result.rise(0) % result.gap(0) == 0
 
   // Everything is multiplied by `scale`, which makes the slopes whole.
   gaps = List.filled_by(knots.size - 1, i => knots[i + 1].x - knots[i].x)
@@ -84,6 +85,8 @@ pub fn through(take knots: List<Knot>, at_last: i128) -> Spline {
     unscale(spline, gaps, slopes, unit.value(), scale.value(), i)
   }
 
+  prove spline.denominator.value() * spline.rise(0)
+    == unit.value() * slopes[0].value() * spline.gap(0)
   spline
 }
 
@@ -92,6 +95,8 @@ fn kink(slopes: [Integer], knot: Int) -> Integer { slopes[knot].sub(slopes[knot 
 
 // The numerator of the third derivative, which is constant from knot `span` to the next.
 pub fn Spline.third_derivative(self, span: Int) -> Integer {
+  claim result.value() * @gap(span) == @numerators[span + 1].value() - @numerators[span].value()
+
   divide_exactly(@numerators[span + 1].sub(@numerators[span]), @knots[span + 1].x - @knots[span].x)
 }
 

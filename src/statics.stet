@@ -19,3 +19,42 @@ pub spec fn tips_left(plot: Plot) -> Bool {
 pub spec fn tips_right(plot: Plot) -> Bool {
   twice_load_moment(plot) >= 2 * plot.load() * plot.lines[plot.lines.size - 1].at
 }
+
+// Where a line meets the pipe, and how hard it pulls.
+pub spec data Pull { at: Int, tension: Int }
+
+// One way that the pipe might hang. Each tension is a fraction, over the shared denominator. The
+// offset and the tilt are the two constants of integration in `height`.
+pub spec data Pose { pulls: [Pull], denominator: Int, offset: Int, tilt: Int }
+
+pub spec fn total(pulls: [Pull]) -> Int { pulls.sum(pull => pull.tension) }
+pub spec fn moment(pulls: [Pull]) -> Int { pulls.sum(pull => pull.tension * pull.at) }
+
+// Each line has a tension, and the tensions balance both the load and its moment.
+pub spec fn Pose.balances(self, plot: Plot) -> Bool {
+  @denominator > 0
+    and @pulls.size == plot.lines.size
+    and (every i, pull in @pulls { pull.at == plot.lines[i].at })
+    and total(@pulls) == @denominator * plot.load()
+    and 2 * moment(@pulls) == @denominator * twice_load_moment(plot)
+}
+
+// The pipe's height above the lines' ends, times 24, the denominator and its stiffness EI. This is
+// Macaulay's method: EI times the curvature is the moment of all the forces to the left of `x`.
+pub spec fn Pose.height(self, plot: Plot, x: Int) -> Int {
+  4 * lift(@pulls, x) - @denominator * droop(plot, x) + @offset + @tilt * x
+}
+
+pub spec fn lift(pulls: [Pull], x: Int) -> Int {
+  pulls.sum(pull => pull.tension * cube_past(pull.at, x))
+}
+
+pub spec fn droop(plot: Plot, x: Int) -> Int {
+  plot.section.pounds_per_foot().units * x * x * x * x
+    + 4 * 1_920 * plot.fixtures.sum(it => it.pounds.units * cube_past(it.at, x))
+}
+
+// A force only bends the part of the pipe that's past it.
+pub spec fn cube_past(at: Int, x: Int) -> Int {
+  if x > at { (x - at) * (x - at) * (x - at) } else { 0 }
+}
