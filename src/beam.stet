@@ -37,12 +37,14 @@ pub fn Beam.of(plot: Plot) -> Beam {
 // How the beam hangs from some of its lines. Each tension is a numerator over `denominator()`, in
 // the loading's unit. It's negative if the line has to push, and 0 if the line isn't taut.
 pub type Hang {
-  beam: read Beam,
+  pub readonly beam: read Beam,
   pub readonly is_taut: List<Bool>,
   pub readonly tensions: List<Integer>,
   spline: Spline,
   pub readonly pose: ProofOnly<Pose>,
+  steps: ProofOnly<List<Pull>>,
 }
+  claim @is_pose_on(@beam) and is_shape_of(@pose, @spline, @steps)
 
 // Each line has a tension, and they add up to exactly the whole load.
 pub spec fn Hang.carries(self, beam: Beam) -> Bool {
@@ -69,7 +71,7 @@ pub spec fn Hang.only_pulls(self) -> Bool {
 pub fn Beam.hang_from(self, is_taut: [Bool]) -> Hang {
   require is_taut.size == @lines.size
   claim result.carries(self) and result.is_taut == is_taut
-  claim result.is_pose_on(self)
+  claim result.beam == self
 
   taut = taut_lines(is_taut)
   last = taut.last() else panic("at least two lines are taut")
@@ -93,6 +95,7 @@ pub fn Beam.hang_from(self, is_taut: [Bool]) -> Hang {
     invariant steps.size <= taut.size and span == min(steps.size, taut.size - 1)
     invariant every k, index in taut { (k < steps.size) == (index < line) }
     invariant are_steps(spline, steps) and act_alike(pulls, steps)
+    invariant every step in steps { pulls.has(step) }
 
     with_this_line = if line >= last {
       whole_load
@@ -123,7 +126,7 @@ pub fn Beam.hang_from(self, is_taut: [Bool]) -> Hang {
     level_at_knot(plot, spline, steps, pulls, k)
   }
 
-  Hang { beam: self, is_taut, tensions, spline, pose: proof_only(pose) }
+  Hang { beam: self, is_taut, tensions, spline, pose: proof_only(pose), steps: proof_only(steps) }
 }
 
 fn taut_lines(is_taut: [Bool]) -> List<Int> {
@@ -158,7 +161,11 @@ pub fn Hang.height(self, x: Int) -> F64 {
   ratio(@exact_height(x), unit)
 }
 
-pub fn Hang.is_below_level(self, x: Int) -> Bool { @exact_height(x).sign() < 0 }
+pub fn Hang.is_below_level(self, x: Int) -> Bool {
+  claim result == (@pose.height(@beam.loading.plot, x) < 0)
+
+  @exact_height(x).sign() < 0
+}
 
 // The sixteenth at which the bending moment is largest, whichever way it bends the pipe.
 pub fn Hang.most_bent(self) -> Int {
@@ -191,6 +198,15 @@ data Place {
 }
 
 fn Hang.place(self, x: Int) -> Place {
+  claim 0 <= result.span < @spline.knots.size - 1
+    and result.gap == @spline.gap(result.span)
+    and result.gap > 0
+  claim result.from_left == x - @spline.knots[result.span].x
+  claim result.to_right == result.gap - result.from_left
+  claim if result.from_left < 0 { result.span == 0 }
+  claim if result.to_right < 0 { result.span == @spline.knots.size - 2 }
+  claim result.overhang == max(max(-result.from_left, -result.to_right), 0)
+
   knots = @spline.knots
   span = knots[1..knots.size - 1].partition_point(knot => knot.x <= x)
   (from_left, to_right) = (x - knots[span].x, knots[span + 1].x - x)
@@ -200,6 +216,9 @@ fn Hang.place(self, x: Int) -> Place {
 
 // An overhang continues the nearest span's cubic, apart from the step that its line makes.
 fn Hang.outer_tension(self, place: Place) -> read Integer {
+  claim result.value()
+    == @steps[if place.from_left < 0 { place.span } else { place.span + 1 }].tension
+
   knot = @spline.knots[if place.from_left < 0 { place.span } else { place.span + 1 }]
   @tensions[@beam.lines.partition_point(line => line.x < knot.x)]
 }
@@ -215,17 +234,30 @@ fn Hang.exact_moment(self, x: Int) -> Integer {
 
 // The height's numerator, over the denominator times six times the span's gap.
 fn Hang.exact_height(self, x: Int) -> Integer {
+  claim (result.value() < 0) == (@pose.height(@beam.loading.plot, x) < 0)
+
   place = @place(x)
   Place { span, gap, from_left, to_right, overhang } = place
   chord = @spline.knots[span].y * to_right + @spline.knots[span + 1].y * from_left
   bulge = @spline.numerators[span].mul_int(gap + to_right)
     .add(@spline.numerators[span + 1].mul_int(gap + from_left))
     .mul_int(from_left * to_right)
-  Integer.from_i128(chord - @beam.loading.droop(x) * gap)
+  outer = @outer_tension(place)
+  numerator = Integer.from_i128(chord - @beam.loading.droop(x) * gap)
     .mul_int(6)
     .mul(@denominator())
     .sub(bulge)
-    .add(@outer_tension(place).mul_int(overhang.pow(3)).mul_int(gap))
+    .add(outer.mul_int(overhang.pow(3)).mul_int(gap))
+
+  spec plot = @beam.loading.plot
+  spec sag = 6 * @denominator().value() * statics.droop(plot, x)
+  prove 6 * @denominator().value() * chord - bulge.value() == piece(@spline, span, x)
+  prove numerator.value()
+    == piece(@spline, span, x) + outer.value() * cube(overhang) * gap - gap * sag
+  proof piece_anywhere(@spline, @steps, span, x, outer.value(), overhang)
+  proof height_of_pose(plot, @spline, @steps, @pose.pulls, x)
+  proof same_sign(numerator.value(), gap, @pose.height(plot, x))
+  numerator
 }
 
 fn ratio(numerator: Integer, denominator: Integer) -> F64 {

@@ -9,7 +9,11 @@ pub type Tips = left | right
 pub fn settle(beam: Beam) -> Hang {
   claim (fails Tips.left) == tips_left(beam.loading.plot)
   claim (fails Tips.right) == tips_right(beam.loading.plot)
-  claim if succeeds { result.only_pulls() and result.carries(beam) }
+  claim if succeeds {
+    result.only_pulls() and result.carries(beam) and result.beam == beam
+  }
+
+  claim if succeeds { result.pose.is_at_rest(beam.loading.plot) }
 
   if tips(beam, List.filled(beam.lines.size, true)) is some(side) { fail side }
 
@@ -36,7 +40,7 @@ fn tips(beam: Beam, is_taut: [Bool]) -> Tips? {
 
 // Starts with every line taut, and drops the one that pushes hardest until none pushes.
 fn drop_pushing_lines(beam: Beam) -> Hang {
-  claim result.only_pulls() and result.carries(beam)
+  claim result.only_pulls() and result.carries(beam) and result.beam == beam
 
   var is_taut = List.filled(beam.lines.size, true)
   loop {
@@ -72,6 +76,13 @@ fn can_spare(beam: Beam, is_taut: [Bool], line: Int) -> Bool {
 
 // The dropped line that the pipe hangs furthest below, if it hangs below any.
 fn most_stretched(beam: Beam, hang: Hang) -> Int? {
+  proved require hang.beam == beam
+  claim if result is none {
+    every line, pull in hang.pose.pulls {
+      hang.is_taut[line] or hang.pose.height(beam.loading.plot, pull.at) >= 0
+    }
+  }
+
   List
     .filled_by(beam.lines.size, line => line)
     .filter(line => not hang.is_taut[line] and hang.is_below_level(beam.lines[line].x))
@@ -83,7 +94,7 @@ fn most_stretched(beam: Beam, hang: Hang) -> Int? {
 // the one to drop. This is Lawson and Hanson's rule. It lowers the pipe's bending energy, so the
 // search can't go around in circles, as it might by dropping the one that pushes hardest.
 fn take_back(beam: Beam, take is_taut: List<Bool>, take start: List<Integer>) -> Hang {
-  claim result.only_pulls() and result.carries(beam)
+  claim result.only_pulls() and result.carries(beam) and result.beam == beam
 
   loop {
     hang = beam.hang_from(is_taut)

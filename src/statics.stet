@@ -45,6 +45,15 @@ pub spec fn Pose.height(self, plot: Plot, x: Int) -> Int {
   4 * lift(@pulls, x) - @denominator * droop(plot, x) + @offset + @tilt * x
 }
 
+// A line can only pull. One that pulls holds the pipe level with its end, and the pipe hangs at or
+// above the end of one that doesn't.
+pub spec fn Pose.is_at_rest(self, plot: Plot) -> Bool {
+  @balances(plot) and every pull in @pulls {
+    height = @height(plot, pull.at)
+    pull.tension > 0 and height == 0 or pull.tension == 0 and height >= 0
+  }
+}
+
 pub spec fn lift(pulls: [Pull], x: Int) -> Int {
   pulls.sum(pull => pull.tension * cube_past(pull.at, x))
 }

@@ -231,3 +231,43 @@ proof fn level_at_knot(plot: Plot, spline: Spline, steps: [Pull], pulls: [Pull],
   meets_knot(spline, steps, k)
   height_of_pose(plot, spline, steps, pulls, spline.knots[k].x)
 }
+
+// What `Hang.exact_height` relies on: the pose comes from the spline, and each knot is a line whose
+// tension is the step there.
+spec fn is_shape_of(pose: Pose, spline: Spline, steps: [Pull]) -> Bool {
+  is_solved(spline, steps)
+    and act_alike(pose.pulls, steps)
+    and pose == pose_of(spline, steps, pose.pulls)
+    and every step in steps { pose.pulls.has(step) }
+}
+
+// Past either end of its span, a piece is off by just the step that it has passed.
+proof fn piece_anywhere(spline: Spline, steps: [Pull], k: Int, x: Int, outer: Int, overhang: Int) {
+  require is_solved(spline, steps), 0 <= k < steps.size - 1
+  require if x < steps[k].at {
+    k == 0 and outer == steps[k].tension and overhang == steps[k].at - x
+  } else if x > steps[k + 1].at {
+    k == steps.size - 2 and outer == steps[k + 1].tension and overhang == x - steps[k + 1].at
+  } else {
+    overhang == 0
+  }
+
+  claim piece(spline, k, x) + outer * cube(overhang) * spline.gap(k)
+    == spline.gap(k) * (ramp(spline, steps, x) + lift(steps, x))
+
+  if x < steps[k].at {
+    first_piece(spline, steps, x)
+    later_pulls_dont_lift(steps, 0, x)
+  } else if x > steps[k + 1].at {
+    piece_is_lift(spline, steps, k, x)
+    prove steps == steps[..k + 1] + [steps[k + 1]]
+    prove lift(steps, x) == lift(steps[..k + 1], x) + outer * cube(overhang)
+  } else {
+    piece_in_span(spline, steps, k, x)
+  }
+}
+
+proof fn same_sign(numerator: Int, gap: Int, height: Int) {
+  require gap > 0, 4 * numerator == gap * height
+  claim (numerator < 0) == (height < 0)
+}
