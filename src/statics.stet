@@ -2,6 +2,8 @@
 // about how the program finds that answer.
 //
 // Distances are in sixteenths from the pipe's left end, and forces are in the unit of `Plot.load`.
+part proofs/statics
+
 import ./plots { Plot }
 
 // Twice the load's moment about the left end. The pipe's own weight acts at its middle.
@@ -66,4 +68,14 @@ pub spec fn droop(plot: Plot, x: Int) -> Int {
 // A force only bends the part of the pipe that's past it.
 pub spec fn cube_past(at: Int, x: Int) -> Int {
   if x > at { (x - at) * (x - at) * (x - at) } else { 0 }
+}
+
+// These conditions leave no choice: any two poses at rest have the same tensions.
+pub proof fn tensions_are_unique(plot: Plot, a: Pose, b: Pose) {
+  require a.is_at_rest(plot), b.is_at_rest(plot)
+  claim every i in 0..plot.lines.size {
+    b.denominator * a.pulls[i].tension == a.denominator * b.pulls[i].tension
+  }
+
+  difference_is_zero(plot, a, b)
 }

@@ -143,17 +143,12 @@ proof fn piece_is_lift(spline: Spline, steps: [Pull], k: Int, x: Int) {
   }
 }
 
-proof fn later_pulls_dont_lift(pulls: [Pull], count: Int, x: Int) {
-  require 0 <= count <= pulls.size, every i in count..pulls.size { x <= pulls[i].at }
-  claim lift(pulls, x) == lift(pulls[..count], x)
-}
-
 proof fn piece_in_span(spline: Spline, steps: [Pull], k: Int, x: Int) {
   require is_solved(spline, steps), 0 <= k < steps.size - 1, steps[k].at <= x <= steps[k + 1].at
   claim piece(spline, k, x) == spline.gap(k) * (ramp(spline, steps, x) + lift(steps, x))
 
   piece_is_lift(spline, steps, k, x)
-  later_pulls_dont_lift(steps, k + 1, x)
+  statics.later_pulls_dont_lift(steps, k + 1, x)
 }
 
 proof fn meets_knot(spline: Spline, steps: [Pull], k: Int) {
@@ -257,7 +252,7 @@ proof fn piece_anywhere(spline: Spline, steps: [Pull], k: Int, x: Int, outer: In
 
   if x < steps[k].at {
     first_piece(spline, steps, x)
-    later_pulls_dont_lift(steps, 0, x)
+    statics.later_pulls_dont_lift(steps, 0, x)
   } else if x > steps[k + 1].at {
     piece_is_lift(spline, steps, k, x)
     prove steps == steps[..k + 1] + [steps[k + 1]]

@@ -1,0 +1,205 @@
+// Why a plot has only one set of tensions at rest. The difference between two such sets would bend
+// the pipe without doing any work on it, and bending always takes work.
+part of statics
+
+pub proof fn later_pulls_dont_lift(pulls: [Pull], count: Int, x: Int) {
+  require 0 <= count <= pulls.size, every i in count..pulls.size { x <= pulls[i].at }
+  claim lift(pulls, x) == lift(pulls[..count], x)
+}
+
+spec fn is_in_order(pulls: [Pull]) -> Bool {
+  every j in 0..pulls.size {
+    every i in 0..j { pulls[i].at < pulls[j].at }
+  }
+}
+
+// Each pull, times how far the pulls to its left lift the pipe there.
+spec fn work(pulls: [Pull]) -> Int {
+  last = pulls.last() else return 0
+  earlier = pulls[..pulls.size - 1]
+  work(earlier) + last.tension * lift(earlier, last.at)
+}
+
+// The state of a weightless pipe at some point: its shear, bending moment, slope and height.
+spec data State { shear: Int, bend: Int, slope: Int, height: Int }
+
+spec fn State.moved(self, run: Int) -> State {
+  State {
+    shear: @shear,
+    bend: @bend + @shear * run,
+    slope: @slope + 2 * @bend * run + @shear * run * run,
+    height: @height + 3 * @slope * run + 3 * @bend * run * run + @shear * run * run * run,
+  }
+}
+
+// The state at an `x` that's past all the pulls.
+spec fn state_at(pulls: [Pull], x: Int) -> State {
+  State {
+    shear: total(pulls),
+    bend: total(pulls) * x - moment(pulls),
+    slope: pulls.sum(pull => pull.tension * (x - pull.at) * (x - pull.at)),
+    height: lift(pulls, x),
+  }
+}
+
+proof fn state_moves(pulls: [Pull], from: Int, to: Int) {
+  require from <= to, every pull in pulls { pull.at <= from }
+  claim state_at(pulls, to) == state_at(pulls, from).moved(to - from)
+
+  if pulls.last() is some(last) {
+    earlier = pulls[..pulls.size - 1]
+    state_moves(earlier, from, to)
+    prove pulls == earlier + [last]
+    states_add(earlier, last, from)
+    states_add(earlier, last, to)
+    moves_add(state_at(earlier, from), last.tension, from - last.at, to - from)
+  }
+}
+
+// The state with one more pull, which is this far behind.
+spec fn State.pulled(self, tension: Int, behind: Int) -> State {
+  State {
+    shear: @shear + tension,
+    bend: @bend + tension * behind,
+    slope: @slope + tension * behind * behind,
+    height: @height + tension * behind * behind * behind,
+  }
+}
+
+proof fn states_add(pulls: [Pull], pull: Pull, x: Int) {
+  require pull.at <= x
+  claim state_at(pulls + [pull], x) == state_at(pulls, x).pulled(pull.tension, x - pull.at)
+}
+
+proof fn moves_add(state: State, tension: Int, behind: Int, run: Int) {
+  claim state.pulled(tension, behind).moved(run) == state.moved(run).pulled(tension, behind + run)
+}
+
+// Integrating by parts, the work plus this is six times the integral of the moment's square.
+spec fn State.end_term(self) -> Int { 3 * @bend * @slope - @shear * @height }
+
+proof fn moving_adds_energy(state: State, length: Int) {
+  require length > 0
+  claim state.moved(length).end_term() >= state.end_term()
+  claim if state.shear != 0 { state.moved(length).end_term() > state.end_term() }
+
+  (middle, spread) = (2 * state.bend + state.shear * length, state.shear * length)
+  prove 2 * (state.moved(length).end_term() - state.end_term())
+    == length * (3 * middle * middle + spread * spread)
+  prove middle * middle >= 0 and spread * spread >= 0
+  prove if state.shear != 0 { spread * spread > 0 }
+}
+
+proof fn bending_takes_work(pulls: [Pull], x: Int) {
+  require is_in_order(pulls), every pull in pulls { pull.at < x }
+
+  energy = work(pulls) + state_at(pulls, x).end_term()
+  claim energy >= 0
+  claim if energy == 0 {
+    every pull in pulls { pull.tension == 0 }
+  }
+
+  if pulls.last() is some(last) {
+    earlier = pulls[..pulls.size - 1]
+    bending_takes_work(earlier, last.at)
+    prove pulls == earlier + [last]
+    (before, after) = (state_at(earlier, last.at), state_at(pulls, last.at))
+    prove after == State { ..before, shear: before.shear + last.tension }
+    prove work(pulls) + after.end_term() == work(earlier) + before.end_term()
+    state_moves(pulls, last.at, x)
+    moving_adds_energy(after, x - last.at)
+    prove if (every pull in earlier { pull.tension == 0 }) { total(earlier) == 0 }
+  }
+}
+
+// One set of pulls times `m`, less another times `n`.
+spec fn is_difference(difference: [Pull], a: [Pull], m: Int, b: [Pull], n: Int) -> Bool {
+  difference.size == a.size == b.size and every i, pull in difference {
+    pull.at == a[i].at == b[i].at and pull.tension == m * a[i].tension - n * b[i].tension
+  }
+}
+
+proof fn sums_subtract(difference: [Pull], a: [Pull], m: Int, b: [Pull], n: Int, x: Int) {
+  require is_difference(difference, a, m, b, n)
+  claim total(difference) == m * total(a) - n * total(b)
+  claim moment(difference) == m * moment(a) - n * moment(b)
+  claim lift(difference, x) == m * lift(a, x) - n * lift(b, x)
+
+  if a.size > 0 { sums_subtract(difference[1..], a[1..], m, b[1..], n, x) }
+}
+
+spec fn does_no_work(pulls: [Pull], i: Int, offset: Int, tilt: Int) -> Bool {
+  0 <= i < pulls.size
+    and pulls[i].tension * (4 * lift(pulls[..i], pulls[i].at) + offset + tilt * pulls[i].at) <= 0
+}
+
+proof fn no_work_in_all(pulls: [Pull], count: Int, offset: Int, tilt: Int) {
+  require 0 <= count <= pulls.size, every i in 0..count { does_no_work(pulls, i, offset, tilt) }
+
+  done = pulls[..count]
+  claim 4 * work(done) + offset * total(done) + tilt * moment(done) <= 0
+
+  if count > 0 {
+    no_work_in_all(pulls, count - 1, offset, tilt)
+    prove done == pulls[..count - 1] + [pulls[count - 1]]
+    prove done[..count - 1] == pulls[..count - 1]
+    prove does_no_work(pulls, count - 1, offset, tilt)
+  }
+}
+
+// A line that pulls harder in one pose is level there, so it's no higher than in the other pose.
+proof fn harder_is_lower(plot: Plot, a: Pose, b: Pose, difference: [Pull], i: Int) {
+  (m, n) = (b.denominator, a.denominator)
+
+  require a.is_at_rest(plot), b.is_at_rest(plot), 0 <= i < difference.size
+  require is_difference(difference, a.pulls, m, b.pulls, n), is_in_order(difference)
+
+  claim does_no_work(difference, i, m * a.offset - n * b.offset, m * a.tilt - n * b.tilt)
+
+  x = difference[i].at
+  sums_subtract(difference, a.pulls, m, b.pulls, n, x)
+  later_pulls_dont_lift(difference, i, x)
+  prove m * a.height(plot, x) - n * b.height(plot, x)
+    == 4 * lift(difference[..i], x) + (m * a.offset - n * b.offset) + (m * a.tilt - n * b.tilt) * x
+  opposite_signs(m, n, a.pulls[i].tension, b.pulls[i].tension, a.height(plot, x), b.height(plot, x))
+}
+
+proof fn opposite_signs(m: Int, n: Int, pull_a: Int, pull_b: Int, height_a: Int, height_b: Int) {
+  require m > 0, n > 0, pull_a >= 0, pull_b >= 0, height_a >= 0, height_b >= 0
+  require pull_a == 0 or height_a == 0, pull_b == 0 or height_b == 0
+  claim (m * pull_a - n * pull_b) * (m * height_a - n * height_b) <= 0
+}
+
+proof fn lines_are_in_order(plot: Plot) {
+  claim every j in 0..plot.lines.size {
+    every i in 0..j { plot.lines[i].at < plot.lines[j].at }
+  }
+}
+
+proof fn difference_is_zero(plot: Plot, a: Pose, b: Pose) {
+  (m, n) = (b.denominator, a.denominator)
+
+  require a.is_at_rest(plot), b.is_at_rest(plot)
+
+  claim every i in 0..plot.lines.size { m * a.pulls[i].tension == n * b.pulls[i].tension }
+
+  difference = range_list(0, plot.lines.size).map(i => Pull {
+    at: plot.lines[i].at,
+    tension: m * a.pulls[i].tension - n * b.pulls[i].tension,
+  })
+
+  (offset, tilt) = (m * a.offset - n * b.offset, m * a.tilt - n * b.tilt)
+  lines_are_in_order(plot)
+  prove is_difference(difference, a.pulls, m, b.pulls, n) and is_in_order(difference)
+  sums_subtract(difference, a.pulls, m, b.pulls, n, 0)
+  prove total(difference) == 0 and moment(difference) == 0
+  prove every i in 0..difference.size { does_no_work(difference, i, offset, tilt) } by {
+    harder_is_lower(plot, a, b, difference, i)
+  }
+
+  no_work_in_all(difference, difference.size, offset, tilt)
+  prove difference[..difference.size] == difference
+  bending_takes_work(difference, plot.length + 1)
+  prove every pull in difference { pull.tension == 0 }
+  prove every i in 0..plot.lines.size { difference[i].tension == 0 }
+}
