@@ -1,11 +1,13 @@
 // The answer for a plot, in the units that a rigger uses.
+part proofs/solutions
+
 import big { Integer }
 import ./beam { Beam, Hang }
 import ./loading
 import ./plots { Item, Plot, Pounds }
 import ./sections { Section }
 import ./slack { Tips }
-import ./statics { tips_left, tips_right }
+import ./statics { Pose, tips_left, tips_right }
 
 // How many steps the pipe's shape is sampled in, which is more than the picture has pixels.
 const shape_steps = 2_000
@@ -41,10 +43,46 @@ pub type Solution {
 // How far the tensions' sum can be above the total load: a hundredth of a pound for each line.
 pub fn Solution.tolerance(self) -> Pounds { Pounds.units(@lifts.size) }
 
+// Each line's tension is the pose's, rounded up to a hundredth of a pound.
+spec fn are_rounded_up(lifts: [Lift], pose: Pose) -> Bool {
+  lifts.size == pose.pulls.size and every i, lift in lifts {
+    rounds_up_to(lift.tension.units, pose.pulls[i].tension, pose.denominator)
+  }
+}
+
+spec fn rounds_up_to(hundredths: Int, tension: Int, denominator: Int) -> Bool {
+  1_920 * (hundredths - 1) * denominator < tension <= 1_920 * hundredths * denominator
+}
+
+// Rounding never hides an overload or invents one, and never calls a loaded line slack.
+pub proof fn status_is_true(plot: Plot, lift: Lift, pose: Pose, i: Int) {
+  require pose.is_at_rest(plot), 0 <= i < pose.pulls.size
+
+  pull = pose.pulls[i]
+
+  require rounds_up_to(lift.tension.units, pull.tension, pose.denominator)
+
+  claim (lift.status() is :overloaded)
+    == (pull.tension > 1_920 * lift.line.pounds.units * pose.denominator)
+  claim (lift.status() is :slack) == (pull.tension == 0)
+  claim if lift.status() is :slack { pose.height(plot, pull.at) >= 0 }
+}
+
 pub fn solve(plot: Plot) -> Solution {
   // A plot is refused just when its pipe would tip, and the refusal names the side that drops.
   claim fails == (tips_left(plot) or tips_right(plot))
   claim (fails Tips.left) == tips_left(plot) and (fails Tips.right) == tips_right(plot)
+
+  // The pipe can come to rest, and however it does, the tensions are its own, rounded up.
+  claim if succeeds {
+    any pose: Pose { pose.is_at_rest(plot) }
+  }
+
+  claim if succeeds {
+    every pose: Pose {
+      if pose.is_at_rest(plot) { are_rounded_up(result.lifts, pose) }
+    }
+  }
 
   claim if succeeds { 0 <= 1_920 * result.total_load.units - plot.load() < 1_920 }
   claim if succeeds { result.lifts.map(lift => lift.line) == plot.lines }
@@ -52,6 +90,13 @@ pub fn solve(plot: Plot) -> Solution {
   beam = Beam.of(plot)
   hang = slack.settle(beam)
   lifts = lifts_of(plot, hang)
+  prove are_rounded_up(lifts, hang.pose)
+  prove every pose: Pose {
+    if pose.is_at_rest(plot) { are_rounded_up(lifts, pose) }
+  } by {
+    rounds_every_pose(plot, lifts, hang.pose, pose)
+  }
+
   most_bent = hang.most_bent()
   total_load = pounds_rounded_up(Integer.from_i128(beam.loading.total()), Integer.from_int(1))
   proof rounded_sum_is_close(
@@ -95,23 +140,6 @@ fn lifts_of(plot: Plot, hang: Hang) -> List<Lift> {
 spec fn sum_is_close(lifts: [Lift], exact: [Integer], hundredth: Int) -> Bool {
   excess = lifts.sum(lift => lift.tension.units) * hundredth - exact.sum(it => it.value())
   0 <= excess <= lifts.size * hundredth
-}
-
-proof fn rounded_sum_is_close(
-  lifts: [Lift],
-  exact: [Integer],
-  denominator: Int,
-  load: Int,
-  rounded: Int,
-) {
-  require denominator > 0, sum_is_close(lifts, exact, denominator * loading.per_hundredth)
-  require exact.sum(it => it.value()) == load * denominator
-  require 0 <= rounded * loading.per_hundredth - load < loading.per_hundredth
-  claim 0 <= lifts.sum(lift => lift.tension.units) - rounded <= lifts.size
-
-  prove 0
-    <= lifts.sum(lift => lift.tension.units) * loading.per_hundredth - load
-    <= lifts.size * loading.per_hundredth
 }
 
 fn pounds_rounded_up(numerator: Integer, denominator: Integer) -> Pounds {

@@ -79,3 +79,21 @@ pub proof fn tensions_are_unique(plot: Plot, a: Pose, b: Pose) {
 
   difference_is_zero(plot, a, b)
 }
+
+// A pipe that's refused really can't be held: its outermost line would have to carry it all, alone.
+pub proof fn tipping_is_real(plot: Plot, pose: Pose) {
+  require pose.is_at_rest(plot)
+  claim if tips_left(plot) {
+    every pull in pose.pulls[1..] { pull.tension == 0 }
+  }
+
+  claim if tips_right(plot) {
+    every pull in pose.pulls[..pose.pulls.size - 1] { pull.tension == 0 }
+  }
+
+  lines_are_in_order(plot)
+  if tips_left(plot) { none_pull_inside(pose.pulls, plot.lines[0].at, 1) }
+  if tips_right(plot) {
+    none_pull_inside(pose.pulls, plot.lines[plot.lines.size - 1].at, -1)
+  }
+}

@@ -203,3 +203,17 @@ proof fn difference_is_zero(plot: Plot, a: Pose, b: Pose) {
   prove every pull in difference { pull.tension == 0 }
   prove every i in 0..plot.lines.size { difference[i].tension == 0 }
 }
+
+// Pulls that are all on one side of `x` turn the pipe about it, unless they're all at `x`.
+proof fn none_pull_inside(pulls: [Pull], x: Int, side: Int) {
+  require side == 1 or side == -1
+  require every pull in pulls { pull.tension >= 0 and side * (pull.at - x) >= 0 }
+
+  turn = side * (moment(pulls) - total(pulls) * x)
+  claim turn >= 0
+  claim if turn == 0 {
+    every pull in pulls { pull.at == x or pull.tension == 0 }
+  }
+
+  if pulls.size > 0 { none_pull_inside(pulls[1..], x, side) }
+}
