@@ -22,6 +22,28 @@ const output_lost = 3
 data Failure { exit_code: u8, message: Text }
 
 fn run(options: Options) -> u8 {
+  // Nothing is saved or printed for a plot that's refused, and what is comes from its solution.
+  claim before io.save(_, file) { last picture.draw returned drawn and drawn == file }
+  claim before io.with_stdout(_) { solutions.solve returned _ }
+  claim before picture.draw(plot, solution) {
+    last solutions.solve(solved) returned answer
+      and identical(solved, plot)
+      and identical(answer, solution)
+  }
+
+  claim before report.write(plot, solution) {
+    last solutions.solve(solved) returned answer
+      and identical(solved, plot)
+      and identical(answer, solution)
+  }
+
+  claim never uses files except [files.read, io.save]
+
+  // The exit code is only 0 if the pipe was solved and is within its limits.
+  claim if succeeds {
+    (result == 0) == (solutions.Solution.is_within_limits returned true)
+  }
+
   text = read_plot_file(options)
   plot = plots.read(text) catch refusal {
     place = if refusal.line_number is some(number) { "line {number}: " } else { "" }

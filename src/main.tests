@@ -104,8 +104,28 @@ test "a refused plot gets a reason, and no numbers or picture" with scenarios {
 
     write_file("plot", "")
     expect run_command("plot -o out.ppm") == refusal("the pipe's length is missing")
+    write_file("plot", "length: 20'\nsection: 2 sch40 steel\nline: 9 lb at 11'\nline: 9 lb at 19'")
+    expect run_command("plot -o out.ppm")
+      == refusal("the pipe would tip: its load is centered at or beyond the leftmost lift line")
+
     expect run_command("missing -o out.ppm") == refusal(`"missing": no such file or folder`)
     expect read_file_bytes("out.ppm") is none
+  })
+}
+
+test "a refused plot leaves an earlier picture as it was" with scenarios {
+  // The first is off the pipe, the second can't be read, and the third would tip.
+  refused_plot = each(
+    "{three_lines}fixture: 5 lb at 21'",
+    "{three_lines}fixture: 5 lb",
+    three_lines.replace("length: 20'", "length: 40'"),
+  )
+
+  scenarios.run(main, autostart: false, files: [("plot", refused_plot)], () => {
+    write_file("out.ppm", "an earlier picture")
+    result = run_command("plot -o out.ppm")
+    expect result.exit_code == 2 and result.stdout == ""
+    expect read_file("out.ppm") == "an earlier picture"
   })
 }
 

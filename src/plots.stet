@@ -36,7 +36,7 @@ fn Plot.new(length: Length, section: Section, lines: [Item], fixtures: [Item]) -
     is_permutation(result.lines, lines) and result.fixtures == fixtures
   }
 
-  claim if succeeds { result.length == length }
+  claim if succeeds { result.length == length and result.section == section }
 
   refuse_any_off_pipe(lines, length, "lift line")
   refuse_any_off_pipe(fixtures, length, "fixture")

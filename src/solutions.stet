@@ -29,7 +29,11 @@ pub fn Lift.status(self) -> Status {
 }
 
 // This is rounded up, so it's only over 100 if the line is overloaded.
-pub fn Lift.percent_of_rating(self) -> Int { (100 * @tension.units).ceil_div(@line.pounds.units) }
+pub fn Lift.percent_of_rating(self) -> Int {
+  claim 0 <= result * @line.pounds.units - 100 * @tension.units < @line.pounds.units
+
+  (100 * @tension.units).ceil_div(@line.pounds.units)
+}
 
 pub type Solution {
   pub readonly lifts: List<Lift>,
@@ -178,9 +182,8 @@ pub fn Solution.yields(self, section: Section) -> Bool {
 }
 
 pub fn Solution.is_within_limits(self, section: Section) -> Bool {
-  claim if result {
-    every lift in @lifts { lift.tension <= lift.line.pounds }
-  }
+  claim result
+    == (not @yields(section) and every lift in @lifts { lift.tension <= lift.line.pounds })
 
   not @yields(section) and not @lifts.any(lift => lift.status() is :overloaded)
 }
