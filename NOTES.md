@@ -32,4 +32,5 @@
 - The pipe's weight per foot, percentages and stresses are rounded up, as tensions are.
 - A refused plot saves no picture, and leaves any earlier one as it was. The picture can't be saved
   over the plot.
-- Where labels in the picture would collide, the more loaded line or heavier fixture keeps its own.
+- Where labels in the picture would collide, the line that's nearer its rating or the heavier fixture
+  keeps its own.

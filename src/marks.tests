@@ -3,6 +3,7 @@ test "a mark can be written in the ways that plots use" {
   expect read(written) == 2408
 }
 
+expect read("12’-6 1/2\u{2033}") == 2408
 expect read(`12'`) == 2304
 expect read(`0'-0"`) == 0
 expect read(`3/16"`) == 3
@@ -28,6 +29,7 @@ test "anything else isn't a mark" {
   written =
     each("", "12", `12'6`, `12.5'`, `'`, `12'-`, `6" 2'`, `1' 2' 3"`, `--1'`, `1'--2"`, `1 2"`)
   expect read(written) fails :not_a_mark
+  expect read(`1/2-3"`) fails :not_a_mark
   expect read(`99999999999999999999'`) fails :not_a_mark
 }
 

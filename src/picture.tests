@@ -80,6 +80,40 @@ test "where two fixtures' labels would collide, the heavier one keeps its own" {
   expect shows(draw(plot, solution), labels[1])
 }
 
+test "a line that's nearer its rating keeps its label, and is drawn over a neighbor that carries more" {
+  plot = plots.read("""
+    length: 20'
+    section: 1-1/2 sch40 steel
+    line: 10 lb at 9'-11 15/16"
+    line: 500 lb at 10'-0 1/16"
+    fixture: 50 lb at 10'-0 1/16"
+    """)
+
+  expect line_label_texts(plot) == ["Line 1", "27.21 lb", "273%"]
+  expect pixel(drawn(plot), 699, 200) == alarm
+}
+
+test "a slack line is gray, and snakes to either side" {
+  // Its crests are three tenths and half of the way down, from the grid at 150 to the pipe at 320.
+  file = drawn(plot_in_feet(20, [0, 10, 20], [(900, 5)]))
+  expect looks_like(pixel(file, 1317, 201), muted) and looks_like(pixel(file, 1324, 235), muted)
+}
+
+test "a fixture hangs below the pipe, with its weight to the hundredth" {
+  plot = plots.read("""
+    length: 20'
+    section: 1-1/2 sch40 steel
+    line: 500 lb at 0'
+    line: 500 lb at 20'
+    fixture: 18.25 lb at 10'
+    """)
+
+  solution = solutions.solve(plot)
+  expect Scene.of(plot, solution).fixture_labels().map(label => label.text) == ["18.25 lb"]
+  file = draw(plot, solution)
+  expect pixel(file, 703, 488) != background and pixel(file, 720, 488) == background
+}
+
 // Whether the finished picture has this label, with nothing else in its area or just around it.
 fn shows(file: [u8], label: Label) -> Bool {
   Area { top_left, bottom_right } = label.area().grown(4)
@@ -117,8 +151,7 @@ test "the heading gives the length and the load, and counts any overloaded lines
   expect shows(file, expected)
 }
 
-test "an overloaded line is counted and drawn in red, however close its neighbor is" {
-  // The first line, a sixteenth away, is slack.
+test "one overloaded line is counted, and labeled in place of its slack neighbor" {
   plot = plot_of(3840, [0, 1, 3840], [(600, 100)])
   expect line_label_texts(plot)[..3] == ["Line 2", "611.75 lb", "123%"]
 

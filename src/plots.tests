@@ -40,6 +40,7 @@ test "a line that can't be read is refused with its line number" {
     (`length: 30'`, "the length is given twice"),
     (`length: 0'`, "the length has to be more than 0 and at most 1,000 feet"),
     (`length: 1001'`, "the length has to be more than 0 and at most 1,000 feet"),
+    (`length: 1000'-0 1/16"`, "the length has to be more than 0 and at most 1,000 feet"),
     ("section: 2 sch40 steel", "the section is given twice"),
     ("section: oak", "expected a section such as 1-1/2 sch40 steel or 2 x 0.125 aluminum"),
     ("fixtures: 5 lb at 2'", "expected length:, section:, line NAME: or fixture NAME:"),
@@ -47,6 +48,7 @@ test "a line that can't be read is refused with its line number" {
     ("fixture: 5 kg at 2'", `expected pounds and a position, such as 25 lb at 12'-6"`),
     ("fixture: -5 lb at 2'", "-5 isn't a number of pounds from 0.01 to 100000"),
     ("fixture: 1.005 lb at 2'", "1.005 isn't a number of pounds from 0.01 to 100000"),
+    ("fixture: 100000.01 lb at 2'", "100000.01 isn't a number of pounds from 0.01 to 100000"),
     ("line: 0 lb at 3'", "0 isn't a number of pounds from 0.01 to 100000"),
     ("line: 1,000 lb at 3'", "1,000 isn't a number of pounds from 0.01 to 100000"),
     (`fixture: 5 lb at 1/32"`, `1/32" isn't a whole number of sixteenths of an inch`),

@@ -52,6 +52,8 @@ test "standard pipes have their published diameter and wall" {
 
 expect read(`1.9" x 0.145" steel`) == read(`1-1/2" sch40 steel`)
 expect section("0.002 x 0.001 aluminum").pounds_per_foot() == 0.001
+expect section("2 x 1 steel").pounds_per_foot() == 10.69
+expect read("100.001 x 1 steel") is none
 
 test "a section that's unknown, incomplete or impossible is refused" {
   expect read(each("", "1-1/2 sch40", "3 sch40 steel", "2 sch40 oak", "2 x 0.1")) is none

@@ -1,3 +1,5 @@
+import random
+import ./marks
 import ./samples { plot_in_feet, plot_of }
 
 fn Solution.tensions(self) -> List<Pounds> { @lifts.map(lift => lift.tension) }
@@ -47,6 +49,26 @@ test "the largest numbers that a plot allows don't overflow" {
     {"fixture: 100000 lb at 0'\nfixture: 100000 lb at 1000'\n".repeat(50)}
     """))
   expect solution.total_load > 10_000_000 and solution.lifts[0].status() == :overloaded
+}
+
+// The claims are about calls that return, so this looks for a panic or a search that never ends.
+// Crowded lines and equal weights on a nearly weightless pipe make the most ties.
+test "the search ends on a crowded pipe" {
+  for seed in 0..1_000 {
+    var rng = random.new(seed)
+    length = 2 + rng.below(20)
+    var text = "length: {marks.write(length)}\nsection: 0.002 x 0.001 aluminum\n"
+    for at in 0..=length {
+      if at == 0 or at == length or rng.below(3) > 0 {
+        text.add("line: 1 lb at {marks.write(at)}\n")
+      }
+
+      if rng.below(6) == 0 { text.add("fixture: 100000 lb at {marks.write(at)}\n") }
+    }
+
+    // With a line at each end, the pipe can't tip.
+    expect solve(plots.read(text)) succeeds
+  }
 }
 
 type Mark = Int where 0 <= it <= 7_680

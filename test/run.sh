@@ -33,6 +33,12 @@ expect_text out SLACK
 [ "$(head -n 2 out.ppm | tr '\n' ' ')" = 'P6 1400 720 ' ]
 [ "$(wc -c < out.ppm)" -eq $((16 + 3 * 1400 * 720)) ]
 
+# A report that can't be written must not pass for an answer.
+if [ -c /dev/full ]; then
+  expect_exit 3 sh -c '"$PROGRAM" plot -o out.ppm > /dev/full'
+  expect_text err 'the report is incomplete'
+fi
+
 echo "fixture: 5 lb at 21'" >> plot
 expect_exit 2 "$PROGRAM" plot -o out.ppm
 expect_text err 'line 7'
