@@ -94,7 +94,6 @@ pub fn solve(plot: Plot) -> Solution {
   beam = Beam.of(plot)
   hang = slack.settle(beam)
   lifts = lifts_of(plot, hang)
-  prove are_rounded_up(lifts, hang.pose)
   prove every pose: Pose {
     if pose.is_at_rest(plot) { are_rounded_up(lifts, pose) }
   } by {

@@ -72,7 +72,6 @@ proof fn first_piece(spline: Spline, steps: [Pull], x: Int) {
   claim piece(spline, 0, x)
     == spline.gap(0) * (ramp(spline, steps, x) + steps[0].tension * cube(x - steps[0].at))
 
-  prove steps[..1] == [steps[0]]
   prove spline.numerators[1].value() == steps[0].tension * spline.gap(0)
 
   quotient = spline.denominator.value() * spline.rise(0) / spline.gap(0)
@@ -87,7 +86,6 @@ proof fn next_piece(spline: Spline, steps: [Pull], k: Int, x: Int, before: Int) 
   require piece(spline, k - 1, x) == spline.gap(k - 1) * before
   claim piece(spline, k, x) == spline.gap(k) * (before + steps[k].tension * cube(x - steps[k].at))
 
-  prove steps[..k + 1] == steps[..k] + [steps[k]]
   prove spline.has_no_kink(k)
 
   unit = 6 * spline.denominator.value()
@@ -123,8 +121,6 @@ proof fn cubics_join(
     == (y[2] - y[1]) * a - (y[1] - y[0]) * b
   require cubic(x + a, a, y[0], y[1], g[0], g[1]) == a * before
   claim cubic(x, b, y[1], y[2], g[1], g[2]) == b * (before + step * cube(x))
-
-  prove a * (cubic(x, b, y[1], y[2], g[1], g[2]) - b * (before + step * cube(x))) == 0
 }
 
 // So from its own knot on, a piece is the ramp plus the lift of the steps so far.
@@ -132,7 +128,6 @@ proof fn piece_is_lift(spline: Spline, steps: [Pull], k: Int, x: Int) {
   require is_solved(spline, steps), 0 <= k < steps.size - 1, x >= steps[k].at
   claim piece(spline, k, x) == spline.gap(k) * (ramp(spline, steps, x) + lift(steps[..k + 1], x))
 
-  prove steps[..k + 1] == steps[..k] + [steps[k]]
   prove lift(steps[..k + 1], x) == lift(steps[..k], x) + steps[k].tension * cube(x - steps[k].at)
 
   if k == 0 {
@@ -185,9 +180,6 @@ proof fn one_more_step(spline: Spline, steps: [Pull], step: Pull) {
   }
 
   claim are_steps(spline, steps + [step])
-
-  prove every j in 0..k { (steps + [step])[..j + 1] == steps[..j + 1] }
-  prove (steps + [step])[..k + 1] == steps + [step]
 }
 
 spec fn pose_of(spline: Spline, steps: [Pull], pulls: [Pull]) -> Pose {
@@ -215,7 +207,6 @@ proof fn moments_balance(spline: Spline, steps: [Pull], load: Int, twice_moment:
   claim 2 * moment(steps) == 24 * spline.denominator.value() * twice_moment
 
   moment_at_knot(spline, steps, steps.size - 1)
-  prove steps[..steps.size] == steps
 }
 
 proof fn level_at_knot(plot: Plot, spline: Spline, steps: [Pull], pulls: [Pull], k: Int) {
@@ -255,7 +246,6 @@ proof fn piece_anywhere(spline: Spline, steps: [Pull], k: Int, x: Int, outer: In
     statics.later_pulls_dont_lift(steps, 0, x)
   } else if x > steps[k + 1].at {
     piece_is_lift(spline, steps, k, x)
-    prove steps == steps[..k + 1] + [steps[k + 1]]
     prove lift(steps, x) == lift(steps[..k + 1], x) + outer * cube(overhang)
   } else {
     piece_in_span(spline, steps, k, x)

@@ -12,10 +12,6 @@ proof fn rounded_sum_is_close(
   require exact.sum(it => it.value()) == load * denominator
   require 0 <= rounded * loading.per_hundredth - load < loading.per_hundredth
   claim 0 <= lifts.sum(lift => lift.tension.units) - rounded <= lifts.size
-
-  prove 0
-    <= lifts.sum(lift => lift.tension.units) * loading.per_hundredth - load
-    <= lifts.size * loading.per_hundredth
 }
 
 // Every pose at rest has the tensions of the one that was found.
@@ -40,6 +36,4 @@ proof fn rounds_every_pose(plot: Plot, lifts: [Lift], found: Pose, pose: Pose) {
 proof fn same_fraction(hundredths: Int, a: Int, under_a: Int, b: Int, under_b: Int) {
   require under_a > 0, under_b > 0, under_b * a == under_a * b, rounds_up_to(hundredths, a, under_a)
   claim rounds_up_to(hundredths, b, under_b)
-
-  prove under_a * (1_920 * hundredths * under_b - b) == under_b * (1_920 * hundredths * under_a - a)
 }

@@ -49,7 +49,6 @@ proof fn state_moves(pulls: [Pull], from: Int, to: Int) {
   if pulls.last() is some(last) {
     earlier = pulls[..pulls.size - 1]
     state_moves(earlier, from, to)
-    prove pulls == earlier + [last]
     states_add(earlier, last, from)
     states_add(earlier, last, to)
     moves_add(state_at(earlier, from), last.tension, from - last.at, to - from)
@@ -84,10 +83,11 @@ proof fn moving_adds_energy(state: State, length: Int) {
   claim if state.shear != 0 { state.moved(length).end_term() > state.end_term() }
 
   (middle, spread) = (2 * state.bend + state.shear * length, state.shear * length)
+
+  // The gain is a sum of squares.
   prove 2 * (state.moved(length).end_term() - state.end_term())
     == length * (3 * middle * middle + spread * spread)
   prove middle * middle >= 0 and spread * spread >= 0
-  prove if state.shear != 0 { spread * spread > 0 }
 }
 
 proof fn bending_takes_work(pulls: [Pull], x: Int) {
@@ -102,9 +102,10 @@ proof fn bending_takes_work(pulls: [Pull], x: Int) {
   if pulls.last() is some(last) {
     earlier = pulls[..pulls.size - 1]
     bending_takes_work(earlier, last.at)
-    prove pulls == earlier + [last]
     (before, after) = (state_at(earlier, last.at), state_at(pulls, last.at))
     prove after == State { ..before, shear: before.shear + last.tension }
+
+    // The energy doesn't jump at a pull, and only grows along the pipe after it.
     prove work(pulls) + after.end_term() == work(earlier) + before.end_term()
     state_moves(pulls, last.at, x)
     moving_adds_energy(after, x - last.at)
@@ -139,12 +140,7 @@ proof fn no_work_in_all(pulls: [Pull], count: Int, offset: Int, tilt: Int) {
   done = pulls[..count]
   claim 4 * work(done) + offset * total(done) + tilt * moment(done) <= 0
 
-  if count > 0 {
-    no_work_in_all(pulls, count - 1, offset, tilt)
-    prove done == pulls[..count - 1] + [pulls[count - 1]]
-    prove done[..count - 1] == pulls[..count - 1]
-    prove does_no_work(pulls, count - 1, offset, tilt)
-  }
+  if count > 0 { no_work_in_all(pulls, count - 1, offset, tilt) }
 }
 
 // A line that pulls harder in one pose is level there, so it's no higher than in the other pose.
@@ -159,6 +155,8 @@ proof fn harder_is_lower(plot: Plot, a: Pose, b: Pose, difference: [Pull], i: In
   x = difference[i].at
   sums_subtract(difference, a.pulls, m, b.pulls, n, x)
   later_pulls_dont_lift(difference, i, x)
+
+  // The load's droop is the same in both poses, so it cancels.
   prove m * a.height(plot, x) - n * b.height(plot, x)
     == 4 * lift(difference[..i], x) + (m * a.offset - n * b.offset) + (m * a.tilt - n * b.tilt) * x
   opposite_signs(m, n, a.pulls[i].tension, b.pulls[i].tension, a.height(plot, x), b.height(plot, x))
