@@ -41,8 +41,8 @@ pub type Hang {
   pub readonly is_taut: List<Bool>,
   pub readonly tensions: List<Integer>,
   spline: Spline,
-  pub readonly pose: ProofOnly<Pose>,
-  steps: ProofOnly<List<Pull>>,
+  pub readonly pose: ProofOnly<Pose>,  // The same answer, as claims describe it.
+  steps: ProofOnly<List<Pull>>,        // The pulls of just the taut lines.
 }
   claim @is_pose_on(@beam) and is_shape_of(@pose, @spline, @steps)
 

@@ -22,7 +22,7 @@ const output_lost = 3
 data Failure { exit_code: u8, message: Text }
 
 fn run(options: Options) -> u8 {
-  // Nothing is saved or printed for a plot that's refused, and what is comes from its solution.
+  // A refused plot gets no picture or report. Both are made from the plot's own solution.
   claim before io.save(_, file) { last picture.draw returned drawn and drawn == file }
   claim before io.with_stdout(_) { solutions.solve returned _ }
   claim before picture.draw(plot, solution) {
@@ -39,10 +39,14 @@ fn run(options: Options) -> u8 {
 
   claim never uses files except [files.read, io.save]
 
-  // The exit code is only 0 if the pipe was solved and is within its limits.
+  // The exit code is 0 or 1 only once both have been written, and then it gives the verdict.
+  claim if succeeds { io.save returned _ and io.with_stdout returned _ }
   claim if succeeds {
-    (result == 0) == (solutions.Solution.is_within_limits returned true)
+    last solutions.Solution.is_within_limits returned is_within
+      and result == if is_within { 0 } else { 1 }
   }
+
+  claim if fails Failure { exit_code, .. } { exit_code >= 2 }
 
   text = read_plot_file(options)
   plot = plots.read(text) catch refusal {

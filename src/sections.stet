@@ -48,7 +48,8 @@ fn read_inches(text: Str) -> Inches? { Inches.of(try Thousandths.read(text.trim_
 
 // This is rounded up, so no pipe is weightless.
 pub fn Section.pounds_per_foot(self) -> PoundsPerFoot {
-  claim result > 0
+  spec exact = @material.weight.units * (@diameter.units - @wall.units) * @wall.units
+  claim result > 0 and 0 <= 1_000_000 * result.units - exact < 1_000_000
 
   billionths = @material.weight.units * (@diameter.units - @wall.units) * @wall.units
   PoundsPerFoot.units(billionths.ceil_div(1_000_000))

@@ -33,6 +33,8 @@ pub fn through(take knots: List<Knot>, at_last: i128) -> Spline {
   claim result.numerators[0].value() == 0
   claim result.numerators[knots.size - 1].value() == at_last * result.denominator.value()
   claim every i in 1..knots.size - 1 { result.has_no_kink(i) }
+
+  // The first span's slope is a whole number over the denominator.
   claim result.denominator.value() * result.rise(0) % result.gap(0) == 0
 
   // Everything is multiplied by `scale`, which makes the slopes whole.
