@@ -51,18 +51,38 @@ fixture Moving wash: 62.5 lb at 7'-4 1/2"
 
 ## What's proved, and what's tested
 
-Proved, for every run that gives an answer:
+The proofs start from the numbers that were read from the plot, and stop at the figures that go to the
+report and the picture. They cover every run that ends without a crash.
+
+Proved:
 - A mark's feet, inches and fraction convert to sixteenths exactly, or it's refused.
 - Every fixture and line in an accepted plot is on the pipe. The check that refuses one names the
   line number of one that's really beyond an end.
-- No line has negative tension.
+- The solver refuses a pipe just when its load is centered at or beyond an outermost line, and says
+  which side. It answers every other plot.
+- Each tension is the true one, rounded up to 0.01 lb, so none is negative or understated. The true
+  tensions are those that balance the load and its moment, with the pipe level at each line that
+  pulls, and at or above each that doesn't. Only one set of tensions can do that.
+- A line counts as overloaded just when its true tension is above its rating, and as slack just when
+  that's 0. The pipe then hangs at or above it.
 - The tensions add up to at least the total load, and at most 0.01 lb more for each line. The total
-  is the pipe at its printed weight per foot plus the fixtures, rounded up to 0.01 lb.
-- Each tension is the solver's exact fraction rounded up, and the line counts as overloaded just when
-  that's above its rating.
+  is the pipe at its rounded-up weight per foot plus the fixtures, rounded up to 0.01 lb.
+- A refused plot gets no picture or report. A solved one never exits with 0 if a line is overloaded,
+  or if its picture or report couldn't be written.
+
+"True" means by ordinary beam theory for small bends, as [src/statics.stet](src/statics.stet) states
+it. That file is the one to read to judge the proofs. No proof can show that a real pipe follows it.
+
+Checked on every run, with a crash in place of an answer if it fails:
+- The solver's divisions leave no remainder, its denominator is positive, and no number overflows.
 
 Only tested:
-- How the load is shared, which lines are slack, when the pipe tips, and the stress and sag. These
-  are compared with textbook formulas, and with a separate model that tries every set of lines.
-- That the search for slack lines ends. A plot with 1,000 lines takes a few seconds.
-- Reading the plot's text and counting its lines, the pipe tables, the printed report and the picture.
+- That the solver doesn't crash, and that its search for slack lines ends. A plot with 1,000 lines
+  takes a few seconds.
+- The stress, whether it's past yield, the sag, and how far the pipe rises at a slack line. These are
+  compared with textbook formulas, and with a separate model that tries every set of lines.
+- The printed report, which is compared with that model's on 400 plots, of standard and custom
+  sections in both metals, with positions at any sixteenth.
+- Reading the plot's text and counting its lines, the wording of refusals, and the picture.
+- The pipe tables and each metal's weight, stiffness and yield. The tests keep these from changing
+  unnoticed, but their figures haven't been checked against a printed handbook.
