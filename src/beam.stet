@@ -216,11 +216,14 @@ fn Hang.place(self, x: Int) -> Place {
 
 // An overhang continues the nearest span's cubic, apart from the step that its line makes.
 fn Hang.outer_tension(self, place: Place) -> read Integer {
+  proved require 0 <= place.span < @spline.knots.size - 1
   claim result.value()
     == @steps[if place.from_left < 0 { place.span } else { place.span + 1 }].tension
 
-  knot = @spline.knots[if place.from_left < 0 { place.span } else { place.span + 1 }]
-  @tensions[@beam.lines.partition_point(line => line.x < knot.x)]
+  outer = if place.from_left < 0 { place.span } else { place.span + 1 }
+  index = @beam.lines.partition_point(line => line.x < @spline.knots[outer].x)
+  proof step_is_at(@pose, @spline, @steps, @beam.lines, outer, index)
+  @tensions[index]
 }
 
 // The moment's numerator, over the denominator.

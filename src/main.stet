@@ -82,6 +82,8 @@ fn read_plot_file(options: Options) -> Text {
 }
 
 fn main() -> u8 {
+  claim if run called { (result == 0) == (run returned 0) }
+
   options = cli.read<Options>("batten") catch e { return cli.report(e) }
   run(options) catch failure {
     io.report(failure.exit_code, "batten: {system.unquoted_line(failure.message)}")

@@ -44,6 +44,7 @@ pub spec fn Pose.balances(self, plot: Plot) -> Bool {
 // The pipe's height above the lines' ends, times 24, the denominator and its stiffness EI. This is
 // Macaulay's method: EI times the curvature is the moment of all the forces to the left of `x`.
 pub spec fn Pose.height(self, plot: Plot, x: Int) -> Int {
+  opaque
   4 * lift(@pulls, x) - @denominator * droop(plot, x) + @offset + @tilt * x
 }
 

@@ -227,6 +227,23 @@ spec fn is_shape_of(pose: Pose, spline: Spline, steps: [Pull]) -> Bool {
     and every step in steps { pose.pulls.has(step) }
 }
 
+// The first line that isn't to the left of a knot is the one that makes the step there.
+proof fn step_is_at(pose: Pose, spline: Spline, steps: [Pull], lines: [Knot], k: Int, index: Int) {
+  require is_shape_of(pose, spline, steps), 0 <= k < spline.knots.size
+  require lines.size == pose.pulls.size, every i, line in lines { line.x == pose.pulls[i].at }
+  require every j in 0..lines.size {
+    every i in 0..j { lines[i].x < lines[j].x }
+  }
+
+  require 0 <= index <= lines.size, index == 0 or lines[index - 1].x < spline.knots[k].x
+  require index == lines.size or lines[index].x >= spline.knots[k].x
+  claim index < lines.size and k < steps.size and pose.pulls[index] == steps[k]
+
+  prove k < steps.size and steps[k].at == spline.knots[k].x and pose.pulls.has(steps[k])
+
+  if pose.pulls.find(steps[k]) is some(i) { prove lines[i].x == spline.knots[k].x and i == index }
+}
+
 // Past either end of its span, a piece is off by just the step that it has passed.
 proof fn piece_anywhere(spline: Spline, steps: [Pull], k: Int, x: Int, outer: Int, overhang: Int) {
   require is_solved(spline, steps), 0 <= k < steps.size - 1
