@@ -240,8 +240,6 @@ proof fn step_is_at(pose: Pose, spline: Spline, steps: [Pull], lines: [Knot], k:
   claim index < lines.size and k < steps.size and pose.pulls[index] == steps[k]
 
   prove k < steps.size and steps[k].at == spline.knots[k].x and pose.pulls.has(steps[k])
-
-  if pose.pulls.find(steps[k]) is some(i) { prove lines[i].x == spline.knots[k].x and i == index }
 }
 
 // Past either end of its span, a piece is off by just the step that it has passed.

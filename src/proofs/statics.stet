@@ -103,7 +103,6 @@ proof fn bending_takes_work(pulls: [Pull], x: Int) {
     earlier = pulls[..pulls.size - 1]
     bending_takes_work(earlier, last.at)
     (before, after) = (state_at(earlier, last.at), state_at(pulls, last.at))
-    prove after == State { ..before, shear: before.shear + last.tension }
 
     // The energy doesn't jump at a pull, and only grows along the pipe after it.
     prove work(pulls) + after.end_term() == work(earlier) + before.end_term()
@@ -159,13 +158,6 @@ proof fn harder_is_lower(plot: Plot, a: Pose, b: Pose, difference: [Pull], i: In
   // The load's droop is the same in both poses, so it cancels.
   prove m * a.height(plot, x) - n * b.height(plot, x)
     == 4 * lift(difference[..i], x) + (m * a.offset - n * b.offset) + (m * a.tilt - n * b.tilt) * x
-  opposite_signs(m, n, a.pulls[i].tension, b.pulls[i].tension, a.height(plot, x), b.height(plot, x))
-}
-
-proof fn opposite_signs(m: Int, n: Int, pull_a: Int, pull_b: Int, height_a: Int, height_b: Int) {
-  require m > 0, n > 0, pull_a >= 0, pull_b >= 0, height_a >= 0, height_b >= 0
-  require pull_a == 0 or height_a == 0, pull_b == 0 or height_b == 0
-  claim (m * pull_a - n * pull_b) * (m * height_a - n * height_b) <= 0
 }
 
 proof fn lines_are_in_order(plot: Plot) {
