@@ -1,6 +1,6 @@
 // These tests run the real main on a simulated machine.
 import server/scenarios {
-  CommandResult, read_file, read_file_bytes, run_command, start_command, write_file,
+  CommandResult, main_host, read_file, read_file_bytes, run_command, start_command, write_file,
 }
 
 const three_lines = """
@@ -153,5 +153,24 @@ test "a picture that can't be saved is reported" with scenarios {
       exit_code: 3,
       stderr: "batten: the picture wasn't saved: \"nowhere/out.ppm\": no such file or folder\n",
     }
+  })
+}
+
+test "a picture in a folder that can't be entered is lost output, and not a refusal"
+    with scenarios {
+  with_plot("", () => {
+    write_file("locked/out.ppm", "an earlier picture")
+    main_host().edit_disk(disk => { disk.denied = ["locked", "locked/out.ppm"] })
+    expect run_command("plot -o locked/out.ppm") == CommandResult {
+      exit_code: 3,
+      stderr: "batten: the picture wasn't saved: \"locked/out.ppm\": access is denied\n",
+    }
+  })
+}
+
+test "so is one whose name is too long" with scenarios {
+  with_plot("", () => {
+    result = run_command("plot -o {"x".repeat(300)}")
+    expect result.exit_code == 3 and result.stderr.starts_with("batten: the picture wasn't saved")
   })
 }
