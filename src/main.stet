@@ -46,7 +46,11 @@ fn run(options: Options) -> u8 {
       and result == if is_within { 0 } else { 1 }
   }
 
-  claim if fails Failure { exit_code, .. } { exit_code >= 2 }
+  // It's 2 just for a bad plot, or a picture that would overwrite it. All else is lost output.
+  claim if fails Failure { exit_code, .. } {
+    is_bad_plot = io.read_text failed or plots.read failed or solutions.solve failed
+    exit_code == if is_bad_plot or io.is_same_file returned true { 2 } else { 3 }
+  }
 
   text = read_plot_file(options)
   plot = plots.read(text) catch refusal {
