@@ -52,7 +52,10 @@ fn run(options: Options) -> u8 {
     exit_code == if is_bad_plot or io.is_same_file returned true { 2 } else { 3 }
   }
 
-  text = read_plot_file(options)
+  text = io.read_text(options.plot.path()) catch e {
+    fail Failure { exit_code: refused, message: "{e}" }
+  }
+
   plot = plots.read(text) catch refusal {
     place = if refusal.line_number is some(number) { "line {number}: " } else { "" }
     fail Failure { exit_code: refused, message: place + refusal.reason }
@@ -62,9 +65,7 @@ fn run(options: Options) -> u8 {
     fail Failure { exit_code: refused, message: report.tipping(side) }
   }
 
-  io.save(options.picture.path(), picture.draw(plot, solution)) catch e {
-    fail Failure { exit_code: output_lost, message: "the picture wasn't saved: {e}" }
-  }
+  save_picture(options, picture.draw(plot, solution))
 
   io.with_stdout(add => add(report.write(plot, solution))) catch e {
     fail Failure { exit_code: output_lost, message: "the report is incomplete: {e}" }
@@ -73,15 +74,15 @@ fn run(options: Options) -> u8 {
   if solution.is_within_limits(plot.section) { 0 } else { over_limit }
 }
 
-fn read_plot_file(options: Options) -> Text {
+fn save_picture(options: Options, file: [u8]) {
   {
     if io.is_same_file(options.plot.path(), options.picture.path()) {
       fail Failure { exit_code: refused, message: "the picture would overwrite the plot" }
     }
 
-    io.read_text(options.plot.path())
+    io.save(options.picture.path(), file)
   } catch io.Error(e) {
-    fail Failure { exit_code: refused, message: "{e}" }
+    fail Failure { exit_code: output_lost, message: "the picture wasn't saved: {e}" }
   }
 }
 
