@@ -58,3 +58,10 @@ test "a line that isn't taut might as well not be there" {
   expect a.pounds(0) == 0 and a.pounds(2) == 0 and a.pounds(3) == b.pounds(1)
   for feet in 0..=30 { expect a.height(feet * foot) == b.height(feet * foot) }
 }
+
+test "the longest pipe can hold two million of the heaviest fixtures" {
+  set_time_limit(120s)
+  beam = Beam.of(plot_in_feet(1_000, [0, 1_000], List.filled(2_000_000, (100_000, 0))))
+  hang = beam.hang_from([true, true])
+  expect hang.height(1_000 * foot) == 0
+}
