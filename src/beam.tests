@@ -65,3 +65,29 @@ test "the longest pipe can hold two million of the heaviest fixtures" {
   hang = beam.hang_from([true, true])
   expect hang.height(1_000 * foot) == 0
 }
+
+// Every figure of a 1,000 foot pipe with `count` of the heaviest fixtures near its left end, when
+// it's hung from each set of two or more of its lines.
+fn figures_with(count: Int) -> List<F64> {
+  beam = Beam.of(plot_in_feet(1_000, [0, 2, 999, 1_000], List.filled(count, (100_000, 1))))
+  var figures = List<F64>()
+  for set in 0..1 << 4 {
+    is_taut = List.filled_by(4, line => ((set >> line) & 1) == 1)
+    if is_taut.count(it => it) < 2 { continue }
+    hang = beam.hang_from(is_taut)
+    for line in 0..4 { figures.push(hang.pounds(line)) }
+    for feet in [0, 500, 1_000] {
+      figures += [hang.moment(feet * foot), hang.height(feet * foot)]
+    }
+  }
+
+  figures
+}
+
+test "tensions, moments and heights grow in step with the load, however large it is" {
+  set_time_limit(120s)
+  (bare, light, heavy) = (figures_with(0), figures_with(1_000), figures_with(2_000_000))
+  for i, figure in heavy {
+    expect is_close(figure, bare[i] + 2_000 * (light[i] - bare[i]))
+  }
+}
