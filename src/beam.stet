@@ -241,12 +241,14 @@ fn Hang.exact_height(self, x: Int) -> Integer {
 
   place = @place(x)
   Place { span, gap, from_left, to_right, overhang } = place
-  chord = @spline.knots[span].y * to_right + @spline.knots[span + 1].y * from_left
+  chord = Integer.from_i128(@spline.knots[span].y)
+    .mul_int(to_right)
+    .add(Integer.from_i128(@spline.knots[span + 1].y).mul_int(from_left))
   bulge = @spline.numerators[span].mul_int(gap + to_right)
     .add(@spline.numerators[span + 1].mul_int(gap + from_left))
     .mul_int(from_left * to_right)
   outer = @outer_tension(place)
-  numerator = Integer.from_i128(chord - @beam.loading.droop(x) * gap)
+  numerator = chord.sub(Integer.from_i128(@beam.loading.droop(x)).mul_int(gap))
     .mul_int(6)
     .mul(@denominator())
     .sub(bulge)
@@ -254,7 +256,7 @@ fn Hang.exact_height(self, x: Int) -> Integer {
 
   spec plot = @beam.loading.plot
   spec sag = 6 * @denominator().value() * statics.droop(plot, x)
-  prove 6 * @denominator().value() * chord - bulge.value() == piece(@spline, span, x)
+  prove 6 * @denominator().value() * chord.value() - bulge.value() == piece(@spline, span, x)
   prove numerator.value()
     == piece(@spline, span, x) + outer.value() * cube(overhang) * gap - gap * sag
   proof piece_anywhere(@spline, @steps, span, x, outer.value(), overhang)
