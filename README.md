@@ -69,6 +69,9 @@ Proved:
   is the pipe at its rounded-up weight per foot plus the fixtures, rounded up to 0.01 lb.
 - A refused plot gets no picture or report. A solved one never exits with 0 if a line is overloaded,
   or if its picture or report couldn't be written.
+- A run that gives no answer exits with 2 just if the plot couldn't be read, was refused, or is the
+  file named for the picture, and otherwise with 3. A wrong command line is only tested.
+- The picture is only saved after a check that its file isn't the plot's.
 
 "True" means by ordinary beam theory for small bends, as [src/statics.stet](src/statics.stet) states
 it. That file is the one to read to judge the proofs. No proof can show that a real pipe follows it.

@@ -39,11 +39,22 @@ fn run(options: Options) -> u8 {
 
   claim never uses files except [files.read, io.save]
 
+  // The picture isn't saved over the file that the plot was read from.
+  claim before io.save(target, _) {
+    any io.read_text(source) returned _ { io.is_same_file(source, target) returned false }
+  }
+
   // The exit code is 0 or 1 only once both have been written, and then it gives the verdict.
   claim if succeeds { io.save returned _ and io.with_stdout returned _ }
   claim if succeeds {
     last solutions.Solution.is_within_limits returned is_within
       and result == if is_within { 0 } else { 1 }
+  }
+
+  claim before solutions.Solution.is_within_limits(solution, section) {
+    last solutions.solve(solved) returned answer
+      and identical(solved.section, section)
+      and identical(answer, solution)
   }
 
   // It's 2 just for a bad plot, or a picture that would overwrite it. All else is lost output.
