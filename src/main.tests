@@ -41,6 +41,32 @@ test "a pipe that's within its limits" with scenarios {
   })
 }
 
+const first_electric: [u8] = embed "../examples/first-electric.txt"
+
+// This is a real plot, with comments, names and fractions, for `stet test --thorough` to damage.
+test "the example gives the report that's in README.md" with scenarios {
+  expected = """
+    Pipe         42'-0" of 1.900 x 0.145 in steel, 2.721 lb/ft
+    Total load   489.79 lb, from the pipe and 11 fixtures
+
+    Line  Name          Position    Tension     Rating  Used
+       1  Short         2'-0"      74.52 lb  250.00 lb   30%
+       2  Short center  12'-6"    133.32 lb  250.00 lb   54%
+       3  Center        22'-0"     74.79 lb  250.00 lb   30%
+       4  Long center   31'-3"      0.00 lb  250.00 lb    0%  SLACK: the pipe rises 0.30 in
+       5  Long          38'-6"    207.17 lb  250.00 lb   83%
+
+    Tensions     489.80 lb in all (rounded up, so at most 0.05 lb over the load)
+    Peak stress  12,183 psi at 38'-6"; yield is 30,000 psi
+    Lowest point 0.89 in below level, near 42'-0"
+
+    """
+  scenarios.run(main, autostart: false, () => {
+    write_file("plot", first_electric)
+    expect run_command("plot -o out.ppm") == CommandResult { stdout: expected }
+  })
+}
+
 test "a slack line and an overloaded one are both flagged" with scenarios {
   with_plot("fixture: 300 lb at 5'", () => {
     result = run_command("plot -o out.ppm")
