@@ -5,9 +5,19 @@
   pipe can then sag below a line that was dropped earlier, and a real line would catch it. The
   program takes such a line back, since otherwise it would call a loaded line slack.
 - **Are the lines rigid, and trimmed level?** SPEC.md gives no line lengths or stiffness, so the
-  program assumes both. Lines that are close together are very sensitive to this.
+  program assumes both. On the example, half an inch of trim moves a tension by up to 23 lb. Of two
+  lines 6 inches apart, one that's reported slack took 240 lb when it was an eighth of an inch short.
+  Should the report warn of close lines, or of a slack line that the pipe barely clears?
 - **Where is zero?** Positions run from the pipe's left end. Plots that measure from the center
   line have to be converted.
+- **Should an answer that's only just safe get a warning?** There's no margin, so a pipe exits with 0
+  when 0.01 lb on its far line is all that keeps it from tipping, or when it's 1 psi under yield.
+  So does 60 feet of 1 inch aluminum that sags 16 feet, which is far beyond the theory of small bends.
+- **Should a plot name its metal's grade?** Each metal has one yield stress. A softer tube, such as
+  aluminum in a T5 temper, would yield before the report says so.
+- **Should fixtures at one position be labeled with their sum?** The picture shows three of 20 lb
+  as one of 20 lb, though the tensions count them all.
+- **Should a refused plot remove the earlier picture?** It's left, and could be taken for the new one.
 
 ## Rules that must always hold
 1. A mark that I write is the position that's used and printed, to the sixteenth. One that falls
@@ -29,8 +39,9 @@
 - A plot's lines end in LF or CR LF. Any other line break inside one is refused, even in a comment,
   where it could hide a fixture.
 - Yield is taken as 30,000 psi for steel and 25,000 psi for aluminum, the weaker of the usual grades.
-- The pipe's weight per foot, percentages and stresses are rounded up, as tensions are.
+- The pipe's weight per foot, percentages and stresses are rounded up, as tensions are. Every figure
+  is worked out from that rounded weight.
 - A refused plot saves no picture, and leaves any earlier one as it was. The picture can't be saved
-  over the plot.
+  over the plot, or to a named pipe.
 - Where labels in the picture would collide, the line that's nearer its rating or the heavier fixture
   keeps its own.

@@ -73,8 +73,10 @@ Proved:
   file named for the picture, and otherwise with 3. A wrong command line is only tested.
 - The picture is only saved after a check that its file isn't the plot's.
 
-"True" means by ordinary beam theory for small bends, as [src/statics.stet](src/statics.stet) states
-it. That file is the one to read to judge the proofs. No proof can show that a real pipe follows it.
+"True" means by ordinary beam theory for small bends, with rigid, level lines and the printed weight
+per foot, as [src/statics.stet](src/statics.stet) states it. That file is the one to read to judge
+the proofs. No proof can show that a real pipe follows it. A real line can carry far more than its
+figure if it's trimmed short, even one that's called slack.
 
 Checked on every run, with a crash in place of an answer if it fails:
 - The solver's divisions leave no remainder, its denominator is positive, and no number overflows.
@@ -86,6 +88,7 @@ Only tested:
   compared with textbook formulas, and with a separate model that tries every set of lines.
 - The printed report, which is compared with that model's on 400 plots, of standard and custom
   sections in both metals, with positions at any sixteenth.
-- Reading the plot's text and counting its lines, the wording of refusals, and the picture.
+- Reading the plot's text and counting its lines, that a good plot isn't refused as it's read, the
+  wording of refusals, and the picture.
 - The pipe tables and each metal's weight, stiffness and yield. The tests keep these from changing
   unnoticed, but their figures haven't been checked against a printed handbook.
