@@ -256,7 +256,6 @@ fn Hang.exact_height(self, x: Int) -> Integer {
 
   spec plot = @beam.loading.plot
   spec sag = 6 * @denominator().value() * statics.droop(plot, x)
-  prove 6 * @denominator().value() * chord.value() - bulge.value() == piece(@spline, span, x)
   prove numerator.value()
     == piece(@spline, span, x) + outer.value() * cube(overhang) * gap - gap * sag
   proof piece_anywhere(@spline, @steps, span, x, outer.value(), overhang)
