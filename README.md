@@ -70,7 +70,8 @@ Proved:
 - A refused plot gets no picture or report. A solved one never exits with 0 if a line is overloaded,
   or if its picture or report couldn't be written.
 - A run that gives no answer exits with 2 just if the plot couldn't be read, was refused, or is the
-  file named for the picture, and otherwise with 3. A wrong command line is only tested.
+  file named for the picture, and otherwise with 3. The codes for a wrong command line and for a
+  closed pipe, which is 141, are only tested.
 - The picture is only saved after a check that its file isn't the plot's.
 
 "True" means by ordinary beam theory for small bends, with rigid, level lines and the printed weight

@@ -99,6 +99,7 @@ fn save_picture(options: Options, file: [u8]) {
 
 fn main() -> u8 {
   claim if run called { (result == 0) == (run returned 0) }
+  claim every run(_) failed failure { result == failure.exit_code }
 
   options = cli.read<Options>("batten") catch e { return cli.report(e) }
   run(options) catch failure {
