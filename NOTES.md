@@ -1,23 +1,7 @@
 # Notes
 
 ## Open questions
-- **Should a dropped line stay dropped?** SPEC.md only says to drop a line and solve again. But the
-  pipe can then sag below a line that was dropped earlier, and a real line would catch it. The
-  program takes such a line back, since otherwise it would call a loaded line slack.
-- **Are the lines rigid, and trimmed level?** SPEC.md gives no line lengths or stiffness, so the
-  program assumes both. On the example, half an inch of trim moves a tension by up to 23 lb. Of two
-  lines 6 inches apart, one that's reported slack took 240 lb when it was an eighth of an inch short.
-  Should the report warn of close lines, or of a slack line that the pipe barely clears?
-- **Where is zero?** Positions run from the pipe's left end. Plots that measure from the center
-  line have to be converted.
-- **Should an answer that's only just safe get a warning?** There's no margin, so a pipe exits with 0
-  when 0.01 lb on its far line is all that keeps it from tipping, or when it's 1 psi under yield.
-  So does 60 feet of 1 inch aluminum that sags 16 feet, which is far beyond the theory of small bends.
-- **Should a plot name its metal's grade?** Each metal has one yield stress. A softer tube, such as
-  aluminum in a T5 temper, would yield before the report says so.
-- **Should fixtures at one position be labeled with their sum?** The picture shows three of 20 lb
-  as one of 20 lb, though the tensions count them all.
-- **Should a refused plot remove the earlier picture?** It's left, and could be taken for the new one.
+None.
 
 ## Rules that must always hold
 1. A mark that I write is the position that's used and printed, to the sixteenth. One that falls
@@ -28,8 +12,18 @@
 5. The tensions add up to the total load, pipe included, within the tolerance that's printed.
 6. A tension is never understated, and a line that's over its rating is always flagged.
 7. A pipe that would tip gets a refusal, and no numbers.
+8. I get each warning exactly when its rule applies, and it never changes a figure or the exit code.
+9. A fixture's label gives all the fixture weight that hangs at that position.
+10. No label is cut off by the picture's edge.
 
 ## Other rules
+- A dropped line is taken back if the pipe sags onto it.
+- Lines are rigid and level, and zero is the pipe's left end. There's no safety factor.
+- The report ends with a warning for each pair of neighboring lines less than 4'-0" apart, from left
+  to right, unless both are slack or the pipe has only two. Then comes one for a load that's centered
+  nearer to an outermost line than a tenth of the distance between the outermost two. Last is one
+  for a lowest point that, before rounding, is more than a hundredth of the length below level.
+- Overloaded and yielded pipes get warnings too. The picture's heading counts them.
 - A pipe needs two lines, and no two can be at the same position, since their shares would be unknown.
 - A pipe whose load is centered exactly under its outermost line counts as tipping.
 - The report numbers lines from left to right, whatever their order in the file.
@@ -43,5 +37,7 @@
   is worked out from that rounded weight.
 - A refused plot saves no picture, and leaves any earlier one as it was. The picture can't be saved
   over the plot, or to a named pipe.
-- Where labels in the picture would collide, the line that's nearer its rating or the heavier fixture
-  keeps its own.
+- Fixtures at one position are drawn and labeled as one, of their summed weight. The report counts each.
+- The leader to the peak stress crosses no label.
+- Where labels in the picture would collide, the line that's nearer its rating or the position with
+  more weight keeps its own.
