@@ -114,6 +114,16 @@ test "a fixture hangs below the pipe, with its weight to the hundredth" {
   expect pixel(file, 703, 488) != background and pixel(file, 720, 488) == background
 }
 
+fn fixture_label_texts(plot: Plot) -> List<Text> {
+  solution = solutions.solve(plot)
+  Scene.of(plot, solution).fixture_labels().map(label => label.text)
+}
+
+test "three fixtures at one position are labeled with their sum" {
+  plot = plot_in_feet(20, [2, 18], [(20, 10), (20, 10), (20, 10), (30, 5)])
+  expect fixture_label_texts(plot) == ["60 lb", "30 lb"]
+}
+
 // Whether the finished picture has this label, with nothing else in its area or just around it.
 fn shows(file: [u8], label: Label) -> Bool {
   Area { top_left, bottom_right } = label.area().grown(4)
