@@ -124,6 +124,30 @@ test "three fixtures at one position are labeled with their sum" {
   expect fixture_label_texts(plot) == ["60 lb", "30 lb"]
 }
 
+// Spots are an inch apart in threes, so the labels within a three collide, and no others do.
+type Spot = Int where 0 <= it < 9
+
+fn spot_position(spot: Int) -> Int { 1_000 * (1 + spot / 3) + 16 * (spot % 3) }
+
+test "the heaviest position in each crowd is labeled with all that hangs there" (
+  hung: List<(u8, Spot)>,
+) {
+  var pounds_at = List.filled(9, 0)
+  for (pounds, spot) in hung { pounds_at[spot] += Int(pounds) + 1 }
+  heaviest = pounds_at.chunks(3).filter_map(crowd => crowd.max()).filter(pounds => pounds > 0)
+
+  fixtures = hung.map(((pounds, spot)) => (Int(pounds) + 1, spot_position(spot)))
+  expect fixture_label_texts(plot_of(3840, [0, 3840], fixtures))
+    == heaviest.sorted().reversed().map(pounds => "{pounds} lb")
+}
+
+test "splitting a fixture into several at its position doesn't change a pixel" {
+  parts: List<(Int, Int)> = each([(59, 1920), (1, 1920)], [(20, 1920), (20, 1920), (20, 1920)])
+  whole = drawn(plot_of(3840, [0, 3840], [(60, 1920), (50, 1930)]))
+  split = drawn(plot_of(3840, [0, 3840], parts[..1] + [(50, 1930)] + parts[1..]))
+  expect whole == split
+}
+
 // Whether the finished picture has this label, with nothing else in its area or just around it.
 fn shows(file: [u8], label: Label) -> Bool {
   Area { top_left, bottom_right } = label.area().grown(4)
