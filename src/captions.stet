@@ -53,11 +53,11 @@ fn Scene.line_label(self, number: Int, lift: Lift) -> List<Label> {
 }
 
 fn Scene.fixture_labels(self) -> List<Label> {
-  heaviest_first = @plot.fixtures.sorted_by(fixture => -fixture.pounds.units)
-  without_overlaps(heaviest_first.map(fixture => [
+  heaviest_first = @plot.clusters().sorted_by(cluster => -cluster.pounds.units)
+  without_overlaps(heaviest_first.map(cluster => [
     Label {
-      text: "{fixture.pounds.text().without_trailing_zeros()} lb",
-      at: @pipe_at(fixture.at) + vec2(0, lamp_drop + lamp_size(fixture) + 7),
+      text: "{cluster.pounds.text().without_trailing_zeros()} lb",
+      at: @pipe_at(cluster.at) + vec2(0, lamp_drop + lamp_size(cluster) + 7),
       color: muted,
       height: 9,
     },

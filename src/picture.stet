@@ -6,7 +6,7 @@ import shading { Rgb, Vec2, abs, mix, saturate, sin, smoothstep, sqrt, srgb, vec
 import ./canvas { Area, Canvas, coverage }
 import ./lettering { Label }
 import ./marks
-import ./plots { Item, Plot, Pounds }
+import ./plots { Cluster, Plot, Pounds }
 import ./report
 import ./solutions { Lift, Point, Solution }
 
@@ -79,7 +79,7 @@ pub fn draw(plot: Plot, solution: Solution) -> List<u8> {
     Area { top_left: vec2(left - 40, grid_y - 8), bottom_right: vec2(right + 40, grid_y) },
     faint,
   )
-  for fixture in plot.fixtures { scene.draw_fixture(edit canvas, fixture) }
+  for cluster in plot.clusters() { scene.draw_fixture(edit canvas, cluster) }
   scene.draw_pipe(edit canvas)
   scene.draw_captions(edit canvas)
   canvas.ppm()
@@ -175,13 +175,14 @@ fn line_color(lift: Lift) -> Rgb {
 }
 
 // A heavier fixture is bigger, up to a point.
-fn lamp_size(fixture: Item) -> F32 {
-  8 + 22 * shading.tanh(sqrt(F32(fixture.pounds.units) / 100) / 12)
+fn lamp_size(cluster: Cluster) -> F32 {
+  8 + 22 * shading.tanh(sqrt(F32(cluster.pounds.units) / 100) / 12)
 }
 
-fn Scene.draw_fixture(self, edit canvas: Canvas, fixture: Item) {
-  clamp = @pipe_at(fixture.at)
-  size = lamp_size(fixture)
+// The fixtures at one position are drawn as one.
+fn Scene.draw_fixture(self, edit canvas: Canvas, cluster: Cluster) {
+  clamp = @pipe_at(cluster.at)
+  size = lamp_size(cluster)
   top = clamp + vec2(0, lamp_drop)
   canvas.stroke([clamp, top], 2, muted)
 

@@ -124,6 +124,11 @@ test "three fixtures at one position are labeled with their sum" {
   expect fixture_label_texts(plot) == ["60 lb", "30 lb"]
 }
 
+test "a position can hold more than any one fixture may weigh" {
+  plot = plot_in_feet(20, [0, 20], List.filled(21, (100_000, 10)))
+  expect fixture_label_texts(plot) == ["2100000 lb"]
+}
+
 // Spots are an inch apart in threes, so the labels within a three collide, and no others do.
 type Spot = Int where 0 <= it < 9
 

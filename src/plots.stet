@@ -28,6 +28,30 @@ pub spec fn Plot.load(self) -> Int {
   @section.pounds_per_foot().units * @length + 1_920 * @fixtures.sum(it => it.pounds.units)
 }
 
+// All the fixture weight that hangs at one position.
+pub data Cluster { at: Int, pounds: Pounds }
+
+// There's one for each position that has a fixture, in the order that the plot first names them.
+pub fn Plot.clusters(self) -> List<Cluster> {
+  claim every cluster in result { cluster.pounds.units == weight_at(@fixtures, cluster.at) }
+  claim every fixture in @fixtures { result.any(cluster => cluster.at == fixture.at) }
+
+  var weights = Map<Int, Pounds>()
+  for i, fixture in @fixtures {
+    invariant every at: Int {
+      (weights.get(at) else 0).units == weight_at(@fixtures[..i], at)
+    }
+
+    weights.get_or_insert(fixture.at, 0) += fixture.pounds
+  }
+
+  weights.map((at, pounds) => Cluster { at, pounds })
+}
+
+spec fn weight_at(fixtures: [Item], at: Int) -> Int {
+  fixtures.sum(it => if it.at == at { it.pounds.units } else { 0 })
+}
+
 // Why a plot can't be used, and which line of its file is at fault, if any one is.
 pub data Refusal { line_number: Int?, reason: Text }
 
