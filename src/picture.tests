@@ -209,6 +209,14 @@ test "the callout gives the peak stress, and warns if it's past yield" {
   expect shows(file, Label { text, at: vec2(700, 548), color, height: 12 })
 }
 
+test "the leader doesn't run through the label of the fixture that's at the peak" {
+  plot = plot_in_feet(20, [2, 18], [(20, 10), (20, 10), (20, 10), (30, 5)])
+  solution = solutions.solve(plot)
+  file = draw(plot, solution)
+  expect shows(file, Scene.of(plot, solution).fixture_labels()[0])
+  expect pixel(file, 700, 535) != background
+}
+
 test "the lines' labels, the notes, the ruler and the legends all reach the picture" {
   file = drawn(plot_in_feet(20, [0, 20], [(100, 10)]))
   for label in [
