@@ -1,3 +1,4 @@
+import random
 import ./samples { plot_in_feet, plot_of }
 
 const header = "P6\n1400 720\n255\n"
@@ -215,6 +216,40 @@ test "the leader doesn't run through the label of the fixture that's at the peak
   file = draw(plot, solution)
   expect shows(file, Scene.of(plot, solution).fixture_labels()[0])
   expect pixel(file, 700, 535) != background
+}
+
+// A light fixture's label is higher than a heavy one's, so two can be stacked under the peak.
+test "the leader crosses no label, and is only broken beside one" {
+  set_time_limit(120s)
+  var crossings = List<Int>()
+  for seed in 0..24 {
+    var rng = random.new(seed)
+    fixtures = List.filled_by(rng.below(12), _ => (10.pow(rng.below(6)), 1_820 + rng.below(200)))
+    lines: List<Int> = if seed % 2 == 0 { [0, 3840] } else { [1_600, 2_000, 2_200] }
+    plot = plot_of(3840, lines, fixtures)
+    solution = solutions.solve(plot)
+    scene = Scene.of(plot, solution)
+    var canvas = Canvas(width, height, background)
+    scene.draw_peak_callout(edit canvas)
+    file = canvas.ppm()
+
+    top = scene.pipe_at(solution.most_stressed.at)
+    x = top.x.to_int_clamped(0, width)
+    areas = (scene.line_labels() + scene.fixture_labels()).map(label => label.area())
+    for y in top.y.to_int_clamped(0, height)..541 {
+      dot = Area { top_left: vec2(F32(x), F32(y)), bottom_right: vec2(F32(x + 1), F32(y + 1)) }
+      is_drawn = pixel(file, x, y) != background
+      if areas.any(area => area.grown(2).overlaps(dot)) { expect not is_drawn }
+      if not areas.any(area => area.grown(7).overlaps(dot)) { expect is_drawn }
+    }
+
+    crossings.push(
+      areas.count(area => area.top_left.y > top.y and area.top_left.x < top.x < area.bottom_right.x)
+    )
+  }
+
+  // The samples have to put no label, one label and two in the leader's way.
+  expect [0, 1, 2].all(count => crossings.has(count))
 }
 
 test "the lines' labels, the notes, the ruler and the legends all reach the picture" {
