@@ -78,7 +78,7 @@ fn without_overlaps(groups: [List<Label>]) -> List<Label> {
 fn Scene.draw_peak_callout(self, edit canvas: Canvas) {
   peak = @solution.most_stressed
   from = @pipe_at(peak.at)
-  canvas.stroke([from, vec2(from.x, callout_y - 7)], 1, faint)
+  draw_leader(edit canvas, from, vec2(from.x, callout_y - 7), @fixture_labels())
 
   yields = @solution.yields(@plot.section)
   Label {
@@ -88,6 +88,22 @@ fn Scene.draw_peak_callout(self, edit canvas: Canvas) {
     height: 12,
     align: share(F64(peak.at), F64(@plot.length)),  // This keeps it inside the picture.
   }.draw(edit canvas)
+}
+
+// Draws a thin line straight down, with a gap at each label that's in its way.
+fn draw_leader(edit canvas: Canvas, from: Vec2, to: Vec2, labels: [Label]) {
+  path = Area { top_left: from, bottom_right: to }
+  gaps = labels.map(label => label.area().grown(5)).filter(area => area.overlaps(path))
+  var start = from
+  for gap in gaps.sorted_by(area => area.top_left.y) {
+    if start.y < gap.top_left.y {
+      canvas.stroke([start, vec2(start.x, gap.top_left.y)], 1, faint)
+    }
+
+    start.y = max(start.y, gap.bottom_right.y)
+  }
+
+  canvas.stroke([start, to], 1, faint)
 }
 
 fn Scene.draw_ruler(self, edit canvas: Canvas) {
