@@ -265,3 +265,26 @@ test "the lines' labels, the notes, the ruler and the legends all reach the pict
     expect shows(file, label)
   }
 }
+
+// Whether nothing is drawn in the outermost two pixels on any side.
+fn has_clear_edges(file: [u8]) -> Bool {
+  for x in 0..width {
+    if [0, 1, height - 2, height - 1].any(y => pixel(file, x, y) != background) { return false }
+  }
+
+  for y in 0..height {
+    if [0, 1, width - 2, width - 1].any(x => pixel(file, x, y) != background) { return false }
+  }
+
+  true
+}
+
+test "a tension of a million pounds at either end of the pipe is labeled whole" {
+  plot = plot_in_feet(20, [0, 20], List.filled(21, (100_000, 10)))
+  solution = solutions.solve(plot)
+  file = draw(plot, solution)
+  expect has_clear_edges(file)
+
+  labels = Scene.of(plot, solution).line_labels()
+  expect labels.count(label => label.text == "1,050,027.21 lb" and shows(file, label)) == 2
+}
