@@ -17,6 +17,13 @@ pub fn Area.overlaps(self, other: Area) -> Bool {
     and other.top_left.y < @bottom_right.y
 }
 
+pub fn Canvas.holds(self, area: Area) -> Bool {
+  0 <= area.top_left.x
+    and area.bottom_right.x <= F32(@width)
+    and 0 <= area.top_left.y
+    and area.bottom_right.y <= F32(@height)
+}
+
 pub fn Canvas.new(width: Int, height: Int, background: Rgb) -> Canvas {
   Canvas { width, height, pixels: List.filled(width * height, background) }
 }

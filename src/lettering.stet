@@ -68,6 +68,8 @@ pub fn Label.area(self) -> Area {
 }
 
 pub fn Label.draw(self, edit canvas: Canvas) {
+  require canvas.holds(@area())  // A number that's cut off would read as a different one.
+
   unit = @height / letter_height
   for index, letter in @text.upper_ascii().bytes {
     corner = @area().top_left + vec2(F32(index) * advance * unit, 0)

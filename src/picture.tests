@@ -288,3 +288,24 @@ test "a tension of a million pounds at either end of the pipe is labeled whole" 
   labels = Scene.of(plot, solution).line_labels()
   expect labels.count(label => label.text == "1,050,027.21 lb" and shows(file, label)) == 2
 }
+
+// The thinnest tube has the longest stress and sag, and the lowest rating the longest percentage.
+test "no label reaches the edge or another line's label, however long its figure is" {
+  count = each(1, 30, 1_000)
+  end = each(`0'`, `999'-11 15/16"`)
+  fixtures = [end, `75'`, `925'`].map(at => "fixture: 99999.99 lb at {at}\n")
+  plot = plots.read("""
+    length: 999'-11 15/16"
+    section: 0.002 x 0.001 aluminum
+    line: 0.01 lb at 0'
+    line: 0.01 lb at 147'
+    line: 0.01 lb at 853'
+    line: 0.01 lb at 999'-11 15/16"
+    {fixtures.join("").repeat(count)}
+    """)
+
+  solution = solutions.solve(plot)
+  file = draw(plot, solution)
+  expect has_clear_edges(file)
+  for label in Scene.of(plot, solution).line_labels() { expect shows(file, label) }
+}
