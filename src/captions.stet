@@ -5,15 +5,16 @@ const ink = srgb(0xe6e9f0)
 const callout_y: F32 = 548
 const ruler_y: F32 = 582
 const legend_y: F32 = 662
+const edge_margin: F32 = 4  // A letter's strokes reach a little outside its label's area.
 
 fn Scene.draw_captions(self, edit canvas: Canvas) {
-  @draw_heading(edit canvas)
   for label in @line_labels() + @fixture_labels() { label.draw(edit canvas) }
   @draw_ruler(edit canvas)
 
   peak = report.psi(@solution.most_stressed.stress)
   draw_legend(edit canvas, left, stress_colors, "Bending stress", "0", peak)
   draw_legend(edit canvas, right - legend_width, tension_colors, "Tension, of rating", "0", "100%")
+  @draw_heading(edit canvas)  // This is last, so that a legend can't cover the end of a long note.
 }
 
 fn Scene.draw_heading(self, edit canvas: Canvas) {
@@ -39,7 +40,7 @@ fn Scene.draw_heading(self, edit canvas: Canvas) {
 fn Scene.line_labels(self) -> List<Label> {
   lifts = @solution.lifts
   by_urgency = List.filled_by(lifts.size, i => i).sorted_by(i => -lifts[i].percent_of_rating())
-  without_overlaps(by_urgency.map(i => @line_label(i + 1, lifts[i])))
+  arrange(by_urgency.map(i => @line_label(i + 1, lifts[i])))
 }
 
 fn Scene.line_label(self, number: Int, lift: Lift) -> List<Label> {
@@ -54,7 +55,7 @@ fn Scene.line_label(self, number: Int, lift: Lift) -> List<Label> {
 
 fn Scene.fixture_labels(self) -> List<Label> {
   heaviest_first = @plot.clusters().sorted_by(cluster => -cluster.pounds.units)
-  without_overlaps(heaviest_first.map(cluster => [
+  arrange(heaviest_first.map(cluster => [
     Label {
       text: "{cluster.pounds.text().without_trailing_zeros()} lb",
       at: @pipe_at(cluster.at) + vec2(0, lamp_drop + lamp_size(cluster) + 7),
@@ -64,10 +65,12 @@ fn Scene.fixture_labels(self) -> List<Label> {
   ]))
 }
 
-// Keeps each group of labels that's clear of the groups kept before it.
-fn without_overlaps(groups: [List<Label>]) -> List<Label> {
+// Moves labels in from the picture's edges, and then keeps each group that's clear of the groups
+// kept before it.
+fn arrange(groups: [List<Label>]) -> List<Label> {
   var kept = List<Label>()
-  for group in groups {
+  for wanted in groups {
+    group = wanted.map(label => label.moved_between(edge_margin, F32(width) - edge_margin))
     collides = group.any(label => kept.any(other => label.area().grown(9).overlaps(other.area())))
     if not collides { kept.extend(group) }
   }

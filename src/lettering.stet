@@ -67,6 +67,13 @@ pub fn Label.area(self) -> Area {
   Area { top_left, bottom_right: top_left + vec2(width, @height) }
 }
 
+// Slides the label sideways, just as far as it takes to be between these two values of x.
+pub fn Label.moved_between(self, left: F32, right: F32) -> Label {
+  area = @area()
+  shift = max(left - area.top_left.x, 0) - max(area.bottom_right.x - right, 0)
+  Label { ..self, at: @at + vec2(shift, 0) }
+}
+
 pub fn Label.draw(self, edit canvas: Canvas) {
   require canvas.holds(@area())  // A number that's cut off would read as a different one.
 

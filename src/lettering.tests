@@ -18,3 +18,9 @@ test "a label is placed by its left end, its middle or its right end" {
   area = Label { text: "H", at: vec2(100, 7), color: white, height: 16, align }.area()
   expect area == Area { top_left: vec2(left, 7), bottom_right: vec2(left + 10, 23) }
 }
+
+test "a label is only moved if it has to be, and only as far" {
+  (x, moved) = each((F32(0), F32(15)), (15, 15), (50, 50), (85, 85), (87, 85))
+  label = Label { text: "H", at: vec2(x, 7), color: white, height: 16 }
+  expect label.moved_between(10, 90).at == vec2(moved, 7)
+}
