@@ -200,3 +200,100 @@ test "so is one whose name is too long" with scenarios {
     expect result.exit_code == 3 and result.stderr.starts_with("batten: the picture wasn't saved")
   })
 }
+
+fn expect_report(plot: Str, report: Str, exit_code: u8 = 0) {
+  scenarios.run(main, autostart: false, files: [("plot", "{plot}")], () => {
+    expect run_command("plot -o out.ppm") == CommandResult { exit_code, stdout: report }
+  })
+}
+
+test "the report counts each of the fixtures at one position" with scenarios {
+  plot = """
+    length: 20'-0"
+    section: 1-1/2 sch40 steel
+    line: 500 lb at 2'-0"
+    line: 500 lb at 18'-0"
+    fixture: 20 lb at 10'-0"
+    fixture: 20 lb at 10'-0"
+    fixture: 20 lb at 10'-0"
+    fixture: 30 lb at 5'-0"
+    """
+  report = """
+    Pipe         20'-0" of 1.900 x 0.145 in steel, 2.721 lb/ft
+    Total load   144.42 lb, from the pipe and 4 fixtures
+
+    Line  Name  Position   Tension     Rating  Used
+       1        2'-0"     81.59 lb  500.00 lb   17%
+       2        18'-0"    62.84 lb  500.00 lb   13%
+
+    Tensions     144.43 lb in all (rounded up, so at most 0.02 lb over the load)
+    Peak stress  13,488 psi at 10'-0"; yield is 30,000 psi
+    Lowest point 1.66 in below level, near 9'-10"
+
+    """
+  expect_report(plot, report)
+}
+
+test "a slack line beside a loaded one gets a warning, and still exits with 0" with scenarios {
+  plot = """
+    length: 22'-0"
+    section: 1-1/2 sch40 steel
+    line: 500 lb at 2'-0"
+    line: 500 lb at 12'-0"
+    line: 150 lb at 12'-6"
+    line: 500 lb at 20'-0"
+    fixture: 200 lb at 9'-0"
+    fixture: 40 lb at 16'-0"
+    """
+  report = """
+    Pipe         22'-0" of 1.900 x 0.145 in steel, 2.721 lb/ft
+    Total load   299.87 lb, from the pipe and 2 fixtures
+
+    Line  Name  Position    Tension     Rating  Used
+       1        2'-0"      54.51 lb  500.00 lb   11%
+       2        12'-0"    239.71 lb  500.00 lb   48%
+       3        12'-6"      0.00 lb  150.00 lb    0%  SLACK: the pipe rises 0.04 in
+       4        20'-0"      5.66 lb  500.00 lb    2%
+
+    Tensions     299.88 lb in all (rounded up, so at most 0.04 lb over the load)
+    Peak stress  9,982 psi at 9'-0"; yield is 30,000 psi
+    Lowest point 0.40 in below level, near 7'-3"
+    Warning      Lines 2 and 3 are only 0'-6" apart, so trim decides how they share 239.71 lb
+
+    """
+  expect_report(plot, report)
+}
+
+test "a warning numbers the lines from the left, and adds up their printed tensions"
+    with scenarios {
+  plot = """
+    length: 30'-0"
+    section: 1-1/2 sch40 steel
+    line: 250 lb at 28'-0"
+    line: 100 lb at 16'-0"
+    line: 250 lb at 2'-0"
+    line: 250 lb at 19'-11 15/16"
+    line: 250 lb at 12'-0"
+    fixture: 60 lb at 7'-0"
+    fixture: 150 lb at 17'-0"
+    fixture: 60 lb at 24'-0"
+    """
+  report = """
+    Pipe         30'-0" of 1.900 x 0.145 in steel, 2.721 lb/ft
+    Total load   351.63 lb, from the pipe and 3 fixtures
+
+    Line  Name  Position         Tension     Rating  Used
+       1        2'-0"           39.23 lb  250.00 lb   16%
+       2        12'-0"          83.69 lb  250.00 lb   34%
+       3        16'-0"          75.25 lb  100.00 lb   76%
+       4        19'-11 15/16"  118.59 lb  250.00 lb   48%
+       5        28'-0"          34.89 lb  250.00 lb   14%
+
+    Tensions     351.65 lb in all (rounded up, so at most 0.05 lb over the load)
+    Peak stress  4,763 psi at 7'-0"; yield is 30,000 psi
+    Lowest point 0.18 in below level, near 6'-8"
+    Warning      Lines 3 and 4 are only 3'-11 15/16" apart, so trim decides how they share 193.84 lb
+
+    """
+  expect_report(plot, report)
+}

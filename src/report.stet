@@ -4,6 +4,7 @@ import ./marks
 import ./plots { Plot, Pounds }
 import ./slack { Tips }
 import ./solutions { Lift, Solution }
+import ./warnings { Warning }
 
 pub fn write(plot: Plot, solution: Solution) -> Text {
   section = plot.section
@@ -12,6 +13,7 @@ pub fn write(plot: Plot, solution: Solution) -> Text {
   sum = solution.lifts.sum(lift => lift.tension)
   tolerance = "rounded up, so at most {pounds(solution.tolerance())} over the load"
   lowest = solution.lowest()
+  warning_rows = warnings.find(solution).map(it => "Warning      {warning(it, solution.lifts)}\n")
   """
     Pipe         {marks.write(plot.length)} of {tube}, {section.pounds_per_foot()} lb/ft
     Total load   {pounds(solution.total_load)}, from the pipe and {fixtures}
@@ -20,7 +22,7 @@ pub fn write(plot: Plot, solution: Solution) -> Text {
     Tensions     {pounds(sum)} in all ({tolerance})
     Peak stress  {stress(plot, solution)}
     Lowest point {inches(lowest.height)} below level, near {marks.write(nearest_inch(lowest.at, plot))}
-
+    {warning_rows.join("")}
     """
 }
 
@@ -58,6 +60,16 @@ fn stress(plot: Plot, solution: Solution) -> Text {
   }
 
   "{psi(peak.stress)} at {marks.write(peak.at)}; {verdict}"
+}
+
+fn warning(it: Warning, lifts: [Lift]) -> Text {
+  match it {
+    :close_lines(left) => {
+      gap = marks.write(lifts[left + 1].line.at - lifts[left].line.at)
+      shared_load = pounds(lifts[left].tension + lifts[left + 1].tension)
+      "Lines {left + 1} and {left + 2} are only {gap} apart, so trim decides how they share {shared_load}"
+    }
+  }
 }
 
 // The shape is only sampled, so its lowest point isn't known to a sixteenth.

@@ -134,7 +134,8 @@ fn Sample.expected_rows(self, answer: Answer) -> List<Text> {
   rows + ["", "Tensions {lb(sum)} in all ({tolerance})"]
 }
 
-// Checks the report's last two rows against the model at every sixteenth of the pipe.
+// Checks the rows for the peak stress and the lowest point against the model at every sixteenth of
+// the pipe.
 fn Sample.expect_extremes(self, answer: Answer, stress_row: Str, lowest_row: Str) {
   everywhere = List.filled_by(@length + 1, at => at)
   peak = everywhere.max_by(at => @stress(answer, at)) else panic("a pipe has ends")
@@ -157,6 +158,21 @@ fn Sample.expect_extremes(self, answer: Answer, stress_row: Str, lowest_row: Str
     .any(at => lowest_row == "Lowest point {sag} in below level, near {mark(at)}")
 }
 
+fn Sample.expected_warnings(self, answer: Answer) -> List<Text> {
+  lines = @left_to_right()
+  var rows = List<Text>()
+  for i in 1..lines.size {
+    gap = lines[i].at - lines[i - 1].at
+    sum = rounded_up(100 * answer.tension(i - 1)) + rounded_up(100 * answer.tension(i))
+    if lines.size > 2 and feet(gap) < 4 and sum > 0 {
+      pair = "Lines {i} and {i + 1} are only {mark(gap)} apart"
+      rows.push("Warning {pair}, so trim decides how they share {lb(sum)}")
+    }
+  }
+
+  rows
+}
+
 test "the report matches the model's, for any section, weight and sixteenth" {
   set_time_limit(120s)
   var reports = ""
@@ -172,9 +188,10 @@ test "the report matches the model's, for any section, weight and sixteenth" {
     solution = solutions.solve(plot)
     report = write(plot, solution)
     rows = report.lines().map(row => row.words().list().join(" "))
-    last = rows.size - 1
-    expect rows[..last - 1] == sample.expected_rows(answer)
-    sample.expect_extremes(answer, rows[last - 1], rows[last])
+    expected = sample.expected_rows(answer)
+    expect rows[..expected.size] == expected
+    sample.expect_extremes(answer, rows[expected.size], rows[expected.size + 1])
+    expect rows[expected.size + 2..] == sample.expected_warnings(answer)
 
     is_flagged = report.contains("OVERLOADED") or report.contains("PAST YIELD")
     expect solution.is_within_limits(plot.section) != is_flagged
@@ -185,4 +202,6 @@ test "the report matches the model's, for any section, weight and sixteenth" {
   for kind in ["tips", "SLACK", "OVERLOADED", "PAST YIELD", "yield is 25", "yield is 30"] {
     expect reports.count(kind) >= 5
   }
+
+  for warning in ["trim decides"] { expect reports.count(warning) >= 5 }
 }

@@ -1,0 +1,24 @@
+import ./plots { Plot }
+import ./samples { plot_in_feet, plot_of }
+
+fn warnings_for(plot: Plot) -> List<Warning> { find(solutions.solve(plot)) }
+
+test "lines are close if they're less than four feet apart" {
+  expect warnings_for(plot_of(3840, [0, 1500, 2267, 3840], [])) == [:close_lines(1)]
+  expect warnings_for(plot_of(3840, [0, 1500, 2268, 3840], [])) == []
+}
+
+test "each close pair gets a warning, from left to right" {
+  expect warnings_for(plot_in_feet(20, [19, 16, 13, 4, 1]))
+    == [:close_lines(0), :close_lines(2), :close_lines(3)]
+}
+
+test "a close pair gets one if either line pulls, and none if both are slack" {
+  plot = plot_in_feet(20, [5, 8, 10, 12, 15], [(30, 0), (30, 20)])
+  expect solutions.solve(plot).lifts[1..4].all(lift => lift.status() is :slack)
+  expect warnings_for(plot) == [:close_lines(0), :close_lines(3)]
+}
+
+test "a pipe with only two lines gets none, however close they are" {
+  expect warnings_for(plot_of(1920, [959, 961], [])) == []
+}
