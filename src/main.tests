@@ -297,3 +297,51 @@ test "a warning numbers the lines from the left, and adds up their printed tensi
     """
   expect_report(plot, report)
 }
+
+test "a load that's centered just a tenth of the way in gets no warning" with scenarios {
+  plot = """
+    length: 10'-0"
+    section: 1-1/2 sch40 steel
+    line: 250 lb at 4'-9"
+    line: 250 lb at 7'-3"
+    """
+  report = """
+    Pipe         10'-0" of 1.900 x 0.145 in steel, 2.721 lb/ft
+    Total load   27.21 lb, from the pipe and 0 fixtures
+
+    Line  Name  Position   Tension     Rating  Used
+       1        4'-9"     24.49 lb  250.00 lb   10%
+       2        7'-3"      2.73 lb  250.00 lb    2%
+
+    Tensions     27.22 lb in all (rounded up, so at most 0.02 lb over the load)
+    Peak stress  1,130 psi at 4'-9"; yield is 30,000 psi
+    Lowest point 0.06 in below level, near 0'-0"
+
+    """
+  expect_report(plot, report)
+}
+
+test "a pipe that's close to tipping gets a warning, and still exits with 0" with scenarios {
+  plot = """
+    length: 20'-0"
+    section: 1-1/2 sch40 steel
+    line: 500 lb at 2'-0"
+    line: 500 lb at 14'-0"
+    fixture: 50 lb at 18'-0"
+    """
+  report = """
+    Pipe         20'-0" of 1.900 x 0.145 in steel, 2.721 lb/ft
+    Total load   104.42 lb, from the pipe and 1 fixture
+
+    Line  Name  Position    Tension     Rating  Used
+       1        2'-0"       1.48 lb  500.00 lb    1%
+       2        14'-0"    102.95 lb  500.00 lb   21%
+
+    Tensions     104.43 lb in all (rounded up, so at most 0.02 lb over the load)
+    Peak stress  9,160 psi at 14'-0"; yield is 30,000 psi
+    Lowest point 1.38 in below level, near 20'-0"
+    Warning      The pipe is close to tipping: its load is centered near line 2
+
+    """
+  expect_report(plot, report)
+}

@@ -13,7 +13,8 @@ pub fn write(plot: Plot, solution: Solution) -> Text {
   sum = solution.lifts.sum(lift => lift.tension)
   tolerance = "rounded up, so at most {pounds(solution.tolerance())} over the load"
   lowest = solution.lowest()
-  warning_rows = warnings.find(solution).map(it => "Warning      {warning(it, solution.lifts)}\n")
+  warning_rows =
+    warnings.find(plot, solution).map(it => "Warning      {warning(it, solution.lifts)}\n")
   """
     Pipe         {marks.write(plot.length)} of {tube}, {section.pounds_per_foot()} lb/ft
     Total load   {pounds(solution.total_load)}, from the pipe and {fixtures}
@@ -69,6 +70,7 @@ fn warning(it: Warning, lifts: [Lift]) -> Text {
       shared_load = pounds(lifts[left].tension + lifts[left + 1].tension)
       "Lines {left + 1} and {left + 2} are only {gap} apart, so trim decides how they share {shared_load}"
     }
+    :near_tipping(line) => "The pipe is close to tipping: its load is centered near line {line + 1}"
   }
 }
 

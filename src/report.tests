@@ -170,6 +170,20 @@ fn Sample.expected_warnings(self, answer: Answer) -> List<Text> {
     }
   }
 
+  // The pipe is in balance, so its load is centered where its tensions are.
+  var load = 0.0, moment = 0.0
+  for i, line in lines {
+    load += answer.tension(i)
+    moment += answer.tension(i) * feet(line.at)
+  }
+
+  tenth = feet(lines[lines.size - 1].at - lines[0].at) / 10
+  for number in [1, lines.size] {
+    if (moment / load - feet(lines[number - 1].at)).abs() < tenth {
+      rows.push("Warning The pipe is close to tipping: its load is centered near line {number}")
+    }
+  }
+
   rows
 }
 
@@ -203,5 +217,5 @@ test "the report matches the model's, for any section, weight and sixteenth" {
     expect reports.count(kind) >= 5
   }
 
-  for warning in ["trim decides"] { expect reports.count(warning) >= 5 }
+  for warning in ["trim decides", "close to tipping"] { expect reports.count(warning) >= 5 }
 }

@@ -1,14 +1,20 @@
 // The ways that an answer can be shakier than it looks. They're found from the finished solution,
 // so they can't change it.
+part proofs/warnings
+
+import ./loading { Loading }
 import ./marks
+import ./plots { Plot }
 import ./solutions { Lift, Solution }
+import ./statics { Pose }
 
 // A line is given by its index, counting from the left.
 pub type Warning =
-  | close_lines(left: Int)  // Trim decides how this line and the next share their load.
+  | close_lines(left: Int)   // Trim decides how this line and the next share their load.
+  | near_tipping(line: Int)  // The load is centered near this outermost line.
 
 // These are in the order that the report gives them.
-pub fn find(solution: Solution) -> List<Warning> {
+pub fn find(plot: Plot, solution: Solution) -> List<Warning> {
   spec lifts = solution.lifts
   claim every i: Int {
     result.has(:close_lines(i))
@@ -18,7 +24,43 @@ pub fn find(solution: Solution) -> List<Warning> {
         and lifts[i].tension + lifts[i + 1].tension > 0)
   }
 
-  close_pairs(solution.lifts).map(left => Warning.close_lines(left))
+  // A pipe that would tip has no solution.
+  claim if not (statics.tips_left(plot) or statics.tips_right(plot)) {
+    every i: Int {
+      result.has(:near_tipping(i))
+        == ((i == 0 or i == plot.lines.size - 1) and is_centered_near(plot, plot.lines[i].at))
+    }
+  }
+
+  var found = close_pairs(solution.lifts).map(left => Warning.close_lines(left))
+  if line_near_center(plot) is some(line) { found.push(:near_tipping(line)) }
+  found
+}
+
+// The load's center is nearer to `x` than a tenth of the distance between the outermost lines.
+spec fn is_centered_near(plot: Plot, x: Int) -> Bool {
+  spread = plot.lines[plot.lines.size - 1].at - plot.lines[0].at
+  10 * (statics.twice_load_moment(plot) - 2 * plot.load() * x).abs() < 2 * plot.load() * spread
+}
+
+// Without that warning, the pipe is never all but hanging from an outermost line: the other lines
+// truly carry a tenth of the load or more.
+pub proof fn no_warning_leaves_a_margin(plot: Plot, pose: Pose, i: Int) {
+  require pose.is_at_rest(plot), i == 0 or i == plot.lines.size - 1
+  require not is_centered_near(plot, plot.lines[i].at)
+  claim 10 * pose.pulls[i].tension <= 9 * statics.total(pose.pulls)
+
+  x = plot.lines[i].at
+  spread = plot.lines[plot.lines.size - 1].at - plot.lines[0].at
+  statics.lines_are_in_order(plot)
+  others_turn(pose.pulls, i, spread)
+  others_share(
+    pose.denominator,
+    plot.load(),
+    statics.twice_load_moment(plot) - 2 * plot.load() * x,
+    statics.total(pose.pulls) - pose.pulls[i].tension,
+    spread,
+  )
 }
 
 // Returns the left line of each pair.
@@ -30,5 +72,16 @@ fn close_pairs(lifts: [Lift]) -> List<Int> {
     (a, b) = (lifts[left], lifts[left + 1])
     b.line.at - a.line.at < 4 * marks.per_foot
       and not (a.status() is :slack and b.status() is :slack)
+  })
+}
+
+// The outermost line that the load is centered near, if either is. This compares exact moments,
+// so a load that's just a tenth of the way in is never rounded to either side.
+fn line_near_center(plot: Plot) -> Int? {
+  weight = Loading.of(plot)
+  last = plot.lines.size - 1
+  spread = plot.lines[last].at - plot.lines[0].at
+  [0, last].first_where(line => {
+    10 * weight.moment_about(plot.lines[line].at).abs() < weight.total() * spread
   })
 }

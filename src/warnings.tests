@@ -1,7 +1,6 @@
-import ./plots { Plot }
 import ./samples { plot_in_feet, plot_of }
 
-fn warnings_for(plot: Plot) -> List<Warning> { find(solutions.solve(plot)) }
+fn warnings_for(plot: Plot) -> List<Warning> { find(plot, solutions.solve(plot)) }
 
 test "lines are close if they're less than four feet apart" {
   expect warnings_for(plot_of(3840, [0, 1500, 2267, 3840], [])) == [:close_lines(1)]
@@ -21,4 +20,23 @@ test "a close pair gets one if either line pulls, and none if both are slack" {
 
 test "a pipe with only two lines gets none, however close they are" {
   expect warnings_for(plot_of(1920, [959, 961], [])) == []
+}
+
+test "a load that's centered exactly a tenth of the way in isn't close to tipping" {
+  // The bare pipe is centered at 960, and its lines are 480 apart.
+  expect warnings_for(plot_of(1920, [912, 1392], [])) == []
+  expect warnings_for(plot_of(1920, [913, 1393], [])) == [:near_tipping(0)]
+  expect warnings_for(plot_of(1920, [528, 1008], [])) == []
+  expect warnings_for(plot_of(1920, [527, 1007], [])) == [:near_tipping(1)]
+}
+
+test "a pound that's a sixteenth off center is enough to pass that tenth" {
+  expect warnings_for(plot_of(1920, [912, 1392], [(1, 959)])) == [:near_tipping(0)]
+  expect warnings_for(plot_of(1920, [912, 1392], [(1, 961)])) == []
+}
+
+test "the tenth is measured between the outermost lines, even if one is slack" {
+  plot = plot_in_feet(20, [0, 10, 20], [(900, 1)])
+  expect solutions.solve(plot).lifts[2].status() is :slack
+  expect warnings_for(plot) == [:near_tipping(0)]
 }

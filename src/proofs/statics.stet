@@ -160,7 +160,7 @@ proof fn harder_is_lower(plot: Plot, a: Pose, b: Pose, difference: [Pull], i: In
     == 4 * lift(difference[..i], x) + (m * a.offset - n * b.offset) + (m * a.tilt - n * b.tilt) * x
 }
 
-proof fn lines_are_in_order(plot: Plot) {
+pub proof fn lines_are_in_order(plot: Plot) {
   claim every j in 0..plot.lines.size {
     every i in 0..j { plot.lines[i].at < plot.lines[j].at }
   }
