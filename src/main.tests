@@ -345,3 +345,85 @@ test "a pipe that's close to tipping gets a warning, and still exits with 0" wit
     """
   expect_report(plot, report)
 }
+
+test "a pipe that sags 16 feet gets a warning, and still exits with 0" with scenarios {
+  plot = """
+    length: 60'-0"
+    section: 1 sch40 aluminum
+    line: 500 lb at 0'-0"
+    line: 500 lb at 60'-0"
+    """
+  report = """
+    Pipe         60'-0" of 1.315 x 0.133 in aluminum, 0.581 lb/ft
+    Total load   34.86 lb, from the pipe and 0 fixtures
+
+    Line  Name  Position   Tension     Rating  Used
+       1        0'-0"     17.43 lb  500.00 lb    4%
+       2        60'-0"    17.43 lb  500.00 lb    4%
+
+    Tensions     34.86 lb in all (rounded up, so at most 0.02 lb over the load)
+    Peak stress  23,618 psi at 30'-0"; yield is 25,000 psi
+    Lowest point 193.97 in below level, near 30'-0"
+    Warning      The pipe sags more than a hundredth of its length
+
+    """
+  expect_report(plot, report)
+}
+
+test "a pipe that's overloaded and past yield gets its warning too" with scenarios {
+  plot = """
+    length: 20'-0"
+    section: 1-1/2 sch40 steel
+    line: 500 lb at 0'-0"
+    line: 500 lb at 20'-0"
+    {"fixture: 100000 lb at 10'\n".repeat(21)}
+    """
+  report = """
+    Pipe         20'-0" of 1.900 x 0.145 in steel, 2.721 lb/ft
+    Total load   2,100,054.42 lb, from the pipe and 21 fixtures
+
+    Line  Name  Position          Tension     Rating     Used
+       1        0'-0"     1,050,027.21 lb  500.00 lb  210006%  OVERLOADED by 1,049,527.21 lb
+       2        20'-0"    1,050,027.21 lb  500.00 lb  210006%  OVERLOADED by 1,049,527.21 lb
+
+    Tensions     2,100,054.42 lb in all (rounded up, so at most 0.02 lb over the load)
+    Peak stress  386,265,572 psi at 10'-0"; PAST YIELD (30,000 psi), so these figures can't be trusted
+    Lowest point 67298.76 in below level, near 10'-0"
+    Warning      The pipe sags more than a hundredth of its length
+
+    """
+  expect_report(plot, report, exit_code: 1)
+}
+
+test "warnings come in order: close lines, then tipping, then sag" with scenarios {
+  plot = """
+    length: 24'-0"
+    section: 1-1/2 sch40 steel
+    line: 500 lb at 8'-0"
+    line: 500 lb at 10'-0"
+    line: 500 lb at 13'-0"
+    line: 500 lb at 16'-0"
+    line: 500 lb at 22'-0"
+    fixture: 30 lb at 0'-0"
+    """
+  report = """
+    Pipe         24'-0" of 1.900 x 0.145 in steel, 2.721 lb/ft
+    Total load   95.31 lb, from the pipe and 1 fixture
+
+    Line  Name  Position   Tension     Rating  Used
+       1        8'-0"     93.79 lb  500.00 lb   19%
+       2        10'-0"     0.00 lb  500.00 lb    0%  SLACK: the pipe rises 0.36 in
+       3        13'-0"     0.00 lb  500.00 lb    0%  SLACK: the pipe rises 0.55 in
+       4        16'-0"     0.00 lb  500.00 lb    0%  SLACK: the pipe rises 0.48 in
+       5        22'-0"     1.52 lb  500.00 lb    1%
+
+    Tensions     95.31 lb in all (rounded up, so at most 0.05 lb over the load)
+    Peak stress  12,032 psi at 8'-0"; yield is 30,000 psi
+    Lowest point 3.14 in below level, near 0'-0"
+    Warning      Lines 1 and 2 are only 2'-0" apart, so trim decides how they share 93.79 lb
+    Warning      The pipe is close to tipping: its load is centered near line 1
+    Warning      The pipe sags more than a hundredth of its length
+
+    """
+  expect_report(plot, report)
+}

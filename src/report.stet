@@ -71,6 +71,7 @@ fn warning(it: Warning, lifts: [Lift]) -> Text {
       "Lines {left + 1} and {left + 2} are only {gap} apart, so trim decides how they share {shared_load}"
     }
     :near_tipping(line) => "The pipe is close to tipping: its load is centered near line {line + 1}"
+    :deep_sag => "The pipe sags more than a hundredth of its length"
   }
 }
 

@@ -184,6 +184,12 @@ fn Sample.expected_warnings(self, answer: Answer) -> List<Text> {
     }
   }
 
+  if List
+      .filled_by(@length + 1, at => at)
+      .any(at => @height(answer, at) < -12 * feet(@length) / 100) {
+    rows.push("Warning The pipe sags more than a hundredth of its length")
+  }
+
   rows
 }
 
@@ -217,5 +223,7 @@ test "the report matches the model's, for any section, weight and sixteenth" {
     expect reports.count(kind) >= 5
   }
 
-  for warning in ["trim decides", "close to tipping"] { expect reports.count(warning) >= 5 }
+  for warning in ["trim decides", "close to tipping", "sags more"] {
+    expect reports.count(warning) >= 5
+  }
 }

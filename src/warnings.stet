@@ -12,6 +12,7 @@ import ./statics { Pose }
 pub type Warning =
   | close_lines(left: Int)   // Trim decides how this line and the next share their load.
   | near_tipping(line: Int)  // The load is centered near this outermost line.
+  | deep_sag
 
 // These are in the order that the report gives them.
 pub fn find(plot: Plot, solution: Solution) -> List<Warning> {
@@ -34,6 +35,7 @@ pub fn find(plot: Plot, solution: Solution) -> List<Warning> {
 
   var found = close_pairs(solution.lifts).map(left => Warning.close_lines(left))
   if line_near_center(plot) is some(line) { found.push(:near_tipping(line)) }
+  if sags_deeply(plot, solution) { found.push(:deep_sag) }
   found
 }
 
@@ -84,4 +86,8 @@ fn line_near_center(plot: Plot) -> Int? {
   [0, last].first_where(line => {
     10 * weight.moment_about(plot.lines[line].at).abs() < weight.total() * spread
   })
+}
+
+fn sags_deeply(plot: Plot, solution: Solution) -> Bool {
+  -solution.lowest().height > F64(plot.length) / F64(marks.per_inch) / 100
 }

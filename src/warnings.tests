@@ -40,3 +40,17 @@ test "the tenth is measured between the outermost lines, even if one is slack" {
   expect solutions.solve(plot).lifts[2].status() is :slack
   expect warnings_for(plot) == [:near_tipping(0)]
 }
+
+// By the textbook, this pipe sags 1.0900 in by itself, and 0.032047 in more for each pound in the
+// middle. So it reaches 2.4 in at 40.879 lb, and both of these sags are printed as 2.40 in.
+test "a hundredth of a pound takes the sag past a hundredth of the length" {
+  rig = "length: 20'\nsection: 1-1/2 sch40 steel\nline: 500 lb at 0'\nline: 500 lb at 20'\n"
+  expect warnings_for(plots.read("{rig}fixture: 40.87 lb at 10'")) == []
+  expect warnings_for(plots.read("{rig}fixture: 40.88 lb at 10'")) == [:deep_sag]
+}
+
+test "an end that rises that far isn't a sag" {
+  plot = plot_in_feet(20, [0, 10, 20], [(400, 5)])
+  expect solutions.solve(plot).lifts[2].height > 2.4
+  expect warnings_for(plot) == []
+}
