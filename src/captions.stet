@@ -2,6 +2,7 @@
 part of picture
 
 const ink = srgb(0xe6e9f0)
+const caution = srgb(0xffc23c)
 const callout_y: F32 = 548
 const ruler_y: F32 = 582
 const legend_y: F32 = 662
@@ -21,11 +22,9 @@ fn Scene.draw_heading(self, edit canvas: Canvas) {
   title = "{marks.write(@plot.length)} batten, {report.pounds(@solution.total_load)}"
   Label { text: title, at: vec2(left - 40, 26), color: ink, height: 20, align: 0 }.draw(edit canvas)
 
-  // Labels are left out where lines crowd together, so the heading counts the overloaded ones.
-  overloaded = @solution.lifts.count(lift => lift.status() is :overloaded)
-  if overloaded > 0 {
-    text = "{overloaded.with_noun("line", "lines")} overloaded"
-    Label { text, at: vec2(right + 40, 26), color: alarm, height: 20, align: 1 }.draw(edit canvas)
+  for row, (text, color) in @counts() {
+    at = vec2(right + 40, 26 + 27 * F32(row))
+    Label { text, at, color, height: 20, align: 1 }.draw(edit canvas)
   }
 
   sag = report.inches(@solution.lowest().height)
@@ -34,6 +33,23 @@ fn Scene.draw_heading(self, edit canvas: Canvas) {
   for row, text in notes {
     Label { text, at: vec2(middle, legend_y - 10 + 20 * F32(row)), color: muted }.draw(edit canvas)
   }
+}
+
+// Labels are left out where lines crowd together, so the heading counts the overloaded ones. Each
+// count has a row to itself, since both wouldn't fit beside a long title.
+fn Scene.counts(self) -> List<(Text, Rgb)> {
+  overloaded = @solution.lifts.count(lift => lift.status() is :overloaded)
+  warned = warnings.find(@plot, @solution).size
+  var counts = List<(Text, Rgb)>()
+  if overloaded > 0 {
+    counts.push(("{overloaded.with_noun("line", "lines")} overloaded", alarm))
+  }
+
+  if warned > 0 {
+    counts.push((warned.with_noun("warning", "warnings"), caution))
+  }
+
+  counts
 }
 
 // Where there isn't room for every line's label, those nearest their ratings win.

@@ -9,6 +9,7 @@ import ./marks
 import ./plots { Cluster, Plot, Pounds }
 import ./report
 import ./solutions { Lift, Point, Solution }
+import ./warnings
 
 const width = 1400
 const height = 720

@@ -175,14 +175,14 @@ fn shows(file: [u8], label: Label) -> Bool {
   true
 }
 
-fn warning(text: Str, color: Rgb) -> Label {
-  Label { text, at: vec2(1360, 26), color, height: 20, align: 1 }
+fn corner(text: Str, color: Rgb, y: F32 = 26) -> Label {
+  Label { text, at: vec2(1360, y), color, height: 20, align: 1 }
 }
 
 test "the heading gives the length and the load, and counts any overloaded lines" {
   (pounds, load, expected) = each(
-    (945, "999.42", warning("0 lines overloaded", background)),  // That corner is blank.
-    (1_000, "1,054.42", warning("2 lines overloaded", alarm)),
+    (945, "999.42", corner("1 warning", caution)),  // It sags, but its lines hold.
+    (1_000, "1,054.42", corner("2 lines overloaded", alarm)),
   )
 
   file = drawn(plot_in_feet(20, [0, 20], [(pounds, 10)]))
@@ -191,12 +191,26 @@ test "the heading gives the length and the load, and counts any overloaded lines
   expect shows(file, expected)
 }
 
+test "the heading counts the warnings, below any overloaded lines" {
+  file = drawn(plot_in_feet(24, [8, 10, 13, 16, 22], [(30, 0)]))
+  expect shows(file, corner("3 warnings", caution))
+
+  overloaded = drawn(plot_in_feet(20, [0, 20], [(1_000, 10)]))
+  expect shows(overloaded, corner("2 lines overloaded", alarm))
+  expect shows(overloaded, corner("1 warning", caution, y: 53))
+}
+
+test "with no warning, and its lines just under their ratings, the heading's corner is blank" {
+  file = drawn(plot_in_feet(2, [0, 2], [(994, 1)]))
+  expect shows(file, corner("0 lines overloaded", background))
+}
+
 test "one overloaded line is counted, and labeled in place of its slack neighbor" {
   plot = plot_of(3840, [0, 1, 3840], [(600, 100)])
   expect line_label_texts(plot)[..3] == ["Line 2", "611.75 lb", "123%"]
 
   file = drawn(plot)
-  expect shows(file, warning("1 line overloaded", alarm))
+  expect shows(file, corner("1 line overloaded", alarm))
   expect pixel(file, 80, 200) == alarm
 }
 
