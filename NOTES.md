@@ -18,12 +18,8 @@ None.
 
 ## Other rules
 - A dropped line is taken back if the pipe sags onto it.
-- Lines are rigid and level, and zero is the pipe's left end. There's no safety factor.
-- The report ends with a warning for each pair of neighboring lines less than 4'-0" apart, from left
-  to right, unless both are slack or the pipe has only two. Then comes one for a load that's centered
-  nearer to an outermost line than a tenth of the distance between the outermost two. Last is one
-  for a lowest point that, before rounding, is more than a hundredth of the length below level.
-- Overloaded and yielded pipes get warnings too. The picture's heading counts them.
+- Warnings come in README.md's order, with close pairs from left to right. Overloaded and yielded
+  pipes get them too.
 - A pipe needs two lines, and no two can be at the same position, since their shares would be unknown.
 - A pipe whose load is centered exactly under its outermost line counts as tipping.
 - The report numbers lines from left to right, whatever their order in the file.
@@ -32,12 +28,13 @@ None.
 - A mark needs its `'` or `"`, and has no decimals. `4'-14"` and `4'-61/2"` are refused as slips.
 - A plot's lines end in LF or CR LF. Any other line break inside one is refused, even in a comment,
   where it could hide a fixture.
-- Yield is taken as 30,000 psi for steel and 25,000 psi for aluminum, the weaker of the usual grades.
+- Each metal has one yield stress, that of the weaker of its usual grades.
 - The pipe's weight per foot, percentages and stresses are rounded up, as tensions are. Every figure
   is worked out from that rounded weight.
 - A refused plot saves no picture, and leaves any earlier one as it was. The picture can't be saved
   over the plot, or to a named pipe.
-- Fixtures at one position are drawn and labeled as one, of their summed weight. The report counts each.
-- The leader to the peak stress crosses no label.
+- The report counts each fixture, even where the picture draws several as one.
+- The leader to the peak stress has a gap at any label in its way. A label that's too near the
+  picture's edge is moved in.
 - Where labels in the picture would collide, the line that's nearer its rating or the position with
   more weight keeps its own.

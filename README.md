@@ -25,13 +25,38 @@ Lowest point 0.89 in below level, near 42'-0"
 
 In the picture, the pipe goes from blue at no stress to pale yellow at its peak. A line is wider the
 more it carries, and goes from green to orange as it nears its rating. An overloaded line is red, and
-a slack one is gray and wavy.
+a slack one is gray and wavy. Fixtures at one position are drawn as one, of their summed weight. The
+heading counts any overloaded lines and warnings.
 
 The exit code is 0 if all is within limits, 1 if a line is overloaded or the pipe is past yield, 2 if
 the plot or the command is refused, and 3 if the output couldn't be written.
 
 The answer is for a still load, on lines that don't stretch and are trimmed level. It adds no safety
-factor, and doesn't replace a qualified rigger's judgment.
+factor, and doesn't replace a qualified rigger's judgment. Yield is taken as 30,000 psi for steel
+and 25,000 psi for aluminum. A softer grade yields sooner than the report says.
+
+## Warnings
+
+The report ends with a row for each of these that applies. They change no figure and no exit code, so
+read the report even when the code is 0.
+
+```
+Warning      Lines 2 and 3 are only 0'-6" apart, so trim decides how they share 239.71 lb
+Warning      The pipe is close to tipping: its load is centered near line 2
+Warning      The pipe sags more than a hundredth of its length
+```
+
+- **Close lines.** Two neighboring lines are less than 4'-0" apart. The pipe hardly bends between
+  them, so a little trim can put their whole load on either, even one that's called slack. The weight
+  is the sum of their printed tensions. A pair that are both slack gets no warning. Nor does a pipe
+  with only two lines, since trim can't change their shares.
+- **Close to tipping.** The load, pipe included, is centered nearer to an outermost line than a tenth
+  of the distance between the two outermost lines. A small change in the load could tip the pipe.
+- **Deep sag.** The report's lowest point, before rounding, is further below level than a hundredth
+  of the pipe's length. The figures assume a small bend, and are less reliable the deeper it is.
+
+Trim still matters where there's no warning. The example has none, and yet half an inch of trim moves
+a tension by up to 23 lb.
 
 ## Writing a plot
 
@@ -67,6 +92,11 @@ Proved:
   that's 0. The pipe then hangs at or above it.
 - The tensions add up to at least the total load, and at most 0.01 lb more for each line. The total
   is the pipe at its rounded-up weight per foot plus the fixtures, rounded up to 0.01 lb.
+- The warnings for close lines and for tipping are found just when their rules apply, for the right
+  lines. With no tipping warning, neither outermost line's true tension is over nine tenths of the load.
+- The exit code of a finished run depends only on overloads and yield, and never on a warning.
+- The weight that's worked out for a fixture's label is all that hangs at its position, and no
+  fixture's position is missed. Putting it in the picture is only tested.
 - A refused plot gets no picture or report. A solved one never exits with 0 if a line is overloaded,
   or if its picture or report couldn't be written.
 - A run that gives no answer exits with 2 just if the plot couldn't be read, was refused, or is the
@@ -81,12 +111,15 @@ figure if it's trimmed short, even one that's called slack.
 
 Checked on every run, with a crash in place of an answer if it fails:
 - The solver's divisions leave no remainder, its denominator is positive, and no number overflows.
+- Each label's box is inside the picture.
 
 Only tested:
 - That the solver doesn't crash, and that its search for slack lines ends. A plot with 1,000 lines
   takes a few seconds.
 - The stress, whether it's past yield, the sag, and how far the pipe rises at a slack line. These are
   compared with textbook formulas, and with a separate model that tries every set of lines.
+- The warning for sag, and the warnings' order and wording. The lowest point is the lowest of some
+  2,000 places along the pipe, so a sag that only passes the limit between two of them is missed.
 - The printed report, which is compared with that model's on 400 plots, of standard and custom
   sections in both metals, with positions at any sixteenth.
 - Reading the plot's text and counting its lines, that a good plot isn't refused as it's read, the
