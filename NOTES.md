@@ -1,7 +1,10 @@
 # Notes
 
 ## Open questions
-None.
+- **Is the report's lowest point exact enough for the sag warning?** The warning is judged on that
+  figure, before rounding, so the two always agree. It's the lowest of some 2,000 places, which on an
+  ordinary pipe is short of the true sag by about a millionth of it. A finer search could change a
+  printed figure.
 
 ## Rules that must always hold
 1. A mark that I write is the position that's used and printed, to the sixteenth. One that falls
