@@ -1,33 +1,42 @@
 # Notes
 
 ## Open questions
-- **Is the report's lowest point exact enough for the sag warning?** The warning is judged on that
-  figure, before rounding, so the two always agree. It's the lowest of some 2,000 places, which on an
-  ordinary pipe is short of the true sag by about a millionth of it. A finer search could change a
-  printed figure.
+None.
 
 ## Rules that must always hold
 1. A mark that I write is the position that's used and printed, to the sixteenth. One that falls
    between sixteenths is refused, and never rounded.
-2. A fixture or line beyond either end of the pipe is refused, with its line number in my file.
+2. A fixture or line, or any part of a row or a spread load, that's beyond either end of the pipe is
+   refused, with its line number in my file.
 3. No line carries negative tension. One that would have to push is reported as slack.
 4. A line is only called slack if the pipe really hangs at or above it.
-5. The tensions add up to the total load, pipe included, within the tolerance that's printed.
+5. The tensions add up to the total load, pipe and spread loads included, within the tolerance
+   that's printed.
 6. A tension is never understated, and a line that's over its rating is always flagged.
 7. A pipe that would tip gets a refusal, and no numbers.
 8. I get each warning exactly when its rule applies, and it never changes a figure or the exit code.
-9. A fixture's label gives all the fixture weight that hangs at that position.
-10. No label is cut off by the picture's edge.
+9. A fixture's label gives all the fixture weight that hangs at that position, and no spread weight.
+10. No label is cut off by the picture's edge, or overlaps a fixture, the pipe or another label.
+11. A spread load is carried whole, just where I put it, and every rule about tensions, slack and
+    tipping holds with it.
+12. Splitting a load given per foot into two that meet changes no tension, stress or warning.
+13. A row gives exactly the report and picture that its fixtures would, written one to a line.
+14. A line's name never crowds a tension out of the picture.
 
 ## Other rules
 - A dropped line is taken back if the pipe sags onto it.
 - Warnings come in README.md's order, with close pairs from left to right. Overloaded and yielded
   pipes get them too.
+- The sag warning rests on the report's lowest point, before rounding.
 - A pipe needs two lines, and no two can be at the same position, since their shares would be unknown.
 - A pipe whose load is centered exactly under its outermost line counts as tipping.
 - The report numbers lines from left to right, whatever their order in the file.
 - A pipe can be up to 1,000 feet long and 100 inches across. A weight or rating is from 0.01 to
   100,000 lb, with no commas. These limits keep the exact arithmetic from overflowing.
+- A spread load's total has a fixture's limits, even if that comes to over 1,000 lb/ft. One that's
+  given per foot can come to over 100,000 lb.
+- A spread load's printed weight is rounded up by itself, so the printed weights can add up to more
+  than the total load, which is rounded only once.
 - A mark needs its `'` or `"`, and has no decimals. `4'-14"` and `4'-61/2"` are refused as slips.
 - A plot's lines end in LF or CR LF. Any other line break inside one is refused, even in a comment,
   where it could hide a fixture.
