@@ -3,7 +3,8 @@ import ./marks { Sixteenths }
 import ./sections { Section }
 
 // These limits are far beyond any batten's. They keep the beam's sums inside an i128.
-pub type Position = Int where 0 <= it <= 1_000 * marks.per_foot
+const longest_pipe = 1_000 * marks.per_foot
+pub type Position = Int where 0 <= it <= longest_pipe
 pub type Length = Position where it > 0
 pub type Pounds = Decimal(2)
 pub type Weight = Pounds where 0 < it <= 100_000
@@ -94,8 +95,33 @@ fn refuse_any_off_pipe(items: [Item], length: Length, kind: Str) {
 
 fn Item.refusal(self, reason: Str) -> Refusal { Refusal { line_number: @line_number, reason } }
 
+// Like fixtures, a step apart, which run to the right from the first.
+data Row { first: Item, count: Count, step: Step }
+type Count = Int where 1 <= it <= 1_000
+type Step = Sixteenths where it > 0
+
+// From here on, nothing can tell a row from its fixtures.
+fn Row.fixtures(self) -> List<Item> {
+  spec last = @first.at + (@count - 1) * @step
+  claim fails == (last > 1_000 * 12 * 16)
+  claim if succeeds {
+    result.size == @count and every i, fixture in result {
+      fixture.at == @first.at + i * @step
+        and fixture.pounds == @first.pounds
+        and fixture.line_number == @first.line_number
+    }
+  }
+
+  // A long step could go further than a mark can say. `Plot.new` checks the pipe's real ends.
+  if @first.at + (@count - 1) * @step > longest_pipe {
+    fail Mistake { reason: "the row runs beyond the right end of the pipe" }
+  }
+
+  List.filled_by(@count, i => Item { ..@first, at: @first.at + i * @step })
+}
+
 // What one line of a plot's file says.
-type Statement = length(Length) | section(Section) | line(Item) | fixture(Item)
+type Statement = length(Length) | section(Section) | line(Item) | fixture(Item) | row(Row)
 
 // What's wrong with one line of a plot's file.
 data Mistake { reason: Text }
@@ -118,6 +144,7 @@ pub fn read(text: Str) -> Plot {
         :section(given) => section = given
         :line(line) => lines.push(line)
         :fixture(fixture) => fixtures.push(fixture)
+        :row(row) => fixtures.append(row.fixtures())
       }
     } catch mistake {
       fail Refusal { line_number, reason: mistake.reason }
@@ -146,7 +173,10 @@ fn read_statement(text: Str, line_number: Int) -> Statement {
     ("section", none, some(written)) => :section(read_section(written))
     ("line", _, some(written)) => :line(read_item(name else "", written, line_number))
     ("fixture", _, some(written)) => :fixture(read_item(name else "", written, line_number))
-    else => fail Mistake { reason: "expected length:, section:, line NAME: or fixture NAME:" }
+    ("row", _, some(written)) => :row(read_row(name else "", written, line_number))
+    else => fail Mistake {
+      reason: "expected length:, section:, line NAME:, fixture NAME: or row NAME:",
+    }
   }
 }
 
@@ -167,6 +197,36 @@ fn read_item(name: Str, text: Str, line_number: Int) -> Item {
     else fail Mistake { reason: `expected pounds and a position, such as 25 lb at 12'-6"` }
   pounds = read_weight(number)
   Item { line_number, name: name.trim(), pounds, at: read_mark(words[3..].join(" ")) }
+}
+
+fn read_row(name: Str, text: Str, line_number: Int) -> Row {
+  words = text.words().list()
+  ([count, "x", number, "lb", "from", ..], some((first, step))) = (words, two_marks(words, "every"))
+    else fail Mistake { reason: `expected a row such as 6 x 18 lb from 2'-0" every 1'-6"` }
+  Row {
+    count: read_count(count),
+    first: Item {
+      line_number,
+      name: name.trim(),
+      pounds: read_weight(number),
+      at: read_mark(first),
+    },
+    step: Step.of(read_mark(step))
+      else fail Mistake { reason: "a row's step has to be more than 0" },
+  }
+}
+
+// The text of A and B, in words that end with "from A `between` B".
+fn two_marks(words: [Str], between: Str) -> (Text, Text)? {
+  start = 1 + try words.find("from")
+  middle = try words.find(between)
+  if middle <= start or middle == words.size - 1 { return none }
+  (words[start..middle].join(" "), words[middle + 1..].join(" "))
+}
+
+fn read_count(text: Str) -> Count {
+  if text.parse_digits(10) is some(number) and Count.of(number) is some(count) { return count }
+  fail Mistake { reason: "{text} isn't a whole number of fixtures from 1 to 1000" }
 }
 
 fn read_weight(text: Str) -> Weight {
