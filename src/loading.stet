@@ -1,9 +1,10 @@
-// The weight that pulls the pipe down: its own, and its fixtures'.
+// The weight that pulls the pipe down: its own, its fixtures' and its spread loads'.
 //
-// Distances are in sixteenths. Forces are in a unit so small that a sixteenth of pipe weighs a
-// multiple of 24 of them, and a fixture a multiple of 6, so no division here has a remainder.
+// Distances are in sixteenths. Forces are in a unit so small that a sixteenth of pipe or of a
+// spread load weighs a multiple of 24 of them, and a fixture a multiple of 6, so no division here
+// has a remainder.
 import ./marks
-import ./plots { Item, Plot }
+import ./plots { Item, Plot, Spread }
 import ./statics
 
 pub const per_pound = 24 * marks.per_foot * 1_000
@@ -16,9 +17,10 @@ pub type Loading {
   pub readonly length: Int,
   per_sixteenth: Int,
   points: List<PointLoad>,
+  spreads: List<Spread>,
 }
   claim @length == @plot.length and @per_sixteenth == 24 * @plot.section.pounds_per_foot().units
-  claim are_loads_of(@points, @plot.fixtures)
+  claim are_loads_of(@points, @plot.fixtures) and @spreads == @plot.spreads
 
 spec fn are_loads_of(points: [PointLoad], fixtures: [Item]) -> Bool {
   points.size == fixtures.size and every i, point in points {
@@ -38,13 +40,16 @@ pub fn Loading.of(plot: Plot) -> Loading {
       at: it.at,
       force: it.pounds.units * per_hundredth,
     }),
+    spreads: plot.spreads,
   }
 }
 
 pub fn Loading.total(self) -> i128 {
   claim result == 24 * @plot.load()
 
-  i128(@per_sixteenth) * @length + @points.sum(point => i128(point.force))
+  i128(@per_sixteenth) * @length
+    + @points.sum(point => i128(point.force))
+    + 24 * @spreads.sum(it => i128(it.per_foot.units) * (it.to - it.from))
 }
 
 // The moment about `x` of all the weight, which is positive if its center is to the left of `x`.
@@ -66,7 +71,9 @@ proof fn moments_add_up(points: [PointLoad], fixtures: [Item], end: Int) {
 
 // The moment about `x` of just the weight to its left.
 pub fn Loading.moment_left_of(self, x: Int) -> i128 {
-  i128(@per_sixteenth / 2) * x * x + @points.sum(point => i128(point.force) * max(x - point.at, 0))
+  i128(@per_sixteenth / 2) * x * x
+    + @points.sum(point => i128(point.force) * max(x - point.at, 0))
+    + 12 * @spreads.sum(it => it.per_foot.units * (square_past(it.from, x) - square_past(it.to, x)))
 }
 
 // That moment, integrated twice from the pipe's left end.
@@ -76,7 +83,13 @@ pub fn Loading.droop(self, x: Int) -> i128 {
   proof droops_add_up(@points, @plot.fixtures, x)
   i128(@per_sixteenth / 24) * x * x * x * x
     + @points.sum(point => i128(point.force / 6) * max(x - point.at, 0).pow(3))
+    + @spreads.sum(it => it.per_foot.units * (fourth_past(it.from, x) - fourth_past(it.to, x)))
 }
+
+// How far `x` is past a mark, squared. That's 0 if it isn't past it.
+fn square_past(at: Int, x: Int) -> i128 { i128(max(x - at, 0)) * max(x - at, 0) }
+
+fn fourth_past(at: Int, x: Int) -> i128 { square_past(at, x) * square_past(at, x) }
 
 proof fn droops_add_up(points: [PointLoad], fixtures: [Item], x: Int) {
   require are_loads_of(points, fixtures)

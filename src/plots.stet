@@ -1,6 +1,6 @@
-// The plot: a pipe, the lines that lift it and the fixtures that hang on it.
+// The plot: a pipe, the lines that lift it, and the fixtures and spread loads that hang on it.
 import ./marks { Sixteenths }
-import ./sections { Section }
+import ./sections { PoundsPerFoot, Section }
 
 // These limits are far beyond any batten's. They keep the beam's sums inside an i128.
 const longest_pipe = 1_000 * marks.per_foot
@@ -12,21 +12,44 @@ pub type Weight = Pounds where 0 < it <= 100_000
 // A lift line, whose `pounds` is its rating, or a fixture, whose `pounds` is its weight.
 pub data Item { line_number: Int, name: Text, pounds: Weight, at: Sixteenths }
 
+// A weight that hangs evenly between two marks, such as a drape or a cable.
+pub data Spread {
+  line_number: Int,
+  name: Text,
+  per_foot: PoundsPerFoot,
+  from: Sixteenths,
+  to: Sixteenths,
+} where from < to and per_foot > 0
+
+// In the unit of `Plot.load`.
+pub spec fn Spread.load(self) -> Int { @per_foot.units * (@to - @from) }
+
+// This is rounded up, and is only for show. No other figure is worked out from it.
+pub fn Spread.pounds(self) -> Pounds {
+  claim 0 <= 1_920 * result.units - @load() < 1_920
+
+  Pounds.units((@per_foot.units * (@to - @from)).ceil_div(10 * marks.per_foot))
+}
+
 pub type Plot {
   pub readonly length: Length,
   pub readonly section: Section,
   pub readonly lines: List<Item>,  // These run from left to right.
   pub readonly fixtures: List<Item>,
+  pub readonly spreads: List<Spread>,
 }
   claim every line in @lines { 0 <= line.at <= @length }
   claim every fixture in @fixtures { 0 <= fixture.at <= @length }
+  claim every spread in @spreads { 0 <= spread.from and spread.to <= @length }
   claim @lines.size >= 2
   claim every i in 1..@lines.size { @lines[i - 1].at < @lines[i].at }
 
-// What the pipe and its fixtures weigh, in 192,000ths of a pound. That's what a sixteenth of an
+// What the pipe and all that's on it weigh, in 192,000ths of a pound. That's what a sixteenth of an
 // inch of pipe weighs at a thousandth of a pound per foot.
 pub spec fn Plot.load(self) -> Int {
-  @section.pounds_per_foot().units * @length + 1_920 * @fixtures.sum(it => it.pounds.units)
+  @section.pounds_per_foot().units * @length
+    + 1_920 * @fixtures.sum(it => it.pounds.units)
+    + @spreads.sum(it => it.load())
 }
 
 // All the fixture weight that hangs at one position.
@@ -56,15 +79,24 @@ spec fn weight_at(fixtures: [Item], at: Int) -> Int {
 // Why a plot can't be used, and which line of its file is at fault, if any one is.
 pub data Refusal { line_number: Int?, reason: Text }
 
-fn Plot.new(length: Length, section: Section, lines: [Item], fixtures: [Item]) -> Plot {
+fn Plot.new(
+  length: Length,
+  section: Section,
+  lines: [Item],
+  fixtures: [Item],
+  spreads: [Spread],
+) -> Plot {
   claim if succeeds {
-    is_permutation(result.lines, lines) and result.fixtures == fixtures
+    is_permutation(result.lines, lines)
+      and result.fixtures == fixtures
+      and result.spreads == spreads
   }
 
   claim if succeeds { result.length == length and result.section == section }
 
   refuse_any_off_pipe(lines, length, "lift line")
   refuse_any_off_pipe(fixtures, length, "fixture")
+  refuse_any_spread_off_pipe(spreads, length)
   if lines.size < 2 {
     fail Refusal { line_number: none, reason: "a pipe needs at least two lift lines" }
   }
@@ -76,7 +108,7 @@ fn Plot.new(length: Length, section: Section, lines: [Item], fixtures: [Item]) -
     }
   }
 
-  Plot { length, section, lines: in_order, fixtures }
+  Plot { length, section, lines: in_order, fixtures, spreads }
 }
 
 fn refuse_any_off_pipe(items: [Item], length: Length, kind: Str) {
@@ -88,9 +120,28 @@ fn refuse_any_off_pipe(items: [Item], length: Length, kind: Str) {
   }
 
   stray = items.first_where(item => item.at < 0 or item.at > length) else return
-  end = if stray.at < 0 { "left" } else { "right" }
-  place = "the {end} end of the {marks.write(length)} pipe"
-  fail stray.refusal("the {kind} at {marks.write(stray.at)} is beyond {place}")
+  fail stray.refusal(beyond_end(kind, stray.at, length))
+}
+
+fn refuse_any_spread_off_pipe(spreads: [Spread], length: Length) {
+  claim succeeds == every spread in spreads { 0 <= spread.from and spread.to <= length }
+  claim if fails Refusal { line_number, .. } {
+    any spread in spreads {
+      line_number == spread.line_number and (spread.from < 0 or spread.to > length)
+    }
+  }
+
+  stray = spreads.first_where(spread => spread.from < 0 or spread.to > length) else return
+  at = if stray.from < 0 { stray.from } else { stray.to }
+  fail Refusal {
+    line_number: stray.line_number,
+    reason: beyond_end("spread load's end", at, length),
+  }
+}
+
+fn beyond_end(kind: Str, at: Sixteenths, length: Length) -> Text {
+  end = if at < 0 { "left" } else { "right" }
+  "the {kind} at {marks.write(at)} is beyond the {end} end of the {marks.write(length)} pipe"
 }
 
 fn Item.refusal(self, reason: Str) -> Refusal { Refusal { line_number: @line_number, reason } }
@@ -120,15 +171,53 @@ fn Row.fixtures(self) -> List<Item> {
   List.filled_by(@count, i => Item { ..@first, at: @first.at + i * @step })
 }
 
+// A spread load's weight, as the plot gives it.
+type Amount = total(Weight) | per_foot(Rate)
+type Rate = PoundsPerFoot where 0 < it <= 1_000
+
+// The marks may come in either order.
+fn Spread.new(line_number: Int, name: Str, amount: Amount, a: Sixteenths, b: Sixteenths) -> Spread {
+  claim fails == (a == b)
+  claim if succeeds {
+    result.from == min(a, b) and result.to == max(a, b) and result.line_number == line_number
+  }
+
+  // None of a total is lost, and it gains less than a thousandth of a pound per foot.
+  claim if succeeds {
+    match amount {
+      :total(pounds) => 0 <= result.load() - 1_920 * pounds.units < result.to - result.from
+      :per_foot(rate) => result.per_foot == rate
+    }
+  }
+
+  if a == b {
+    fail Mistake { reason: "a spread load's two marks have to differ" }
+  }
+
+  (from, to) = (min(a, b), max(a, b))
+  per_foot: PoundsPerFoot = match amount {
+    :total(pounds) => PoundsPerFoot.units((10 * marks.per_foot * pounds.units).ceil_div(to - from))
+    :per_foot(rate) => rate
+  }
+
+  Spread { line_number, name, per_foot, from, to }
+}
+
 // What one line of a plot's file says.
-type Statement = length(Length) | section(Section) | line(Item) | fixture(Item) | row(Row)
+type Statement =
+  | length(Length)
+  | section(Section)
+  | line(Item)
+  | fixture(Item)
+  | row(Row)
+  | spread(Spread)
 
 // What's wrong with one line of a plot's file.
 data Mistake { reason: Text }
 
 pub fn read(text: Str) -> Plot {
   var length: Length? = none, section: Section? = none
-  var lines = List<Item>(), fixtures = List<Item>()
+  var lines = List<Item>(), fixtures = List<Item>(), spreads = List<Spread>()
   for index, written in text.trim_prefix("\u{feff}").lines() {
     line_number = index + 1
     if has_stray_break(written) {
@@ -145,6 +234,7 @@ pub fn read(text: Str) -> Plot {
         :line(line) => lines.push(line)
         :fixture(fixture) => fixtures.push(fixture)
         :row(row) => fixtures.append(row.fixtures())
+        :spread(spread) => spreads.push(spread)
       }
     } catch mistake {
       fail Refusal { line_number, reason: mistake.reason }
@@ -156,6 +246,7 @@ pub fn read(text: Str) -> Plot {
     section else fail Refusal { line_number: none, reason: "the pipe's section is missing" },
     lines,
     fixtures,
+    spreads,
   )
 }
 
@@ -174,8 +265,9 @@ fn read_statement(text: Str, line_number: Int) -> Statement {
     ("line", _, some(written)) => :line(read_item(name else "", written, line_number))
     ("fixture", _, some(written)) => :fixture(read_item(name else "", written, line_number))
     ("row", _, some(written)) => :row(read_row(name else "", written, line_number))
+    ("spread", _, some(written)) => :spread(read_spread(name else "", written, line_number))
     else => fail Mistake {
-      reason: "expected length:, section:, line NAME:, fixture NAME: or row NAME:",
+      reason: "expected length:, section:, line NAME:, fixture NAME:, row NAME: or spread NAME:",
     }
   }
 }
@@ -214,6 +306,26 @@ fn read_row(name: Str, text: Str, line_number: Int) -> Row {
     step: Step.of(read_mark(step))
       else fail Mistake { reason: "a row's step has to be more than 0" },
   }
+}
+
+fn read_spread(name: Str, text: Str, line_number: Int) -> Spread {
+  words = text.words().list()
+  ([number, unit, "from", ..], some((a, b))) = (words, two_marks(words, "to"))
+    else fail Mistake { reason: `expected a spread load such as 30 lb from 2'-0" to 12'-6"` }
+  Spread.new(line_number, name.trim(), read_amount(number, unit), read_mark(a), read_mark(b))
+}
+
+fn read_amount(number: Str, unit: Str) -> Amount {
+  match unit {
+    "lb" => :total(read_weight(number))
+    "lb/ft" => :per_foot(read_rate(number))
+    else => fail Mistake { reason: "expected lb or lb/ft after {number}" }
+  }
+}
+
+fn read_rate(text: Str) -> Rate {
+  if PoundsPerFoot.read(text) is some(pounds) and Rate.of(pounds) is some(rate) { return rate }
+  fail Mistake { reason: "{text} isn't a number of pounds per foot from 0.001 to 1000" }
 }
 
 // The text of A and B, in words that end with "from A `between` B".

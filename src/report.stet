@@ -1,7 +1,8 @@
 // What the command prints.
+import printf
 import unicode
 import ./marks
-import ./plots { Plot, Pounds }
+import ./plots { Plot, Pounds, Spread }
 import ./slack { Tips }
 import ./solutions { Lift, Solution }
 import ./warnings { Warning }
@@ -9,15 +10,15 @@ import ./warnings { Warning }
 pub fn write(plot: Plot, solution: Solution) -> Text {
   section = plot.section
   tube = "{section.diameter} x {section.wall} in {section.material.name}"
-  fixtures = plot.fixtures.size.with_noun("fixture", "fixtures")
+  spread_rows = plot.spreads.map(it => "\nSpread       {spread(it)}")
   sum = solution.lifts.sum(lift => lift.tension)
   tolerance = "rounded up, so at most {pounds(solution.tolerance())} over the load"
   lowest = solution.lowest()
   warning_rows =
     warnings.find(plot, solution).map(it => "Warning      {warning(it, solution.lifts)}\n")
   """
-    Pipe         {marks.write(plot.length)} of {tube}, {section.pounds_per_foot()} lb/ft
-    Total load   {pounds(solution.total_load)}, from the pipe and {fixtures}
+    Pipe         {marks.write(plot.length)} of {tube}, {section.pounds_per_foot()} lb/ft{spread_rows.join("")}
+    Total load   {pounds(solution.total_load)}, from {sources(plot)}
 
     {lift_table(solution.lifts)}
     Tensions     {pounds(sum)} in all ({tolerance})
@@ -25,6 +26,18 @@ pub fn write(plot: Plot, solution: Solution) -> Text {
     Lowest point {inches(lowest.height)} below level, near {marks.write(nearest_inch(lowest.at, plot))}
     {warning_rows.join("")}
     """
+}
+
+fn spread(it: Spread) -> Text {
+  name = if it.name.is_empty() { "" } else { "{printf.replace_control_chars(it.name)}: " }
+  ends = "from {marks.write(it.from)} to {marks.write(it.to)}"
+  "{name}{it.per_foot} lb/ft {ends}, {pounds(it.pounds())}"
+}
+
+fn sources(plot: Plot) -> Text {
+  fixtures = plot.fixtures.size.with_noun("fixture", "fixtures")
+  if plot.spreads.is_empty() { return "the pipe and {fixtures}" }
+  "the pipe, {plot.spreads.size.with_noun("spread load", "spread loads")} and {fixtures}"
 }
 
 fn lift_table(lifts: [Lift]) -> Text {

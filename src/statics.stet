@@ -4,12 +4,14 @@
 // Distances are in sixteenths from the pipe's left end, and forces are in the unit of `Plot.load`.
 part proofs/statics
 
-import ./plots { Plot }
+import ./plots { Plot, Spread }
 
-// Twice the load's moment about the left end. The pipe's own weight acts at its middle.
+// Twice the load's moment about the left end. The pipe's own weight acts at its middle, and so does
+// each spread load's.
 pub spec fn twice_load_moment(plot: Plot) -> Int {
   plot.section.pounds_per_foot().units * plot.length * plot.length
     + 2 * 1_920 * plot.fixtures.sum(it => it.pounds.units * it.at)
+    + plot.spreads.sum(it => it.load() * (it.from + it.to))
 }
 
 // The load is centered at or beyond the leftmost line.
@@ -64,7 +66,16 @@ pub spec fn lift(pulls: [Pull], x: Int) -> Int {
 pub spec fn droop(plot: Plot, x: Int) -> Int {
   plot.section.pounds_per_foot().units * x * x * x * x
     + 4 * 1_920 * plot.fixtures.sum(it => it.pounds.units * cube_past(it.at, x))
+    + plot.spreads.sum(it => spread_droop(it, x))
 }
+
+// A spread load acts as one that starts at its left mark and never ends, less one that starts at
+// its right mark.
+pub spec fn spread_droop(spread: Spread, x: Int) -> Int {
+  spread.per_foot.units * (fourth_past(spread.from, x) - fourth_past(spread.to, x))
+}
+
+pub spec fn fourth_past(at: Int, x: Int) -> Int { (x - at) * cube_past(at, x) }
 
 // A force only bends the part of the pipe that's past it.
 pub spec fn cube_past(at: Int, x: Int) -> Int {
