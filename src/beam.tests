@@ -1,5 +1,5 @@
 // The expected values are the formulas in any table of beams, in inches and pounds.
-import ./samples { is_close, pipe_weight, plot_in_feet }
+import ./samples { is_close, pipe_weight, plot_in_feet, plot_of }
 
 const foot = marks.per_foot
 
@@ -11,6 +11,17 @@ test "one span with a weight in the middle" {
   expect hang.most_bent() == 5 * foot
   expect is_close(hang.moment(5 * foot), 100 * span / 4 + own * span / 8)
   expect is_close(hang.height(5 * foot), -(100.0 / 48 + 5 * own / 384) * span.powi(3))
+}
+
+test "one span with a spread load on its left half" {
+  beam = Beam.of(plot_of(10 * foot, [0, 10 * foot], [], [(24, 0, 5 * foot)]))
+  hang = beam.hang_from([true, true])
+  (span, own) = (120.0, 120 * pipe_weight)
+  expect is_close(hang.pounds(0), 90 + own / 2) and is_close(hang.pounds(1), 30 + own / 2)
+  expect is_close(hang.height(5 * foot), -5 * (120 + own) / 384 * span.powi(3))
+
+  // The shear is 0 at 46.53 inches, which is inside the load.
+  expect hang.most_bent() == 744
 }
 
 test "two equal spans share their weight 3 to 10 to 3" {

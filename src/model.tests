@@ -3,7 +3,15 @@
 // stretched. It works in floats, so it's only for a few lines on a pipe of an ordinary length.
 
 // Each fixture is (pounds, position).
-pub data Rig { length: F64, pounds_per_foot: F64, lines: List<F64>, fixtures: List<(F64, F64)> }
+pub data Rig {
+  length: F64,
+  pounds_per_foot: F64,
+  lines: List<F64>,
+  fixtures: List<(F64, F64)>,
+  spreads: List<Spread> = [],
+}
+
+pub data Spread { pounds_per_foot: F64, from: F64, to: F64 }
 
 // `unknowns` has each line's tension, and then the height and slope of the pipe's left end.
 pub data Answer { rig: Rig, unknowns: List<F64> }
@@ -66,6 +74,16 @@ fn height_factors(rig: Rig, x: F64) -> List<F64> { rig.lines.map(at => ramp(x - 
 fn weight_integral(rig: Rig, x: F64, power: Int) -> F64 {
   var total = rig.pounds_per_foot * ramp(x, power + 1)
   for (pounds, at) in rig.fixtures { total += pounds * ramp(x - at, power) }
+
+  // The part of a spread load that's to the left of `x` acts as three point loads. This is
+  // Simpson's rule, which is exact up to a cubic.
+  for Spread { pounds_per_foot, from, to } in rig.spreads {
+    if x <= from { continue }
+    end = min(to, x)
+    sixths = ramp(x - from, power) + 4 * ramp(x - (from + end) / 2, power) + ramp(x - end, power)
+    total += pounds_per_foot * (end - from) * sixths / 6
+  }
+
   total
 }
 

@@ -22,10 +22,29 @@ table Metal | weight: F64 | modulus: F64 | yield_stress: Int {
 // A line's rating or a fixture's weight, and its position in sixteenths.
 data Entry { hundredths: Int, at: Int }
 
-data Sample { length: Int, tube: Tube, metal: Metal, lines: List<Entry>, fixtures: List<Entry> }
+// A spread load as it's written: thousandths of a pound per foot, or hundredths of a pound in all.
+data Drape { is_per_foot: Bool, amount: Int, first: Int, second: Int }
+
+fn Drape.ends(self) -> (Int, Int) { (min(@first, @second), max(@first, @second)) }
+fn Drape.feet(self) -> F64 { feet((@first - @second).abs()) }
+
+fn Drape.thousandths_per_foot(self) -> Int {
+  if @is_per_foot { @amount } else { rounded_up(10 * F64(@amount) / @feet()) }
+}
+
+fn Drape.hundredths(self) -> F64 { F64(@thousandths_per_foot()) / 10 * @feet() }
+
+data Sample {
+  length: Int,
+  tube: Tube,
+  metal: Metal,
+  lines: List<Entry>,
+  fixtures: List<Entry>,
+  drapes: List<Drape>,
+}
 
 // Up to six lines in no order, at any sixteenth. Now and then two are less than an inch apart.
-fn random_sample(seed: Int) -> Sample {
+fn random_sample(seed: Int, drape_count: Int) -> Sample {
   var rng = random.new(seed)
   length = 1_000 + rng.below(8_000)
   (diameter, wall) = (1_000 + rng.below(2_000), 50 + rng.below(450))
@@ -41,13 +60,33 @@ fn random_sample(seed: Int) -> Sample {
     at: rng.below(length + 1),
   })
 
-  Sample { length, tube, metal: Metal.all[rng.below(2)], lines, fixtures }
+  metal = Metal.all[rng.below(2)]
+
+  // A drape often ends at an end of the pipe, a line or a fixture.
+  landmarks = (lines + fixtures).map(it => it.at) + [0, length]
+  drapes = List.filled_by(drape_count, _ => {
+    first = landmarks.get(rng.below(2 * landmarks.size)) else rng.below(length + 1)
+    second = (first + 1 + rng.below(length)) % (length + 1)
+    Drape { is_per_foot: rng.below(2) == 0, amount: 1 + rng.below(20_000), first, second }
+  })
+
+  Sample { length, tube, metal, lines, fixtures, drapes }
 }
 
 fn Sample.text(self) -> Text {
   var text = "length: {mark(@length)}\nsection: {@tube.name} {@metal.name}\n"
   for it in @fixtures {
     text.add("fixture: {decimal(it.hundredths, 2)} lb at {mark(it.at)}\n")
+  }
+
+  for it in @drapes {
+    amount = if it.is_per_foot {
+      "{decimal(it.amount, 3)} lb/ft"
+    } else {
+      "{decimal(it.amount, 2)} lb"
+    }
+
+    text.add("spread: {amount} from {mark(it.first)} to {mark(it.second)}\n")
   }
 
   for it in @lines {
@@ -69,6 +108,11 @@ fn Sample.rig(self) -> Rig {
     pounds_per_foot: F64(@thousandths_per_foot()) / 1_000,
     lines: @left_to_right().map(line => feet(line.at)),
     fixtures: @fixtures.map(it => (F64(it.hundredths) / 100, feet(it.at))),
+    spreads: @drapes.map(it => model.Spread {
+      pounds_per_foot: F64(it.thousandths_per_foot()) / 1_000,
+      from: feet(it.ends().0),
+      to: feet(it.ends().1),
+    }),
   }
 }
 
@@ -108,10 +152,18 @@ fn mark(at: Int) -> Text {
 fn Sample.expected_rows(self, answer: Answer) -> List<Text> {
   per_foot = @thousandths_per_foot()
   tube = "{decimal(@tube.diameter, 3)} x {decimal(@tube.wall, 3)} in {@metal.name}"
-  load = rounded_up(F64(per_foot) / 10 * feet(@length)) + @fixtures.sum(it => it.hundredths)
-  var rows: List<Text> = [
-    "Pipe {mark(@length)} of {tube}, {decimal(per_foot, 3)} lb/ft",
-    "Total load {lb(load)}, from the pipe and {@fixtures.size.with_noun("fixture", "fixtures")}",
+  load = rounded_up(F64(per_foot) / 10 * feet(@length) + @drapes.sum(it => it.hundredths()))
+    + @fixtures.sum(it => it.hundredths)
+  var rows: List<Text> = ["Pipe {mark(@length)} of {tube}, {decimal(per_foot, 3)} lb/ft"]
+  for it in @drapes {
+    ends = "from {mark(it.ends().0)} to {mark(it.ends().1)}"
+    weight = lb(rounded_up(it.hundredths()))
+    rows.push("Spread {decimal(it.thousandths_per_foot(), 3)} lb/ft {ends}, {weight}")
+  }
+
+  drapes = if @drapes.is_empty() { "" } else { ", {@drapes.size.with_noun("spread load")}" }
+  rows += [
+    "Total load {lb(load)}, from the pipe{drapes} and {@fixtures.size.with_noun("fixture")}",
     "",
     "Line Name Position Tension Rating Used",
   ]
@@ -195,9 +247,10 @@ fn Sample.expected_warnings(self, answer: Answer) -> List<Text> {
 
 test "the report matches the model's, for any section, weight and sixteenth" {
   set_time_limit(120s)
+  has_drapes = each(false, true)
   var reports = ""
-  for seed in 0..400 {
-    sample = random_sample(seed)
+  for seed in 0..600 {
+    sample = random_sample(seed, if has_drapes { 1 + seed % 3 } else { 0 })
     plot = plots.read(sample.text())
     answer = model.solve(sample.rig()) else {
       expect solutions.solve(plot) fails

@@ -6,11 +6,20 @@ pub fn plot_in_feet(length: Int, lines: [Int], fixtures: [(Int, Int)] = []) -> P
   plot_of(length * 192, lines.map(at => at * 192), fixtures.map(((lb, at)) => (lb, at * 192)))
 }
 
-// The same, with positions in sixteenths.
-pub fn plot_of(length: Int, lines: [Int], fixtures: [(Int, Int)]) -> Plot {
+// The same, with positions in sixteenths. Each spread load is (pounds per foot, from, to).
+pub fn plot_of(
+  length: Int,
+  lines: [Int],
+  fixtures: [(Int, Int)],
+  spreads: [(Int, Int, Int)] = [],
+) -> Plot {
   var text = "length: {mark(length)}\nsection: 1-1/2 sch40 steel\n"
   for at in lines { text.add("line: 500 lb at {mark(at)}\n") }
   for (pounds, at) in fixtures { text.add("fixture: {pounds} lb at {mark(at)}\n") }
+  for (rate, from, to) in spreads {
+    text.add("spread: {rate} lb/ft from {mark(from)} to {mark(to)}\n")
+  }
+
   plots.read(text) catch e { panic("{e.reason}") }
 }
 

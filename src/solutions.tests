@@ -1,6 +1,7 @@
 import random
 import ./marks
 import ./samples { plot_in_feet, plot_of }
+import ./warnings
 
 fn Solution.tensions(self) -> List<Pounds> { @lifts.map(lift => lift.tension) }
 
@@ -49,6 +50,34 @@ test "the largest numbers that a plot allows don't overflow" {
     {"fixture: 100000 lb at 0'\nfixture: 100000 lb at 1000'\n".repeat(50)}
     """))
   expect solution.total_load > 10_000_000 and solution.lifts[0].status() == :overloaded
+}
+
+test "the densest and the heaviest spread loads don't overflow" {
+  section = each("100 x 50 steel", "0.002 x 0.001 aluminum")
+  spreads = "spread: 100000 lb from 0' to 1/16\"\nspread: 1000 lb/ft from 0' to 1000'\n"
+  solution = solve(plots.read("""
+    length: 1000'
+    section: {section}
+    line: 0.01 lb at 0'
+    line: 100000 lb at 500'-0 1/16"
+    line: 100000 lb at 1000'
+    {spreads.repeat(500)}
+    """))
+  expect solution.total_load > 550_000_000 and solution.lifts[0].status() == :overloaded
+}
+
+test "splitting a spread load changes nothing in the solution, and no warning" {
+  for seed in 0..100 {
+    var rng = random.new(seed)
+    lines: List<Int> = [rng.below(900), 1_000 + rng.below(2_000), 3_840 - rng.below(800)]
+    fixtures: List<(Int, Int)> = [(1 + rng.below(40), rng.below(3_841))]
+    (rate, from, to) = (1 + rng.below(30), rng.below(1_900), 3_840 - rng.below(1_900))
+    cut = from + 1 + rng.below(to - from - 1)
+    whole = plot_of(3_840, lines, fixtures, [(rate, from, to)])
+    split = plot_of(3_840, lines, fixtures, [(rate, to, cut), (rate, from, cut)])
+    expect solve(whole) == solve(split)
+    expect warnings.find(whole, solve(whole)) == warnings.find(split, solve(split))
+  }
 }
 
 // The claims are about calls that return, so this looks for a panic or a search that never ends.

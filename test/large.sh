@@ -35,3 +35,12 @@ grep -q SLACK out
 
 plot '0.002 x 0.001 aluminum' 20 100000 100000
 expect_answer 1 20 10000000001
+
+# The longest rows, under the densest and the heaviest spread loads.
+plot '0.002 x 0.001 aluminum' 20 0 0
+awk 'BEGIN {
+  for (i = 0; i < 50; i++) print "row: 1000 x 100000 lb from " i " 1/16\" every 11 15/16\""
+  for (i = 0; i < 5000; i++) print "spread: 100000 lb from " 2 * i "\" to " 2 * i " 1/16\""
+  for (i = 0; i < 5000; i++) print "spread: 1000 lb/ft from 0\" to 12000\""
+}' >> plot
+expect_answer 1 20 10500000001
