@@ -167,14 +167,18 @@ pub fn Hang.is_below_level(self, x: Int) -> Bool {
   @exact_height(x).sign() < 0
 }
 
-// The sixteenth at which the bending moment is largest, whichever way it bends the pipe.
-pub fn Hang.most_bent(self) -> Int {
+// The sixteenths at which the bending moment can peak, from left to right.
+pub fn Hang.peaks(self) -> List<Int> {
   // Weight only pulls down, so between two lines the moment rises to one crest and then falls, and
   // on an overhang it grows toward the line.
   knots = @spline.knots
   crests = List.filled_by(knots.size - 1, span => @crest(knots[span].x, knots[span + 1].x))
-  candidates = (knots.map(knot => knot.x) + crests).sorted()
-  candidates.max_by(x => @moment(x).abs()) else panic("at least two lines are taut")
+  (knots.map(knot => knot.x) + crests).sorted()
+}
+
+// The one at which it's largest, whichever way it bends the pipe.
+pub fn Hang.most_bent(self, peaks: [Int]) -> Int {
+  peaks.max_by(x => @moment(x).abs()) else panic("at least two lines are taut")
 }
 
 fn Hang.crest(self, from: Int, to: Int) -> Int {

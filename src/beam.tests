@@ -8,7 +8,7 @@ test "one span with a weight in the middle" {
   hang = beam.hang_from([true, true])
   (span, own) = (120.0, 120 * pipe_weight)
   expect is_close(hang.pounds(each(0, 1)), 50 + own / 2)
-  expect hang.most_bent() == 5 * foot
+  expect hang.most_bent(hang.peaks()) == 5 * foot
   expect is_close(hang.moment(5 * foot), 100 * span / 4 + own * span / 8)
   expect is_close(hang.height(5 * foot), -(100.0 / 48 + 5 * own / 384) * span.powi(3))
 }
@@ -21,7 +21,7 @@ test "one span with a spread load on its left half" {
   expect is_close(hang.height(5 * foot), -5 * (120 + own) / 384 * span.powi(3))
 
   // The shear is 0 at 46.53 inches, which is inside the load.
-  expect hang.most_bent() == 744
+  expect hang.most_bent(hang.peaks()) == 744
 }
 
 test "two equal spans share their weight 3 to 10 to 3" {
@@ -29,7 +29,7 @@ test "two equal spans share their weight 3 to 10 to 3" {
   hang = beam.hang_from([true, true, true])
   own = 120 * pipe_weight
   for line, share in [3.0, 10.0, 3.0] { expect is_close(hang.pounds(line), own * share / 8) }
-  expect hang.most_bent() == 10 * foot
+  expect hang.most_bent(hang.peaks()) == 10 * foot
   expect is_close(hang.moment(10 * foot), -own * 120 / 8)
   expect hang.crest(0, 10 * foot) == 10 * foot * 3 / 8
 }
@@ -58,7 +58,10 @@ test "a weight at the tip of either overhang" {
   from_pipe = pipe_weight * out * (4 * out * out * span - span.powi(3) + 3 * out.powi(3)) / 24
   expect is_close(hang.height(tip * foot), -from_fixture - from_pipe)
   expect hang.moment(tip * foot) == 0
-  expect is_close(hang.moment(hang.most_bent()), -40 * out - pipe_weight * out * out / 2)
+  expect is_close(
+    hang.moment(hang.most_bent(hang.peaks())),
+    -40 * out - pipe_weight * out * out / 2,
+  )
 }
 
 test "a line that isn't taut might as well not be there" {

@@ -12,9 +12,15 @@ fn Scene.draw_captions(self, edit canvas: Canvas) {
   for label in @line_labels() + @fixture_labels() { label.draw(edit canvas) }
   @draw_ruler(edit canvas)
 
-  peak = report.psi(@solution.most_stressed.stress)
-  draw_legend(edit canvas, left, stress_colors, "Bending stress", "0", peak)
-  draw_legend(edit canvas, right - legend_width, tension_colors, "Tension, of rating", "0", "100%")
+  @draw_stress_legend(edit canvas)
+  draw_legend(
+    edit canvas,
+    right - legend_width,
+    right,
+    tension_colors,
+    "Tension, of rating",
+    "100%",
+  )
   @draw_heading(edit canvas)  // This is last, so that a legend can't cover the end of a long note.
 }
 
@@ -103,7 +109,7 @@ fn Scene.draw_peak_callout(self, edit canvas: Canvas) {
   Label {
     text: "{if yields { "Past yield" } else { "Peak" }}, {report.psi(peak.stress)} at {marks.write(peak.at)}",
     at: vec2(from.x, callout_y),
-    color: if yields { alarm } else { blend(stress_colors, 1) },
+    color: if yields { alarm } else { ink },
     height: 12,
     align: share(F64(peak.at), F64(@plot.length)),  // This keeps it inside the picture.
   }.draw(edit canvas)
@@ -149,10 +155,29 @@ table ruler_steps(feet: Int) -> (Int, Int) {
 
 const legend_width: F32 = 340
 
-fn draw_legend(edit canvas: Canvas, x: F32, colors: [Rgb], title: Str, low: Str, high: Str) {
-  bar = Area { top_left: vec2(x, legend_y), bottom_right: vec2(x + legend_width, legend_y + 12) }
-  canvas.shade(bar, at => blend(colors, (at.x - x) / legend_width).opaque())
+fn Scene.draw_stress_legend(self, edit canvas: Canvas) {
+  (yield_x, end) = (left + 280, left + legend_width)
+  limit = report.psi(F64(@plot.section.material.yield_psi))
+  draw_legend(
+    edit canvas,
+    left,
+    yield_x,
+    stress_colors,
+    "Bending stress, from zero to yield",
+    limit,
+  )
+
+  canvas.fill(
+    Area { top_left: vec2(yield_x, legend_y), bottom_right: vec2(end, legend_y + 12) },
+    alarm,
+  )
+  Label { text: "Past", at: vec2(end, legend_y + 20), color: alarm, align: 1 }.draw(edit canvas)
+}
+
+fn draw_legend(edit canvas: Canvas, x: F32, end: F32, colors: [Rgb], title: Str, high: Str) {
+  bar = Area { top_left: vec2(x, legend_y), bottom_right: vec2(end, legend_y + 12) }
+  canvas.shade(bar, at => blend(colors, (at.x - x) / (end - x)).opaque())
   Label { text: title, at: vec2(x, legend_y - 20), color: ink, align: 0 }.draw(edit canvas)
-  Label { text: low, at: vec2(x, legend_y + 20), color: muted, align: 0 }.draw(edit canvas)
+  Label { text: "0", at: vec2(x, legend_y + 20), color: muted, align: 0 }.draw(edit canvas)
   Label { text: high, at: bar.bottom_right + vec2(0, 8), color: muted, align: 1 }.draw(edit canvas)
 }

@@ -22,17 +22,24 @@ const level_y: F32 = 390  // A taut line meets the pipe here.
 const most_bend: F32 = 70
 const pipe_radius: F32 = 9
 const lamp_drop: F32 = 20
+const pipe_columns = (right - left).to_int_clamped(0, width)
 
 const background = srgb(0x11141b)
 const faint = srgb(0x3a4150)
 const muted = srgb(0x8d96a8)
 const alarm = srgb(0xff2840)
 
+// These run from no stress to yield. Most pipes stay in the first quarter, so that changes the
+// most. None is near the red of a part that's past yield.
 const stress_colors = [
-  srgb(0x3156c8),
-  srgb(0x9a4ad0),
-  srgb(0xf0608c),
-  srgb(0xffa860),
+  srgb(0x2438b0),
+  srgb(0x2888e8),
+  srgb(0x50f0a0),
+  srgb(0x98f068),
+  srgb(0xd0f050),
+  srgb(0xf0e440),
+  srgb(0xffd840),
+  srgb(0xffe480),
   srgb(0xfff6c0),
 ]
 
@@ -99,28 +106,38 @@ fn Scene.samples_around(self, x: F32) -> (Point, Point) {
   (shape[before], shape[before + 1])
 }
 
-// The pipe as it crosses one column of pixels. Its stress is a share of the peak.
+// The pipe as it crosses one column of pixels. Its stress is a share of yield.
 data Column { y: F32, slope: F32, stress: F32 }
 
 fn Scene.column(self, x: F32) -> Column {
   (before, after) = @samples_around(x)
   (from, to) = (@place(before), @place(after))
   along = (x - from.x) / (to.x - from.x)
-  peak = @solution.most_stressed.stress
+  limit = F64(@plot.section.material.yield_psi)
   Column {
     y: mix(from.y, to.y, along),
     slope: (to.y - from.y) / (to.x - from.x),
-    stress: mix(share(before.stress, peak), share(after.stress, peak), along),
+    stress: mix(share(before.stress, limit), share(after.stress, limit), along),
   }
 }
 
 fn Scene.pipe_at(self, at: Int) -> Vec2 { vec2(@x(at), @column(@x(at)).y) }
 
+// Which of the pipe's columns a position is in.
+fn Scene.step_at(self, at: Int) -> Int { min(at * pipe_columns / @plot.length, pipe_columns - 1) }
+
 fn Scene.draw_pipe(self, edit canvas: Canvas) {
-  for step in 0..(right - left).to_int_clamped(0, width) {
+  // A part that's past yield gets a column, even if it's narrower than one.
+  yielded =
+    Set.of(@solution.peaks.filter(it => it.yields(@plot.section)).map(it => @step_at(it.at)))
+  for step in 0..pipe_columns {
     x = left + F32(step)
     column = @column(x + 0.5)
-    color = blend(stress_colors, column.stress)
+    color = if column.stress > 1 or yielded.has(step) {
+      alarm
+    } else {
+      blend(stress_colors, column.stress)
+    }
 
     // A column cuts a sloping pipe on the slant.
     slant = sqrt(1 + column.slope * column.slope)
@@ -209,7 +226,7 @@ fn blend(colors: [Rgb], along: F32) -> Rgb {
   colors[before].mix(colors[before + 1], steps - F32(before))
 }
 
-// A pipe a sixteenth long is only sampled at its lines, so its height and stress can all be 0.
+// A pipe a sixteenth long is only sampled at its lines, so its heights can all be 0.
 fn share(part: F64, whole: F64) -> F32 {
   if whole == 0 { 0 } else { F32(part / whole) }
 }

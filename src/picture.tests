@@ -23,9 +23,62 @@ fn line_pixels(file: [u8], x: Int) -> Int {
 test "the pipe sags under a weight, and is hottest there and coolest at its ends" {
   file = drawn(plot_in_feet(20, [0, 20], [(100, 10)]))
   expect file.starts_with(header) and file.size == header.size + 3 * width * height
-  expect looks_like(pixel(file, 700, 460), stress_colors[4])
+  expect looks_like(pixel(file, 700, 460), blend(stress_colors, 23_399.0 / 30_000))
   expect looks_like(pixel(file, 80, 390), stress_colors[0])
   expect pixel(file, 700, 440) == background
+}
+
+// The color along the middle of the pipe, in each of its columns.
+fn pipe_colors(plot: Plot) -> List<Rgb> {
+  solution = solutions.solve(plot)
+  (scene, file) = (Scene.of(plot, solution), draw(plot, solution))
+  List.filled_by(1_240, step => {
+    pixel(file, 80 + step, scene.column(F32(80 + step) + 0.5).y.to_int_clamped(0, height))
+  })
+}
+
+test "stress is shaded from zero to the metal's own yield" {
+  // A solid 2 inch bar, 10 feet long, at aluminum's yield or at a quarter of steel's.
+  (metal, pounds, color) =
+    each(("aluminum", "636.04", stress_colors[8]), ("steel", "142.9", stress_colors[2]))
+
+  colors = pipe_colors(plots.read("""
+    length: 10'
+    section: 2 x 1 {metal}
+    line: 500 lb at 0'
+    line: 500 lb at 10'
+    fixture: {pounds} lb at 5'
+    """))
+  expect looks_like(colors[620], color) and looks_like(colors[0], stress_colors[0])
+  expect not colors.any(it => looks_like(it, alarm))
+}
+
+test "a pipe at a twentieth of yield stays blue" {
+  expect pipe_colors(plot_in_feet(20, [0, 10, 20])).all(it => it.b > 3 * it.g and it.b > 3 * it.r)
+}
+
+test "just the part that's past yield is red" {
+  // The stress passes 30,000 psi between 4.81 and 15.19 feet.
+  colors = pipe_colors(plot_in_feet(20, [0, 20], [(298, 10)]))
+  for step, color in colors {
+    if (step - 620).abs() < 318 { expect looks_like(color, alarm) }
+    if (step - 620).abs() > 326 { expect not looks_like(color, alarm) }
+  }
+}
+
+// By the textbook, the stress under each fixture reaches yield at 239.418 lb. It's higher at
+// line 2.
+test "a peak that's barely past yield is red, even between samples" {
+  (pounds, red_columns) = each(("239.41", 0), ("239.42", 1))
+  colors = pipe_colors(plots.read("""
+    length: 40'
+    section: 1-1/2 sch40 steel
+    line: 500 lb at 0'
+    line: 500 lb at 20'
+    line: 500 lb at 40'
+    row: 2 x {pounds} lb from 10'-0 1/8" every 19'-11 3/4"
+    """))
+  expect colors[..500].count(it => looks_like(it, alarm)) == red_columns
 }
 
 test "a line with more tension is wider, and one that's nearer its rating is warmer" {
@@ -215,10 +268,8 @@ test "one overloaded line is counted, and labeled in place of its slack neighbor
 }
 
 test "the callout gives the peak stress, and warns if it's past yield" {
-  (pounds, text, color) = each(
-    (135, `Peak, 29,836 psi at 10'-0"`, stress_colors[4]),
-    (136, `Past yield, 30,020 psi at 10'-0"`, alarm),
-  )
+  (pounds, text, color) =
+    each((135, `Peak, 29,836 psi at 10'-0"`, ink), (136, `Past yield, 30,020 psi at 10'-0"`, alarm))
 
   file = drawn(plot_in_feet(20, [0, 20], [(pounds, 10)]))
   expect shows(file, Label { text, at: vec2(700, 548), color, height: 12 })
@@ -273,7 +324,9 @@ test "the lines' labels, the notes, the ruler and the legends all reach the pict
     Label { text: "77.21 lb", at: vec2(1320, 100), color: ink, height: 13 },
     Label { text: "15'", at: vec2(1010, 598), color: muted },
     Label { text: "Lowest point 4.29 in below level", at: vec2(700, 672), color: muted },
-    Label { text: "23,399 psi", at: vec2(420, 682), color: muted, align: 1 },
+    Label { text: "Bending stress, from zero to yield", at: vec2(80, 642), color: ink, align: 0 },
+    Label { text: "30,000 psi", at: vec2(360, 682), color: muted, align: 1 },
+    Label { text: "Past", at: vec2(420, 682), color: alarm, align: 1 },
     Label { text: "100%", at: vec2(1320, 682), color: muted, align: 1 },
   ] {
     expect shows(file, label)

@@ -69,7 +69,7 @@ fn expect_same_as_model(rig: Rig) {
     expect (hang.pounds(line) - answer.tension(line)).abs() < 1e-5
   }
 
-  peak = hang.moment(hang.most_bent()).abs()
+  peak = hang.moment(hang.most_bent(hang.peaks())).abs()
   for quarter in 0..=4 * rig.length {
     (x, feet) = (48 * quarter, F64(quarter) / 4)
     expect (hang.moment(x) / 12 - answer.moment(feet)).abs() < 1e-4

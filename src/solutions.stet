@@ -39,6 +39,7 @@ pub type Solution {
   pub readonly lifts: List<Lift>,
   pub readonly total_load: Pounds,  // This is rounded up too.
   pub readonly shape: List<Point>,  // These run from one end to the other.
+  pub readonly peaks: List<Point>,  // Each place where the stress can peak, even between samples.
   pub readonly most_stressed: Point,
 }
   claim every lift in @lifts { lift.tension >= 0 }
@@ -100,7 +101,8 @@ pub fn solve(plot: Plot) -> Solution {
     rounds_every_pose(plot, lifts, hang.pose, pose)
   }
 
-  most_bent = hang.most_bent()
+  peaks = hang.peaks()
+  most_bent = hang.most_bent(peaks)
   total_load = pounds_rounded_up(Integer.from_i128(beam.loading.total()), Integer.from_int(1))
   proof rounded_sum_is_close(
     lifts,
@@ -113,6 +115,7 @@ pub fn solve(plot: Plot) -> Solution {
     lifts,
     total_load,
     shape: sample_positions(plot, most_bent).map(at => point_at(hang, plot.section, at)),
+    peaks: peaks.map(at => point_at(hang, plot.section, at)),
     most_stressed: point_at(hang, plot.section, most_bent),
   }
 }
@@ -176,9 +179,9 @@ pub fn Solution.lowest(self) -> Point {
   @shape.min_by(point => point.height) else panic("a pipe has two ends")
 }
 
-pub fn Solution.yields(self, section: Section) -> Bool {
-  @most_stressed.stress > F64(section.material.yield_psi)
-}
+pub fn Point.yields(self, section: Section) -> Bool { @stress > F64(section.material.yield_psi) }
+
+pub fn Solution.yields(self, section: Section) -> Bool { @most_stressed.yields(section) }
 
 pub fn Solution.is_within_limits(self, section: Section) -> Bool {
   claim result
