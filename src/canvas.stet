@@ -10,11 +10,21 @@ pub fn Area.grown(self, margin: F32) -> Area {
   Area { top_left: @top_left - step, bottom_right: @bottom_right + step }
 }
 
+pub fn Area.shifted(self, step: Vec2) -> Area {
+  Area { top_left: @top_left + step, bottom_right: @bottom_right + step }
+}
+
 pub fn Area.overlaps(self, other: Area) -> Bool {
   @top_left.x < other.bottom_right.x
     and other.top_left.x < @bottom_right.x
     and @top_left.y < other.bottom_right.y
     and other.top_left.y < @bottom_right.y
+}
+
+// The first column of pixels that the area touches, and the one after the last, in a picture this
+// wide.
+pub fn Area.columns(self, width: Int) -> (Int, Int) {
+  (@top_left.x.floor().to_int_clamped(0, width), @bottom_right.x.ceil().to_int_clamped(0, width))
 }
 
 pub fn Canvas.holds(self, area: Area) -> Bool {

@@ -77,14 +77,43 @@ fn Scene.line_label(self, number: Int, lift: Lift) -> List<Label> {
 
 fn Scene.fixture_labels(self) -> List<Label> {
   heaviest_first = @plot.clusters().sorted_by(cluster => -cluster.pounds.units)
-  arrange(heaviest_first.map(cluster => [
-    Label {
-      text: "{cluster.pounds.text().without_trailing_zeros()} lb",
-      at: @pipe_at(cluster.at) + vec2(0, lamp_drop + lamp_size(cluster) + 7),
-      color: muted,
-      height: 9,
-    },
-  ]))
+  undersides = @undersides(heaviest_first)
+  arrange(heaviest_first.map(cluster => {
+    [tucked_under(undersides, weight_label(cluster.pounds, vec2(@x(cluster.at), 0), muted))]
+  }))
+}
+
+// Puts a label below the pipe and every fixture. It slides a little to one side if that keeps it
+// nearer to its own fixture.
+fn tucked_under(undersides: [F32], label: Label) -> Label {
+  area = label.area().grown(4)
+  places = [F32(0), 4, -4, 8, -8, 12, -12].map(shift => {
+    (first, end) = area.shifted(vec2(shift, 0)).columns(width)
+    vec2(label.at.x + shift, 7 + (undersides[first..end].max() else panic("a label has a width")))
+  })
+
+  at = places.min_by(it => it.y + abs(it.x - label.at.x)) else panic("there are places")
+  Label { ..label, at }
+}
+
+fn weight_label(pounds: Pounds, at: Vec2, color: Rgb) -> Label {
+  Label { text: "{pounds.text().without_trailing_zeros()} lb", at, color, height: 9 }
+}
+
+// How far down the pipe and its fixtures reach, in each column of the picture.
+fn Scene.undersides(self, clusters: [Cluster]) -> List<F32> {
+  var lowest = List.filled_by(width, x => {
+    column = @column(F32(x) + 0.5)
+    if left <= F32(x) < right { column.y + pipe_radius * column.slant() } else { 0 }
+  })
+
+  for cluster in clusters {
+    lamp = @lamp_area(cluster)
+    (first, end) = lamp.grown(1).columns(width)
+    for x in first..end { lowest[x] = max(lowest[x], lamp.bottom_right.y) }
+  }
+
+  lowest
 }
 
 // Moves labels in from the picture's edges, and then keeps each group that's clear of the groups

@@ -121,6 +121,9 @@ fn Scene.column(self, x: F32) -> Column {
   }
 }
 
+// A column cuts a sloping pipe on the slant.
+fn Column.slant(self) -> F32 { sqrt(1 + @slope * @slope) }
+
 fn Scene.pipe_at(self, at: Int) -> Vec2 { vec2(@x(at), @column(@x(at)).y) }
 
 // Which of the pipe's columns a position is in.
@@ -139,8 +142,7 @@ fn Scene.draw_pipe(self, edit canvas: Canvas) {
       blend(stress_colors, column.stress)
     }
 
-    // A column cuts a sloping pipe on the slant.
-    slant = sqrt(1 + column.slope * column.slope)
+    slant = column.slant()
     reach = (pipe_radius + 1) * slant
     strip = Area {
       top_left: vec2(x, column.y - reach),
@@ -197,6 +199,11 @@ fn lamp_size(cluster: Cluster) -> F32 {
   8 + 22 * shading.tanh(sqrt(F32(cluster.pounds.units) / 100) / 12)
 }
 
+fn Scene.lamp_area(self, cluster: Cluster) -> Area {
+  (top, size) = (@pipe_at(cluster.at) + vec2(0, lamp_drop), lamp_size(cluster))
+  Area { top_left: top - vec2(size / 2, 0), bottom_right: top + vec2(size / 2, size) }
+}
+
 // The fixtures at one position are drawn as one.
 fn Scene.draw_fixture(self, edit canvas: Canvas, cluster: Cluster) {
   clamp = @pipe_at(cluster.at)
@@ -204,9 +211,7 @@ fn Scene.draw_fixture(self, edit canvas: Canvas, cluster: Cluster) {
   top = clamp + vec2(0, lamp_drop)
   canvas.stroke([clamp, top], 2, muted)
 
-  half = vec2(size / 2, 0)
-  body = Area { top_left: top - half, bottom_right: top + half + vec2(0, size) }
-  canvas.shade(body.grown(1), at => {
+  canvas.shade(@lamp_area(cluster).grown(1), at => {
     down = (at.y - top.y) / size
     outside = max(abs(at.x - top.x) - mix(0.28, 0.5, down) * size, (abs(down - 0.5) - 0.5) * size)
     muted.mix(faint, down * 0.8).with_alpha(coverage(outside))

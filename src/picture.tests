@@ -3,6 +3,22 @@ import ./samples { plot_in_feet, plot_of }
 
 const header = "P6\n1400 720\n255\n"
 
+const crowded = """
+  length: 56'-0"
+  section: 1-1/2 sch40 steel
+  line Short: 215 lb at 3'-0"
+  line Short center: 215 lb at 13'-0"
+  line Mid SR: 215 lb at 23'-0"
+  line Mid SL: 215 lb at 33'-0"
+  line Long center: 215 lb at 43'-0"
+  line Long: 215 lb at 53'-0"
+  row Ellipsoidals: 26 x 18 lb from 6'-0" every 1'-6"
+  row Movers: 4 x 55 lb from 12'-0" every 11'-0"
+  fixture Scroller: 7.5 lb at 12'-0"
+  spread: 0.275 lb/ft from 0'-0" to 45'-0"
+  spread Raceway: 2 lb/ft from 6'-0" to 50'-0"
+  """
+
 fn drawn(plot: Plot) -> List<u8> { draw(plot, solutions.solve(plot)) }
 
 fn pixel(file: [u8], x: Int, y: Int) -> Rgb {
@@ -232,6 +248,35 @@ fn corner(text: Str, color: Rgb, y: F32 = 26) -> Label {
   Label { text, at: vec2(1360, y), color, height: 20, align: 1 }
 }
 
+// This leaves out the dashed level line, which may pass behind a label, and the leader.
+fn expect_clear_fixture_labels(plot: Plot) {
+  solution = solutions.solve(plot)
+  scene = Scene.of(plot, solution)
+  var canvas = Canvas(width, height, background)
+  for cluster in plot.clusters() { scene.draw_fixture(edit canvas, cluster) }
+  scene.draw_pipe(edit canvas)
+  scene.draw_captions(edit canvas)
+  file = canvas.ppm()
+  for label in scene.fixture_labels() { expect shows(file, label) }
+}
+
+test "a label that a neighbor's fixture would cross is moved, and not left out" {
+  plot = plots.read(crowded)
+  expect fixture_label_texts(plot)[0] == "80.5 lb"
+  expect_clear_fixture_labels(plot)
+}
+
+test "no fixture's label touches a fixture, the pipe or another label" {
+  set_time_limit(120s)
+  for seed in 0..30 {
+    var rng = random.new(seed)
+    lines = [0, 3840] + List.filled_by(rng.below(12), i => 100 + 300 * i + rng.below(200))
+    fixtures = List.filled_by(rng.below(40), _ => (10.pow(rng.below(6)), rng.below(3_841)))
+    plot = plot_of(3840, lines, fixtures)
+    expect_clear_fixture_labels(plot)
+  }
+}
+
 test "the heading gives the length and the load, and counts any overloaded lines" {
   (pounds, load, expected) = each(
     (945, "999.42", corner("1 warning", caution)),  // It sags, but its lines hold.
@@ -286,12 +331,15 @@ test "the leader doesn't run through the label of the fixture that's at the peak
 // A light fixture's label is higher than a heavy one's, so two can be stacked under the peak.
 test "the leader crosses no label, and is only broken beside one" {
   set_time_limit(120s)
-  var crossings = List<Int>()
-  for seed in 0..24 {
+  samples = List.filled_by(24, seed => {
     var rng = random.new(seed)
     fixtures = List.filled_by(rng.below(12), _ => (10.pow(rng.below(6)), 1_820 + rng.below(200)))
     lines: List<Int> = if seed % 2 == 0 { [0, 3840] } else { [1_600, 2_000, 2_200] }
-    plot = plot_of(3840, lines, fixtures)
+    plot_of(3840, lines, fixtures)
+  })
+
+  var crossings = List<Int>()
+  for plot in samples + [plots.read(crowded)] {
     solution = solutions.solve(plot)
     scene = Scene.of(plot, solution)
     var canvas = Canvas(width, height, background)
