@@ -21,7 +21,7 @@ fn Scene.draw_captions(self, edit canvas: Canvas) {
     "Tension, of rating",
     "100%",
   )
-  @draw_heading(edit canvas)  // This is last, so that a legend can't cover the end of a long note.
+  @draw_heading(edit canvas)
 }
 
 fn Scene.draw_heading(self, edit canvas: Canvas) {
@@ -33,12 +33,17 @@ fn Scene.draw_heading(self, edit canvas: Canvas) {
     Label { text, at, color, height: 20, align: 1 }.draw(edit canvas)
   }
 
+  for label in @notes() { label.draw(edit canvas) }
+}
+
+// These go between the legends.
+fn Scene.notes(self) -> List<Label> {
   sag = report.inches(@solution.lowest().height)
-  middle = (left + right) / 2
-  notes = ["Bend not to scale", "Lowest point {sag} below level"]
-  for row, text in notes {
-    Label { text, at: vec2(middle, legend_y - 10 + 20 * F32(row)), color: muted }.draw(edit canvas)
-  }
+  texts = ["Bend not to scale", "Lowest point {sag} below level"]
+  List.filled_by(texts.size, row => {
+    at = vec2((left + right) / 2, legend_y - 10 + 20 * F32(row))
+    Label { text: texts[row], at, color: muted }.shrunk_to(right - left - 2 * legend_width - 30)
+  })
 }
 
 // Labels are left out where lines crowd together, so the heading counts the overloaded ones. Each

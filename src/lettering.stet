@@ -67,6 +67,12 @@ pub fn Label.area(self) -> Area {
   Area { top_left, bottom_right: top_left + vec2(width, @height) }
 }
 
+// Makes the label smaller, if it's wider than this.
+pub fn Label.shrunk_to(self, width: F32) -> Label {
+  area = @area()
+  Label { ..self, height: @height * min(width / (area.bottom_right.x - area.top_left.x), 1) }
+}
+
 // Slides the label sideways, just as far as it takes to be between these two values of x.
 pub fn Label.moved_between(self, left: F32, right: F32) -> Label {
   area = @area()

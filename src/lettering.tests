@@ -24,3 +24,9 @@ test "a label is only moved if it has to be, and only as far" {
   label = Label { text: "H", at: vec2(x, 7), color: white, height: 16 }
   expect label.moved_between(10, 90).at == vec2(moved, 7)
 }
+
+test "a label is only shrunk if it has to be, and only as much" {
+  (room, height) = each((F32(50), F32(16)), (10, 16), (5, 8))
+  expect Label { text: "H", at: vec2(0, 0), color: white, height: 16 }.shrunk_to(room).height
+    == height
+}

@@ -405,7 +405,7 @@ test "a tension of a million pounds at either end of the pipe is labeled whole" 
 }
 
 // The thinnest tube has the longest stress and sag, and the lowest rating the longest percentage.
-test "no label reaches the edge or another line's label, however long its figure is" {
+test "no label reaches the edge, another line's label or a legend, however long its figure is" {
   count = each(1, 30, 1_000)
   end = each(`0'`, `999'-11 15/16"`)
   fixtures = [end, `75'`, `925'`].map(at => "fixture: 99999.99 lb at {at}\n")
@@ -422,5 +422,6 @@ test "no label reaches the edge or another line's label, however long its figure
   solution = solutions.solve(plot)
   file = draw(plot, solution)
   expect has_clear_edges(file)
-  for label in Scene.of(plot, solution).line_labels() { expect shows(file, label) }
+  scene = Scene.of(plot, solution)
+  for label in scene.line_labels() + scene.notes() { expect shows(file, label) }
 }
