@@ -63,11 +63,38 @@ fn Scene.counts(self) -> List<(Text, Rgb)> {
   counts
 }
 
-// Where there isn't room for every line's label, those nearest their ratings win.
+// Where there isn't room for every line's label, those nearest their ratings win. That's decided
+// without their names, which then get whatever room is left.
 fn Scene.line_labels(self) -> List<Label> {
   lifts = @solution.lifts
   by_urgency = List.filled_by(lifts.size, i => i).sorted_by(i => -lifts[i].percent_of_rating())
-  arrange(by_urgency.map(i => @line_label(i + 1, lifts[i])))
+  kept = arrange(by_urgency.map(i => @line_label(i + 1, lifts[i])))
+  xs = kept.map(((rank, _)) => @x(lifts[by_urgency[rank]].line.at))
+  kept.flat_map(((rank, group)) => {
+    i = by_urgency[rank]
+    [named(group[0], i + 1, lifts[i].line.name, room_around(@x(lifts[i].line.at), xs))] + group[1..]
+  })
+}
+
+// A name can reach nearly halfway to the next labeled line on each side.
+fn room_around(x: F32, labeled: [F32]) -> (F32, F32) {
+  var from = edge_margin, to = F32(width) - edge_margin
+  for other in labeled {
+    if other < x { from = max(from, (other + x) / 2 + 8) }
+    if other > x { to = min(to, (other + x) / 2 - 8) }
+  }
+
+  (from, to)
+}
+
+// Turns "Line 2" into "2: Short center", or as much of that as there's room for.
+fn named(label: Label, number: Int, name: Str, room: (F32, F32)) -> Label {
+  if name.is_empty() { return label }
+  (from, to) = room
+  whole = "{number}: {lettering.drawable(name)}"
+  fits = label.letters_in(to - from)
+  text = if whole.size <= fits { whole } else { "{whole[..fits - 2].trim_end()}.." }
+  Label { ..label, text }.moved_between(from, to)
 }
 
 fn Scene.line_label(self, number: Int, lift: Lift) -> List<Label> {
@@ -85,7 +112,7 @@ fn Scene.fixture_labels(self) -> List<Label> {
   undersides = @undersides(heaviest_first)
   arrange(heaviest_first.map(cluster => {
     [tucked_under(undersides, weight_label(cluster.pounds, vec2(@x(cluster.at), 0), muted))]
-  }))
+  })).flat_map(((_, group)) => group)
 }
 
 // Puts a label below the pipe and every fixture. It slides a little to one side if that keeps it
@@ -122,13 +149,15 @@ fn Scene.undersides(self, clusters: [Cluster]) -> List<F32> {
 }
 
 // Moves labels in from the picture's edges, and then keeps each group that's clear of the groups
-// kept before it.
-fn arrange(groups: [List<Label>]) -> List<Label> {
-  var kept = List<Label>()
-  for wanted in groups {
+// kept before it. Each comes with its index in `groups`.
+fn arrange(groups: [List<Label>]) -> List<(Int, List<Label>)> {
+  var kept = List<(Int, List<Label>)>(), taken = List<Area>()
+  for index, wanted in groups {
     group = wanted.map(label => label.moved_between(edge_margin, F32(width) - edge_margin))
-    collides = group.any(label => kept.any(other => label.area().grown(9).overlaps(other.area())))
-    if not collides { kept.extend(group) }
+    collides = group.any(label => taken.any(area => label.area().grown(9).overlaps(area)))
+    if collides { continue }
+    taken.append(group.map(label => label.area()))
+    kept.push((index, group))
   }
 
   kept

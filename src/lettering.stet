@@ -1,5 +1,6 @@
 // Single-stroke capitals, as on a draftsman's plot, for the picture's labels.
 import shading { Rgb, Vec2, vec2 }
+import unicode
 import ./canvas { Area, Canvas }
 
 // A letter is drawn on a grid that's 5 units wide and 8 tall.
@@ -28,6 +29,8 @@ table strokes(letter: u8) -> Str? {
   '7'  => "005028"
   '8'  => "14030110405153441405071848575544"
   '9'  => "1838565140100104154554"
+  ':'  => "2223 2627"
+  '?'  => "01104051532425 2728"
   'A'  => "08203058 1545"
   'B'  => "04445557480800405153 5344"
   'C'  => "5140100107184857"
@@ -57,6 +60,15 @@ table strokes(letter: u8) -> Str? {
   else => none
 }
 
+// Replaces each character that has no strokes with a question mark.
+pub fn drawable(text: Str) -> Text {
+  unicode.graphemes(text)
+    .map(it => {
+      if it.size == 1 and strokes(it.upper_ascii()[0]) is not none { "{it}" } else { "?" }
+    })
+    .join("")
+}
+
 // A line of text. `at` is a point on its top edge, and `align` says how far along that is, from 0
 // for the left end to 1 for the right.
 pub data Label { text: Text, at: Vec2, color: Rgb, height: F32 = 11, align: F32 = 0.5 }
@@ -65,6 +77,12 @@ pub fn Label.area(self) -> Area {
   width = (F32(@text.size - 1) * advance + letter_width) * @height / letter_height
   top_left = @at - vec2(width * @align, 0)
   Area { top_left, bottom_right: top_left + vec2(width, @height) }
+}
+
+// How many letters of this label's height fit in a width.
+pub fn Label.letters_in(self, width: F32) -> Int {
+  (1 + (width * letter_height / @height - letter_width) / advance).floor().to_int()
+    else panic("a label has a height")
 }
 
 // Makes the label smaller, if it's wider than this.

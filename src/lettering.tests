@@ -7,11 +7,12 @@ fn drawn(text: Str) -> List<u8> {
 }
 
 test "no two letters look alike, apart from zero and O" {
-  letters = ` "%',-./123456789ABCDEFGHIJKLMNOPQRSTUVWXYZ`
+  letters = ` "%',-./123456789:?ABCDEFGHIJKLMNOPQRSTUVWXYZ`
   expect Set.of(letters.char_list().map(letter => drawn("{letter}"))).size == letters.size
 }
 
 expect drawn("a") == drawn("A")
+expect drawable("Mid-SR #2: Côté e\u{301} 👨‍👩‍👧\u{1b}") == "Mid-SR ?2: C?t? ? ??"
 
 test "a label is placed by its left end, its middle or its right end" {
   (align, left) = each((F32(0), F32(100)), (0.5, 95), (1, 90))

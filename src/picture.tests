@@ -136,6 +136,44 @@ test "each line is labeled with its number in the report, its tension and how mu
     == ["Line 2", "204.42 lb", "41%", "Line 1", "150.00 lb", "30%", "Line 3", "0.00 lb", "slack"]
 }
 
+test "a line's name is shown with its number" {
+  plot = plots.read(crowded.replace("Mid SL", "Côté #4"))
+  solution = solutions.solve(plot)
+  (labels, file) = (Scene.of(plot, solution).line_labels(), draw(plot, solution))
+  expect labels.chunks(3).map(group => group[0].text).sorted()
+    == ["1: Short", "2: Short center", "3: Mid SR", "4: C?t? ?4", "5: Long center", "6: Long"]
+  expect labels.all(label => shows(file, label))
+}
+
+test "a name that doesn't fit is shortened" {
+  texts = line_label_texts(plots.read(crowded.replace("Mid SL", "Middle, stage left of center")))
+  expect texts.has("4: Middle, stage le..")
+}
+
+test "names of any length change no other label, and touch none" {
+  set_time_limit(120s)
+  for seed in 0..20 {
+    var rng = random.new(seed)
+    places = Set.of([0, 3840] + List.filled_by(rng.below(40), _ => rng.below(3_841))).keys()
+    heading = "length: 20'\nsection: 1 sch40 steel\nrow: {10.pow(seed % 4)} x 100000 lb from 9' every 1/16\"\n"
+    lines = places.map(at => ": 500 lb at {marks.write(at)}\n")
+    plain = plots.read(heading + lines.map(it => "line{it}").join(""))
+    plot = plots.read(
+      heading + lines.map(it => "line {"W".repeat(rng.below(3) * rng.below(99))}{it}").join("")
+    )
+
+    solution = solutions.solve(plot)
+    (labels, file) = (Scene.of(plot, solution).line_labels(), draw(plot, solution))
+    without = Scene.of(plain, solutions.solve(plain)).line_labels()
+    expect labels.size == without.size and has_clear_edges(file)
+    for i, label in labels {
+      number = without[i].text.trim_prefix("Line ")
+      expect label == without[i] or i % 3 == 0 and label.text.starts_with("{number}: W")
+      expect shows(file, label)
+    }
+  }
+}
+
 test "of two lines too close to label both, the more loaded one is labeled" {
   texts = line_label_texts(plot_of(3840, [0, 16, 3840], []))
   expect texts.has("Line 2") and texts.has("Line 3") and not texts.has("Line 1")
