@@ -1,5 +1,5 @@
-// The drawing of the bent pipe, its lift lines and its fixtures.
-part captions
+// The drawing of the bent pipe, its lift lines and what hangs on it.
+part bands, captions
 
 import math
 import shading { Rgb, Vec2, abs, mix, saturate, sin, smoothstep, sqrt, srgb, vec2, white }
@@ -78,6 +78,7 @@ pub fn draw(plot: Plot, solution: Solution) -> List<u8> {
   scene = Scene.of(plot, solution)
   var canvas = Canvas(width, height, background)
   draw_level(edit canvas)
+  scene.draw_bands(edit canvas)
   scene.draw_peak_callout(edit canvas)
   for lift in solution.lifts.sorted_by(it => it.percent_of_rating()) {
     scene.draw_line(edit canvas, lift)

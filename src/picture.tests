@@ -463,3 +463,70 @@ test "no label reaches the edge, another line's label or a legend, however long 
   scene = Scene.of(plot, solution)
   for label in scene.line_labels() + scene.notes() { expect shows(file, label) }
 }
+
+// The bands that cross a column, from the pipe upward, each as its height above the pipe's middle.
+fn bands_over(scene: Scene, file: [u8], x: Int) -> List<Int> {
+  pipe_y = scene.column(F32(x) + 0.5).y.to_int_clamped(0, height)
+  is_band = List.filled_by(pipe_y - 150, up => lane_colors.has(pixel(file, x, pipe_y - up)))
+  List.filled_by(is_band.size - 1, up => up + 1).filter(up => is_band[up] and not is_band[up - 1])
+}
+
+test "a band follows the pipe from one mark to the other, and one that overlaps it runs above it" {
+  plot = plot_of(3840, [0, 3840], [], [(9, 2_880, 960), (2, 1_920, 3_840)])
+  solution = solutions.solve(plot)
+  scene = Scene.of(plot, solution)
+  var canvas = Canvas(width, height, background)
+  for band in scene.bands() { scene.fill_along_pipe(edit canvas, band.area, band.color) }
+  file = canvas.ppm()
+  for x in 0..width {
+    var expected = List<Int>()
+    if 390 <= x < 1_010 { expected.push(17) }
+    if 700 <= x < 1_320 { expected.push(40) }
+    found = bands_over(scene, file, x)
+    expect found.size == expected.size
+    for i, up in found { expect (up - expected[i]).abs() <= 1 }
+  }
+}
+
+test "loads that meet are in different lanes, and a lane is used again after a gap" {
+  plot = plot_of(3840, [0, 3840], [], [(1, 2_000, 3_000), (2, 960, 1_920), (3, 0, 960)])
+  solution = solutions.solve(plot)
+  expect Scene.of(plot, solution).lanes().map(lane => lane.map(it => it.pounds))
+    == [[15, 5.21], [10]]
+}
+
+test "many loads can be told apart below the grid, and any past 32 are drawn as one" {
+  // The pipe's right end rises as far as the picture allows.
+  count = each(1, 6, 7, 32, 40)
+  plot = plot_of(3840, [0, 1_920], [(100_000, 960)], List.filled(count, (1, 3_648, 3_840)))
+  solution = solutions.solve(plot)
+  scene = Scene.of(plot, solution)
+  expect bands_over(scene, draw(plot, solution), 1_319).size == min(count, 32)
+  expect scene.bands().sum(band => band.pounds) == Pounds.units(100 * count)
+}
+
+test "the narrowest load shows, even at an end of the longest pipe" {
+  (from, x) = each((0, 80), (96_000, 700), (191_999, 1_319))
+  plot = plot_of(192_000, [40_000, 150_000], [], [(1, from, from + 1)])
+  solution = solutions.solve(plot)
+  expect bands_over(Scene.of(plot, solution), draw(plot, solution), x).size == 1
+}
+
+test "a band changes no pixel of the pipe or of a fixture, and no fixture's label" {
+  plot = plots.read(crowded)
+  solution = solutions.solve(plot)
+  scene = Scene.of(plot, solution)
+  var bands = Canvas(width, height, background), rest = Canvas(width, height, background)
+  scene.draw_bands(edit bands)
+  for cluster in plot.clusters() { scene.draw_fixture(edit rest, cluster) }
+  scene.draw_pipe(edit rest)
+  (above, below) = (bands.ppm(), rest.ppm())
+  for y in 150..548 {
+    for x in 0..width {
+      expect pixel(above, x, y) == background or pixel(below, x, y) == background
+    }
+  }
+
+  expect Set.of(fixture_label_texts(plot))
+    == Set.of(["80.5 lb", "55 lb", "18 lb"].map(it => "{it}"))
+}

@@ -1,0 +1,73 @@
+// The spread loads, as bands in lanes above the pipe, where they hide neither it nor its fixtures.
+//
+// They're laid out as if the pipe were level, and each column then moves up or down with the pipe.
+// So what's clear in the layout is still clear in the picture.
+part of picture
+
+const lanes_y = level_y - 16   // The lowest lane starts here.
+const lanes_height: F32 = 138  // That's all there is below the grid, where the pipe rises most.
+const lane_height: F32 = 23    // A lane is thinner if there are too many to fit.
+const most_lanes = 32          // Any more would be too thin to see.
+const band_gap: F32 = 4        // Bands that are closer than this go in different lanes.
+
+const lane_colors = [srgb(0xb894f0), srgb(0xdcb488), srgb(0xf098c8), srgb(0xb0bccc)]
+
+// A spread load, with its ends in pixels.
+data Stretch { from: F32, to: F32, pounds: Pounds }
+
+data Band { area: Area, color: Rgb, pounds: Pounds }
+
+// Each load goes in the lowest lane that's free. If none is, it joins the last band in the top
+// lane, and they're drawn as one of their summed weight.
+fn Scene.lanes(self) -> List<List<Stretch>> {
+  var lanes = List<List<Stretch>>()
+  for spread in @plot.spreads.sorted_by(it => it.from) {
+    stretch = Stretch { from: @x(spread.from), to: @x(spread.to), pounds: spread.pounds() }
+    if lanes.find_where(lane => lane[lane.size - 1].to + band_gap <= stretch.from) is some(free) {
+      lanes[free].push(stretch)
+    } else if lanes.size < most_lanes {
+      lanes.push([stretch])
+    } else {
+      edit last = lanes[most_lanes - 1].last() else panic("a lane has a band")
+      last.to = max(last.to, stretch.to)
+      last.pounds += stretch.pounds
+    }
+  }
+
+  lanes
+}
+
+fn Scene.bands(self) -> List<Band> {
+  lanes = @lanes()
+  var bands = List<Band>()
+  for index, lane in lanes {
+    pitch = min(lane_height, lanes_height / F32(lanes.size))
+    bottom = lanes_y - pitch * F32(index)
+    top = bottom - min(6, pitch / 2)
+    color = lane_colors[index % lane_colors.size]
+    for Stretch { from, to, pounds } in lane {
+      area = Area { top_left: vec2(from, top), bottom_right: vec2(to, bottom) }
+      bands.push(Band { area, color, pounds })
+    }
+  }
+
+  bands
+}
+
+fn Scene.draw_bands(self, edit canvas: Canvas) {
+  for band in @bands() { @fill_along_pipe(edit canvas, band.area, band.color) }
+}
+
+// How far below level the pipe is drawn.
+fn Scene.drop_at(self, x: F32) -> F32 { @column(x).y - level_y }
+
+// This fills each column that the area touches, so even the narrowest band shows.
+fn Scene.fill_along_pipe(self, edit canvas: Canvas, area: Area, color: Rgb) {
+  (first, end) = area.columns(width)
+  for x in first..end {
+    drop = @drop_at(F32(x) + 0.5)
+    (top, bottom) = (area.top_left.y + drop, area.bottom_right.y + drop)
+    strip = Area { top_left: vec2(F32(x), top), bottom_right: vec2(F32(x + 1), bottom) }
+    canvas.shade(strip, at => color.with_alpha(coverage(max(top - at.y, at.y - bottom))))
+  }
+}
