@@ -55,7 +55,55 @@ fn Scene.bands(self) -> List<Band> {
 }
 
 fn Scene.draw_bands(self, edit canvas: Canvas) {
-  for band in @bands() { @fill_along_pipe(edit canvas, band.area, band.color) }
+  bands = @bands()
+  for band in bands { @fill_along_pipe(edit canvas, band.area, band.color) }
+  for label in @band_labels(bands) {
+    @fill_along_pipe(edit canvas, label.area().grown(2), background)  // This hides the level line.
+    label.draw_bent(edit canvas, x => @drop_at(x))
+  }
+}
+
+// Where there isn't room for every band's label, the heaviest win.
+fn Scene.band_labels(self, bands: [Band]) -> List<Label> {
+  var taken = bands.map(band => band.area) + @solution.lifts.map(lift => @line_area(lift))
+  var labels = List<Label>()
+  for band in bands.sorted_by(it => -it.pounds.units) {
+    label = band.label_clear_of(taken) else continue
+    taken.push(label.area().grown(5))
+    labels.push(label)
+  }
+
+  labels
+}
+
+// All that a line could cross, with room for a slack one's waves.
+fn Scene.line_area(self, lift: Lift) -> Area {
+  (x, reach) = (@x(lift.line.at), if lift.status() is :slack { 10 } else { @line_width(lift) / 2 })
+  Area { top_left: vec2(x - reach, 0), bottom_right: vec2(x + reach, level_y) }
+}
+
+// A label lies on top of its band, as near to the middle as it can. It may overhang the band's end,
+// but not over another band.
+fn Band.label_clear_of(self, taken: [Area]) -> Label? {
+  Area { top_left, bottom_right } = @area
+  centered = weight_label(@pounds, vec2((top_left.x + bottom_right.x) / 2, top_left.y - 12), @color)
+  overhang = centered.area().bottom_right.x - centered.at.x
+  reach = (bottom_right.x - top_left.x) / 2 + overhang - 8
+  nearby = Area {
+    top_left: centered.area().top_left - vec2(reach + overhang, 0),
+    bottom_right: centered.area().bottom_right + vec2(reach + overhang, 0),
+  }.grown(4)
+
+  others = taken.filter(area => area != @area and area.overlaps(nearby))
+
+  for distance in 0..=reach.to_int_clamped(0, width) by 4 {
+    for shift in [F32(-distance), F32(distance)] {
+      label = Label { ..centered, at: centered.at + vec2(shift, 0) }.moved_between(left, right)
+      if not others.any(area => area.overlaps(label.area().grown(4))) { return label }
+    }
+  }
+
+  none
 }
 
 // How far below level the pipe is drawn.

@@ -98,7 +98,10 @@ pub fn Label.moved_between(self, left: F32, right: F32) -> Label {
   Label { ..self, at: @at + vec2(shift, 0) }
 }
 
-pub fn Label.draw(self, edit canvas: Canvas) {
+pub fn Label.draw(self, edit canvas: Canvas) { @draw_bent(edit canvas, _ => 0) }
+
+// Draws the label along a curve, which says how far to lower it at each x.
+pub fn Label.draw_bent(self, edit canvas: Canvas, drop_at: fn(F32) -> F32) {
   require canvas.holds(@area())  // A number that's cut off would read as a different one.
 
   unit = @height / letter_height
@@ -107,7 +110,7 @@ pub fn Label.draw(self, edit canvas: Canvas) {
     for run in (strokes(letter) else panic("labels only use these letters")).words() {
       points =
         run.bytes.chunks(2).map(xy => corner + vec2(F32(xy[0] - '0'), F32(xy[1] - '0')) * unit)
-      canvas.stroke(points, 0.9 * unit, @color)
+      canvas.stroke(points.map(it => it + vec2(0, drop_at(it.x))), 0.9 * unit, @color)
     }
   }
 }

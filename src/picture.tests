@@ -512,6 +512,17 @@ test "the narrowest load shows, even at an end of the longest pipe" {
   expect bands_over(Scene.of(plot, solution), draw(plot, solution), x).size == 1
 }
 
+// Whether no pixel below the grid is drawn in both pictures.
+fn are_apart(a: [u8], b: [u8]) -> Bool {
+  for y in 150..548 {
+    for x in 0..width {
+      if pixel(a, x, y) != background and pixel(b, x, y) != background { return false }
+    }
+  }
+
+  true
+}
+
 test "a band changes no pixel of the pipe or of a fixture, and no fixture's label" {
   plot = plots.read(crowded)
   solution = solutions.solve(plot)
@@ -520,13 +531,73 @@ test "a band changes no pixel of the pipe or of a fixture, and no fixture's labe
   scene.draw_bands(edit bands)
   for cluster in plot.clusters() { scene.draw_fixture(edit rest, cluster) }
   scene.draw_pipe(edit rest)
-  (above, below) = (bands.ppm(), rest.ppm())
-  for y in 150..548 {
-    for x in 0..width {
-      expect pixel(above, x, y) == background or pixel(below, x, y) == background
-    }
-  }
-
+  expect are_apart(bands.ppm(), rest.ppm())
   expect Set.of(fixture_label_texts(plot))
     == Set.of(["80.5 lb", "55 lb", "18 lb"].map(it => "{it}"))
+}
+
+fn band_label_texts(plot: Plot) -> List<Text> {
+  solution = solutions.solve(plot)
+  scene = Scene.of(plot, solution)
+  scene.band_labels(scene.bands()).map(label => label.text)
+}
+
+test "a band is labeled with its weight, even if it's narrow, steep or centered on a line" {
+  expect band_label_texts(plots.read(crowded)) == ["88 lb", "12.38 lb"]
+  expect band_label_texts(plot_of(3840, [0, 1_920, 3840], [], [(192, 1_800, 2_040)])) == ["240 lb"]
+  expect band_label_texts(plot_of(3840, [0, 3840], [], [(192, 900, 901)])) == ["1 lb"]
+  expect band_label_texts(plot_of(3840, [0, 3_500], [], List.filled(6, (1, 3_648, 3_840)))).size
+    == 6
+}
+
+test "where two bands' labels would collide, the heavier one keeps its own" {
+  (first, second) = each((192, 384), (384, 192))
+  plot = plot_of(3840, [0, 3840], [], [(first, 900, 901), (second, 960, 961)])
+  expect band_label_texts(plot) == ["2 lb"]
+}
+
+test "a band has no label if a line leaves no room for one" {
+  expect band_label_texts(plot_of(3840, [0, 1_920, 3840], [], [(192, 1_900, 1_940)])) == []
+}
+
+test "each band's label is in the picture, over its band, and touches nothing" {
+  set_time_limit(120s)
+  for seed in 0..12 {
+    var rng = random.new(seed)
+    lines = [0, 3840] + List.filled_by(rng.below(6), i => 300 + 600 * i + rng.below(500))
+    fixtures = List.filled_by(rng.below(9), _ => (10.pow(rng.below(4)), rng.below(3_841)))
+    spreads = List.filled_by(1 + seed, _ => {
+      from = rng.below(3_840)
+      (1 + rng.below(50), from, min(from + 1 + rng.below(1 << (6 + rng.below(7))), 3_840))
+    })
+
+    plot = plot_of(3840, lines, fixtures, spreads)
+    solution = solutions.solve(plot)
+    (scene, file) = (Scene.of(plot, solution), draw(plot, solution))
+    bands = scene.bands()
+    var rest = Canvas(width, height, background)
+    for band in bands { scene.fill_along_pipe(edit rest, band.area, band.color) }
+    for lift in solution.lifts { scene.draw_line(edit rest, lift) }
+    for cluster in plot.clusters() { scene.draw_fixture(edit rest, cluster) }
+    scene.draw_pipe(edit rest)
+    scene.draw_captions(edit rest)
+
+    labels = scene.band_labels(bands)
+    var alone = Canvas(width, height, background)
+    for label in labels {
+      label.draw_bent(edit alone, x => scene.drop_at(x))
+      expect labels.count(other => other.area().grown(4).overlaps(label.area())) == 1
+      under = bands.filter(band => band.area.overlaps(label.area().shifted(vec2(0, 4))))
+      expect under.size == 1 and weight_label(under[0].pounds, label.at, under[0].color) == label
+    }
+
+    lettered = alone.ppm()
+    expect labels.size > 0 and are_apart(lettered, rest.ppm())
+    for y in 150..548 {
+      for x in 0..width {
+        expected = pixel(lettered, x, y)
+        expect expected == background or pixel(file, x, y) == expected
+      }
+    }
+  }
 }
