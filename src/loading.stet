@@ -57,6 +57,7 @@ pub fn Loading.moment_about(self, x: Int) -> i128 {
   claim result == 24 * @plot.load() * x - 12 * statics.twice_load_moment(@plot)
 
   proof moments_add_up(@points, @plot.fixtures, @length)
+  proof spread_moments_add_up(@spreads, @length)
   @moment_left_of(@length) - @total() * (@length - x)
 }
 
@@ -69,8 +70,22 @@ proof fn moments_add_up(points: [PointLoad], fixtures: [Item], end: Int) {
   if points.size > 0 { moments_add_up(points[1..], fixtures[1..], end) }
 }
 
+proof fn spread_moments_add_up(spreads: [Spread], end: Int) {
+  require every it in spreads { it.to <= end }
+  claim twice_spread_moment(spreads, end)
+    == 2 * end * spreads.sum(it => it.load()) - spreads.sum(it => it.load() * (it.from + it.to))
+
+  if spreads.size > 0 { spread_moments_add_up(spreads[1..], end) }
+}
+
+spec fn twice_spread_moment(spreads: [Spread], x: Int) -> Int {
+  spreads.sum(it => it.per_foot.units * (max(x - it.from, 0) * max(x - it.from, 0) - max(x - it.to, 0) * max(x - it.to, 0)))
+}
+
 // The moment about `x` of just the weight to its left.
 pub fn Loading.moment_left_of(self, x: Int) -> i128 {
+  claim result == @per_sixteenth / 2 * x * x + @points.sum(point => point.force * max(x - point.at, 0)) + 12 * twice_spread_moment(@spreads, x)
+
   i128(@per_sixteenth / 2) * x * x
     + @points.sum(point => i128(point.force) * max(x - point.at, 0))
     + 12 * @spreads.sum(it => it.per_foot.units * (square_past(it.from, x) - square_past(it.to, x)))
@@ -89,7 +104,11 @@ pub fn Loading.droop(self, x: Int) -> i128 {
 // How far `x` is past a mark, squared. That's 0 if it isn't past it.
 fn square_past(at: Int, x: Int) -> i128 { i128(max(x - at, 0)) * max(x - at, 0) }
 
-fn fourth_past(at: Int, x: Int) -> i128 { square_past(at, x) * square_past(at, x) }
+fn fourth_past(at: Int, x: Int) -> i128 {
+  claim result == statics.fourth_past(at, x)
+
+  square_past(at, x) * square_past(at, x)
+}
 
 proof fn droops_add_up(points: [PointLoad], fixtures: [Item], x: Int) {
   require are_loads_of(points, fixtures)
