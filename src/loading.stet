@@ -79,12 +79,18 @@ proof fn spread_moments_add_up(spreads: [Spread], end: Int) {
 }
 
 spec fn twice_spread_moment(spreads: [Spread], x: Int) -> Int {
-  spreads.sum(it => it.per_foot.units * (max(x - it.from, 0) * max(x - it.from, 0) - max(x - it.to, 0) * max(x - it.to, 0)))
+  spreads.sum(
+    it => it.per_foot.units
+      * (max(x - it.from, 0) * max(x - it.from, 0) - max(x - it.to, 0) * max(x - it.to, 0))
+  )
 }
 
 // The moment about `x` of just the weight to its left.
 pub fn Loading.moment_left_of(self, x: Int) -> i128 {
-  claim result == @per_sixteenth / 2 * x * x + @points.sum(point => point.force * max(x - point.at, 0)) + 12 * twice_spread_moment(@spreads, x)
+  claim result
+    == @per_sixteenth / 2 * x * x
+      + @points.sum(point => point.force * max(x - point.at, 0))
+      + 12 * twice_spread_moment(@spreads, x)
 
   i128(@per_sixteenth / 2) * x * x
     + @points.sum(point => i128(point.force) * max(x - point.at, 0))

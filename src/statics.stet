@@ -109,3 +109,56 @@ pub proof fn tipping_is_real(plot: Plot, pose: Pose) {
     none_pull_inside(pose.pulls, plot.lines[plot.lines.size - 1].at, -1)
   }
 }
+
+// A spread load is where its marks say. It bends no part of the pipe that's to its left, and it
+// bends the rest no more than its whole weight would at its left mark, and no less than at its
+// right.
+pub proof fn spread_acts_between_its_marks(spread: Spread, x: Int) {
+  claim 4 * spread.load() * cube_past(spread.to, x) <= spread_droop(spread, x)
+  claim spread_droop(spread, x) <= 4 * spread.load() * cube_past(spread.from, x)
+
+  fourths_differ(spread.per_foot.units, spread.to - spread.from, x - spread.to)
+}
+
+// A spread load, without its name or its line in the file.
+pub spec data Extent { per_foot: Int, from: Int, to: Int }
+
+pub spec fn extents(plot: Plot) -> [Extent] {
+  plot.spreads.map(it => Extent { per_foot: it.per_foot.units, from: it.from, to: it.to })
+}
+
+// The plots are alike, except that `load` in one is cut in two in the other. The two can be
+// anywhere in the file.
+pub spec fn is_split(whole: Plot, split: Plot, others: [Extent], load: Extent, cut: Int) -> Bool {
+  whole.length == split.length
+    and whole.section == split.section
+    and whole.lines.map(it => it.at) == split.lines.map(it => it.at)
+    and whole.fixtures.map(it => (it.pounds, it.at)) == split.fixtures.map(it => (it.pounds, it.at))
+    and is_permutation(extents(whole), others + [load])
+    and is_permutation(
+      extents(split),
+      others + [Extent { ..load, to: cut }, Extent { ..load, from: cut }],
+    )
+}
+
+// Splitting a spread load changes neither the load nor its center, nor how the pipe comes to rest.
+pub proof fn splitting_changes_nothing(
+  whole: Plot,
+  split: Plot,
+  others: [Extent],
+  load: Extent,
+  cut: Int,
+  pose: Pose,
+) {
+  require is_split(whole, split, others, load, cut)
+  claim whole.load() == split.load() and twice_load_moment(whole) == twice_load_moment(split)
+  claim tips_left(whole) == tips_left(split) and tips_right(whole) == tips_right(split)
+  claim every x: Int { pose.height(whole, x) == pose.height(split, x) }
+  claim pose.is_at_rest(whole) == pose.is_at_rest(split)
+
+  same_load(whole, split, others, load, cut)
+  same_moment(whole, split, others, load, cut)
+  prove every x: Int { pose.height(whole, x) == pose.height(split, x) } by {
+    same_droop(whole, split, others, load, cut, x)
+  }
+}

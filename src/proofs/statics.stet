@@ -207,3 +207,54 @@ proof fn none_pull_inside(pulls: [Pull], x: Int, side: Int) {
 
   if pulls.size > 0 { none_pull_inside(pulls[1..], x, side) }
 }
+
+proof fn fourths_differ(per_foot: Int, span: Int, past: Int) {
+  require per_foot > 0, span > 0
+
+  difference = per_foot * (fourth_past(-span, past) - fourth_past(0, past))
+  claim 4 * per_foot * span * cube_past(0, past) <= difference
+  claim difference <= 4 * per_foot * span * cube_past(-span, past)
+}
+
+proof fn same_load(whole: Plot, split: Plot, others: [Extent], load: Extent, cut: Int) {
+  require is_split(whole, split, others, load, cut)
+  claim whole.load() == split.load()
+
+  prove whole.fixtures.sum(it => it.pounds.units) == split.fixtures.sum(it => it.pounds.units)
+  prove extents(whole).sum(it => it.per_foot * (it.to - it.from))
+    == extents(split).sum(it => it.per_foot * (it.to - it.from))
+}
+
+spec fn Extent.twice_moment(self) -> Int { @per_foot * (@to - @from) * (@from + @to) }
+
+spec fn Extent.droop(self, x: Int) -> Int {
+  @per_foot * (fourth_past(@from, x) - fourth_past(@to, x))
+}
+
+proof fn extents_add_up(plot: Plot, x: Int) {
+  claim plot.spreads.sum(it => it.load() * (it.from + it.to))
+    == extents(plot).sum(it => it.twice_moment())
+  claim plot.spreads.sum(it => spread_droop(it, x)) == extents(plot).sum(it => it.droop(x))
+}
+
+proof fn same_moment(whole: Plot, split: Plot, others: [Extent], load: Extent, cut: Int) {
+  require is_split(whole, split, others, load, cut)
+  claim twice_load_moment(whole) == twice_load_moment(split)
+
+  extents_add_up(whole, 0)
+  extents_add_up(split, 0)
+  prove whole.fixtures.sum(it => it.pounds.units * it.at)
+    == split.fixtures.sum(it => it.pounds.units * it.at)
+  prove extents(whole).sum(it => it.twice_moment()) == extents(split).sum(it => it.twice_moment())
+}
+
+proof fn same_droop(whole: Plot, split: Plot, others: [Extent], load: Extent, cut: Int, x: Int) {
+  require is_split(whole, split, others, load, cut)
+  claim droop(whole, x) == droop(split, x)
+
+  extents_add_up(whole, x)
+  extents_add_up(split, x)
+  prove whole.fixtures.sum(it => it.pounds.units * cube_past(it.at, x))
+    == split.fixtures.sum(it => it.pounds.units * cube_past(it.at, x))
+  prove extents(whole).sum(it => it.droop(x)) == extents(split).sum(it => it.droop(x))
+}
