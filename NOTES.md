@@ -37,6 +37,10 @@ None.
   given per foot can come to over 100,000 lb.
 - A spread load's printed weight is rounded up by itself, so the printed weights can add up to more
   than the total load, which is rounded only once.
+- A weight per foot is written and printed with no commas, as the pipe's is. Zeros after its third
+  decimal are allowed, as they are after a fixture's second.
+- A row of one fixture can have any step that's more than zero.
+- A control character in a name is printed as U+FFFD.
 - A mark needs its `'` or `"`, and has no decimals. `4'-14"` and `4'-61/2"` are refused as slips.
 - A plot's lines end in LF or CR LF. Any other line break inside one is refused, even in a comment,
   where it could hide a fixture.
@@ -49,4 +53,11 @@ None.
 - The leader to the peak stress has a gap at any label in its way. A label that's too near the
   picture's edge is moved in.
 - Where labels in the picture would collide, the line that's nearer its rating or the position with
-  more weight keeps its own.
+  more weight keeps its own. So does the heavier band.
+- A fixture's label slides aside or drops lower to clear the pipe and other fixtures. A band's label
+  slides along it to clear lines and other bands. A sag note that's too long is drawn smaller.
+- A named line is labeled as "2: Short center". The name can reach halfway to the next labeled line,
+  and ends in ".." if it's shortened. The picture can draw A to Z, digits, spaces and `" % ' , - . / : ?`.
+- Bands that meet are stacked, as overlapping ones are. More than six deep, they're thinner and some
+  lose their labels. More than 32 deep, the rest join the top band, which has their summed weight.
+- A part that's past yield is red for at least a pixel, however short it is.

@@ -23,10 +23,12 @@ Peak stress  12,183 psi at 38'-6"; yield is 30,000 psi
 Lowest point 0.89 in below level, near 42'-0"
 ```
 
-In the picture, the pipe goes from blue at no stress to pale yellow at its peak. A line is wider the
-more it carries, and goes from green to orange as it nears its rating. An overloaded line is red, and
-a slack one is gray and wavy. Fixtures at one position are drawn as one, of their summed weight. The
-heading counts any overloaded lines and warnings.
+In the picture, the pipe goes from blue at no stress, through green at a quarter of yield, to pale
+yellow at yield. Any part past yield is red. A line is wider the more it carries, and goes from green
+to orange as it nears its rating. An overloaded line is red, and a slack one is gray and wavy. Each
+line's name is beside its number. Fixtures hang below the pipe, and those at one position are drawn
+as one, of their summed weight. Spread loads are bands above it, stacked where they overlap, and
+labeled with their weight where there's room. The heading counts any overloaded lines and warnings.
 
 The exit code is 0 if all is within limits, 1 if a line is overloaded or the pipe is past yield, 2 if
 the plot or the command is refused, and 3 if the output couldn't be written.
@@ -67,12 +69,29 @@ section: 1-1/2 sch40 steel
 line Stage right: 500 lb at 2'-0"
 line: 500 lb at 18'-0"
 fixture Moving wash: 62.5 lb at 7'-4 1/2"
+row Ellipsoidals: 6 x 18 lb from 3'-0" every 1'-6"
+spread Border: 30 lb from 1'-0" to 19'-0"
+spread: 0.275 lb/ft from 0'-0" to 15'-0"
 ```
 
 - A `line` gives its rating, and a `fixture` its weight. Names are optional, and can't have a colon.
+- A `row` is from 1 to 1,000 like fixtures. The first is at the mark, and the rest run to the right,
+  a step apart. It's just the same as writing them one to a line.
+- A `spread` hangs evenly between two different marks, in either order, and can overlap anything. Give
+  its total, or from 0.001 to 1,000 lb/ft. A total is turned into pounds per foot, rounded up to a
+  thousandth, and every figure is worked out from that.
 - Positions run from the pipe's left end, as `12'`, `12'-6"`, `12' 6 1/2"` or `150 1/2"`.
 - A section is `1`, `1-1/4`, `1-1/2` or `2`, then `sch40` or `sch80`, then `steel` or `aluminum`. For
   another tube, give its outside diameter and wall in inches, as in `2 x 0.125 aluminum`.
+
+The report gives each spread load a row, with its weight rounded up:
+
+```
+Pipe         20'-0" of 1.900 x 0.145 in steel, 2.721 lb/ft
+Spread       Border: 1.667 lb/ft from 1'-0" to 19'-0", 30.01 lb
+Spread       0.275 lb/ft from 0'-0" to 15'-0", 4.13 lb
+Total load   259.06 lb, from the pipe, 2 spread loads and 7 fixtures
+```
 
 ## What's proved, and what's tested
 
@@ -81,8 +100,16 @@ report and the picture. They cover every run that ends without a crash.
 
 Proved:
 - A mark's feet, inches and fraction convert to sixteenths exactly, or it's refused.
-- Every fixture and line in an accepted plot is on the pipe. The check that refuses one names the
-  line number of one that's really beyond an end.
+- Every fixture, line and spread load in an accepted plot is wholly on the pipe. The check that
+  refuses one names the line number of one that's really beyond an end.
+- A row becomes just as many fixtures as it says, each of its weight, at its mark and with the row's
+  line number. It's refused instead just if its last would be past 1,000 feet.
+- A spread load keeps its two marks, and its weight per foot if that's given. A total loses nothing,
+  and gains less than 0.001 lb/ft. The weight that's shown for it is rounded up to 0.01 lb.
+- A spread load is carried whole, centered between its marks, and all that's said below holds with it.
+- Splitting a load given per foot into two that meet changes neither the total load nor its center,
+  nor how the pipe comes to rest. So it changes no tension, no refusal for tipping, and no warning for
+  close lines or tipping. That it changes no stress and no sag warning is only tested.
 - The solver refuses a pipe just when its load is centered at or beyond an outermost line, and says
   which side. It answers every other plot.
 - Each tension is the true one, rounded up to 0.01 lb, so none is negative or understated. The true
@@ -91,7 +118,8 @@ Proved:
 - A line counts as overloaded just when its true tension is above its rating, and as slack just when
   that's 0. The pipe then hangs at or above it.
 - The tensions add up to at least the total load, and at most 0.01 lb more for each line. The total
-  is the pipe at its rounded-up weight per foot plus the fixtures, rounded up to 0.01 lb.
+  is the pipe at its rounded-up weight per foot plus the fixtures and spread loads, rounded up once to
+  0.01 lb.
 - The warnings for close lines and for tipping are found just when their rules apply, for the right
   lines. With no tipping warning, neither outermost line's true tension is over nine tenths of the load.
 - The exit code of a finished run depends only on overloads and yield, and never on a warning.
@@ -104,14 +132,15 @@ Proved:
   closed pipe, which is 141, are only tested.
 - The picture is only saved after a check that its file isn't the plot's.
 
-"True" means by ordinary beam theory for small bends, with rigid, level lines and the printed weight
+"True" means by ordinary beam theory for small bends, with rigid, level lines and the printed weights
 per foot, as [src/statics.stet](src/statics.stet) states it. That file is the one to read to judge
 the proofs. No proof can show that a real pipe follows it. A real line can carry far more than its
 figure if it's trimmed short, even one that's called slack.
 
 Checked on every run, with a crash in place of an answer if it fails:
 - The solver's divisions leave no remainder, its denominator is positive, and no number overflows.
-- Each label's box is inside the picture.
+- Each label's box is inside the picture. For a band's label, that's before it's bent to follow the
+  pipe.
 
 Only tested:
 - That the solver doesn't crash, and that its search for slack lines ends. A plot with 1,000 lines
@@ -120,9 +149,11 @@ Only tested:
   compared with textbook formulas, and with a separate model that tries every set of lines.
 - The warning for sag, and the warnings' order and wording. The lowest point is the lowest of some
   2,000 places along the pipe, so a sag that only passes the limit between two of them is missed.
-- The printed report, which is compared with that model's on 400 plots, of standard and custom
-  sections in both metals, with positions at any sixteenth.
+- The printed report, which is compared with that model's on 1,200 plots, of standard and custom
+  sections in both metals, with positions at any sixteenth. Half of them have spread loads.
+- That a row gives the same report and picture as its fixtures.
 - Reading the plot's text and counting its lines, that a good plot isn't refused as it's read, the
-  wording of refusals, and the picture.
+  wording of refusals, and the picture, including that no label overlaps a fixture, the pipe or
+  another label.
 - The pipe tables and each metal's weight, stiffness and yield. The tests keep these from changing
   unnoticed, but their figures haven't been checked against a printed handbook.

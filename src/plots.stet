@@ -24,7 +24,7 @@ pub data Spread {
 // In the unit of `Plot.load`.
 pub spec fn Spread.load(self) -> Int { @per_foot.units * (@to - @from) }
 
-// This is rounded up, and is only for show. No other figure is worked out from it.
+// This is rounded up, and is only for show. The solver and the total load don't use it.
 pub fn Spread.pounds(self) -> Pounds {
   claim 0 <= 1_920 * result.units - @load() < 1_920
 
