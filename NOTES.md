@@ -1,7 +1,10 @@
 # Notes
 
 ## Open questions
-None.
+- Should a pipe whose length is an odd number of sixteenths, such as 20'-0 1/16", take positions from
+  center? Its center falls between two sixteenths, and rule 1 forbids rounding. So for now each such
+  position is refused with its line number, and marks from the left end still work. A distance in
+  thirty-seconds is refused too, like any such mark, even where it would land on a sixteenth.
 
 ## Rules that must always hold
 1. A mark that I write is the position that's used and printed, to the sixteenth. One that falls
@@ -22,6 +25,9 @@ None.
 12. Splitting a load given per foot into two that meet changes no tension, stress or warning.
 13. A row gives exactly the report and picture that its fixtures would, written one to a line.
 14. A line's name never crowds a tension out of the picture.
+15. A position given from center gets exactly the report and picture that the same position would,
+    given from the left end.
+16. Two marks for one place count as the same place, however each is written.
 
 ## Other rules
 - A dropped line is taken back if the pipe sags onto it.
@@ -42,6 +48,11 @@ None.
 - A row of one fixture can have any step that's more than zero.
 - A control character in a name is printed as U+FFFD.
 - A mark needs its `'` or `"`, and has no decimals. `4'-14"` and `4'-61/2"` are refused as slips.
+- A distance from center with a minus sign is refused even if it's zero.
+- A refusal gives a position from the left end, however it was written. A distance from center of
+  over 1,000 feet is just refused as too far.
+- If the length is missing or can't be read, the refusal is for that, and not for a position from
+  center that comes before it.
 - A plot's lines end in LF or CR LF. Any other line break inside one is refused, even in a comment,
   where it could hide a fixture.
 - Each metal has one yield stress, that of the weaker of its usual grades.
