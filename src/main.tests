@@ -655,3 +655,32 @@ test "a spread load's name can't send the terminal a command" with scenarios {
     expect run_command("plot -o out.ppm").stdout.contains("Spread       a\u{fffd}[8m: 1.000 lb/ft")
   })
 }
+
+const lines_from_center = """
+  length: 20'-0"
+  section: 1-1/2 sch40 steel
+  line: 500 lb at 8'-0" left of center
+  line: 500 lb at 8'-0" right of center
+
+  """
+
+test "a fixture that's a sixteenth too far from center is refused" with scenarios {
+  expect_refusal(
+    lines_from_center + `fixture: 20 lb at 10'-0 1/16" left of center`,
+    `line 5: the fixture at -0'-0 1/16" is beyond the left end of the 20'-0" pipe`,
+  )
+}
+
+test "a distance from center with a minus sign is refused" with scenarios {
+  expect_refusal(
+    "{lines_from_center}fixture: 20 lb at center\nfixture: 20 lb at -3'-0\" right of center\n",
+    "line 6: a distance from center can't have a minus sign",
+  )
+}
+
+test "two lines at one place are refused, however each is written" with scenarios {
+  expect_refusal(
+    "{lines_from_center}fixture: 20 lb at center\nline: 500 lb at 18'-0\"\n",
+    `line 6: there's already a lift line at 18'-0"`,
+  )
+}

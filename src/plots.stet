@@ -203,6 +203,24 @@ fn Spread.new(line_number: Int, name: Str, amount: Amount, a: Sixteenths, b: Six
   Spread { line_number, name, per_foot, from, to }
 }
 
+// A distance to one side of the pipe's middle. Left is toward the end that marks are measured from.
+type Offset = left(Distance) | right(Distance)
+type Distance = Int where 0 <= it <= longest_pipe
+
+// From here on, nothing can tell it from a mark that was measured from the left end.
+fn Offset.position(self, length: Length) -> Sixteenths {
+  if length % 2 != 0 {
+    fail Mistake {
+      reason: "the center of the {marks.write(length)} pipe falls between two sixteenths of an inch",
+    }
+  }
+
+  match self {
+    :left(distance) => length / 2 - distance
+    :right(distance) => length / 2 + distance
+  }
+}
+
 // What one line of a plot's file says.
 type Statement =
   | length(Length)
@@ -215,10 +233,15 @@ type Statement =
 // What's wrong with one line of a plot's file.
 data Mistake { reason: Text }
 
+// A position is given from center, in a plot with no length that can be read.
+data NoCenter {}
+
 pub fn read(text: Str) -> Plot {
-  var length: Length? = none, section: Section? = none
+  file_lines = text.trim_prefix("\u{feff}").lines()
+  length = find_length(file_lines)
+  var has_seen_length = false, section: Section? = none
   var lines = List<Item>(), fixtures = List<Item>(), spreads = List<Spread>()
-  for index, written in text.trim_prefix("\u{feff}").lines() {
+  for index, written in file_lines {
     line_number = index + 1
     if has_stray_break(written) {
       fail Refusal { line_number, reason: "there's a stray line break inside this line" }
@@ -226,18 +249,23 @@ pub fn read(text: Str) -> Plot {
 
     if written.is_blank() or written.trim().starts_with("#") { continue }
     {
-      match read_statement(written, line_number) {
-        :length(_) if length is not none => fail Mistake { reason: "the length is given twice" }
+      match read_statement(written, line_number, length) {
+        :length(_) if has_seen_length => fail Mistake { reason: "the length is given twice" }
         :section(_) if section is not none => fail Mistake { reason: "the section is given twice" }
-        :length(given) => length = given
+        :length(_) => has_seen_length = true
         :section(given) => section = given
         :line(line) => lines.push(line)
         :fixture(fixture) => fixtures.push(fixture)
         :row(row) => fixtures.append(row.fixtures())
         :spread(spread) => spreads.push(spread)
       }
-    } catch mistake {
-      fail Refusal { line_number, reason: mistake.reason }
+    } catch e {
+      match e {
+        Mistake(mistake) => fail Refusal { line_number, reason: mistake.reason }
+
+        // The plot can't be accepted without a length. Reading on finds the line that's at fault.
+        NoCenter(_) => continue
+      }
     }
   }
 
@@ -250,20 +278,31 @@ pub fn read(text: Str) -> Plot {
   )
 }
 
+// The length can come after the positions that need it. `read` refuses a bad one in its turn.
+fn find_length(file_lines: [Str]) -> Length? {
+  for written in file_lines {
+    if written.cut(':') is (label, some(value)) and label.trim() == "length" {
+      return read_length(value.trim()) catch _ { return none }
+    }
+  }
+
+  none
+}
+
 // Many editors start a new line at these, so what looks like a fixture could be part of a comment.
 fn has_stray_break(line: Str) -> Bool {
   line.trim().chars.any(c => c is '\r' | '\u{b}' | '\u{c}' | '\u{85}' | '\u{2028}' | '\u{2029}')
 }
 
-fn read_statement(text: Str, line_number: Int) -> Statement {
+fn read_statement(text: Str, line_number: Int, length: Length?) -> Statement {
   // A name can't have a colon. If it could, two statements that ran together would read as one.
   (label, value) = text.cut(':')
   (keyword, name) = label.trim().replace("\t", " ").cut(' ')
   match (keyword, name, value) {
     ("length", none, some(written)) => :length(read_length(written.trim()))
     ("section", none, some(written)) => :section(read_section(written))
-    ("line", _, some(written)) => :line(read_item(name else "", written, line_number))
-    ("fixture", _, some(written)) => :fixture(read_item(name else "", written, line_number))
+    ("line", _, some(written)) => :line(read_item(name else "", written, line_number, length))
+    ("fixture", _, some(written)) => :fixture(read_item(name else "", written, line_number, length))
     ("row", _, some(written)) => :row(read_row(name else "", written, line_number))
     ("spread", _, some(written)) => :spread(read_spread(name else "", written, line_number))
     else => fail Mistake {
@@ -283,12 +322,12 @@ fn read_section(text: Str) -> Section {
   }
 }
 
-fn read_item(name: Str, text: Str, line_number: Int) -> Item {
+fn read_item(name: Str, text: Str, line_number: Int, length: Length?) -> Item {
   words = text.words().list()
   [number, "lb", "at", _, ..] = words
     else fail Mistake { reason: `expected pounds and a position, such as 25 lb at 12'-6"` }
   pounds = read_weight(number)
-  Item { line_number, name: name.trim(), pounds, at: read_mark(words[3..].join(" ")) }
+  Item { line_number, name: name.trim(), pounds, at: read_position(words[3..].join(" "), length) }
 }
 
 fn read_row(name: Str, text: Str, line_number: Int) -> Row {
@@ -344,6 +383,29 @@ fn read_count(text: Str) -> Count {
 fn read_weight(text: Str) -> Weight {
   if Pounds.read(text) is some(pounds) and Weight.of(pounds) is some(weight) { return weight }
   fail Mistake { reason: "{text} isn't a number of pounds from 0.01 to 100000" }
+}
+
+fn read_position(text: Str, length: Length?) -> Sixteenths {
+  offset = read_offset(text) else return read_mark(text)
+  offset.position(length else fail NoCenter {})
+}
+
+// Returns none if the text isn't measured from center.
+fn read_offset(text: Str) -> Offset? {
+  if text == "center" { return :right(0) }
+  if text.strip_suffix(" left of center") is some(mark) { return :left(read_distance(mark)) }
+  if text.strip_suffix(" right of center") is some(mark) { return :right(read_distance(mark)) }
+  none
+}
+
+fn read_distance(text: Str) -> Distance {
+  if text.starts_with("-") {
+    fail Mistake { reason: "a distance from center can't have a minus sign" }
+  }
+
+  // A longer one could end further out than a mark can say. `Plot.new` checks the pipe's real ends.
+  Distance.of(read_mark(text))
+    else fail Mistake { reason: "{text} from center is beyond the end of the pipe" }
 }
 
 fn read_mark(text: Str) -> Sixteenths {

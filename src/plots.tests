@@ -194,3 +194,103 @@ test "a spread load with either mark beyond either end is refused with its line 
   expect refusal("spread: 1 lb from 0' to 20'\nspread: {amount} from {ends}\n{two_lines}")
     == "2: the spread load's end at {mark} is beyond the {end} end of the 20'-0\" pipe"
 }
+
+test "a fixture can be placed from center, as far as either end" {
+  (written, at) = each(
+    ("center", 1920),
+    (`0" left of center`, 1920),
+    (`0'-0" right of center`, 1920),
+    (`1/16" left of center`, 1919),
+    (`7' 6 1/2" right of center`, 3368),
+    ("7′-6”  left\tof  center ", 480),
+    ("10' left of center", 0),
+    (`120" right of center`, 3840),
+  )
+
+  expect read("{two_lines}fixture Left of center: 5 lb at {written}").fixtures
+    == [Item { line_number: 5, name: "Left of center", pounds: 5, at }]
+}
+
+test "the length can come after a position from center" {
+  plot = read("""
+    # length: 30'
+    line length: 500 lb at 20' right of center
+    line Short: 500 lb at 20' left of center
+    section: 1-1/2 sch40 steel
+    \t length : 48'
+    """)
+
+  expect plot.lines.map(it => marks.write(it.at)) == [`4'-0"`, `44'-0"`]
+}
+
+test "a position from center that breaks a rule is refused with its line number" {
+  minus = "a distance from center can't have a minus sign"
+  (written, reason) = each(
+    ("-3' right of center", minus),
+    ("-3' left of center", minus),
+    (`-0'-0" left of center`, minus),
+    (`1/32" left of center`, `1/32" isn't a whole number of sixteenths of an inch`),
+    (`4'-14" left of center`, `4'-14" has 12 or more inches after its feet`),
+    (
+      `10'-0 1/16" left of center`,
+      `the fixture at -0'-0 1/16" is beyond the left end of the 20'-0" pipe`,
+    ),
+    (
+      `10'-0 1/16" right of center`,
+      `the fixture at 20'-0 1/16" is beyond the right end of the 20'-0" pipe`,
+    ),
+    ("4294967295' left of center", "4294967295' from center is beyond the end of the pipe"),
+    ("4294967295' right of center", "4294967295' from center is beyond the end of the pipe"),
+  )
+
+  expect refusal("{two_lines}fixture: 5 lb at {written}") == "5: {reason}"
+}
+
+test "a position with no side, no distance or two sides isn't guessed at" {
+  (written, bad_part) = each(
+    ("3' center", "3' center"),
+    ("3' left", "3' left"),
+    ("3' stage left of center", "3' stage"),
+    ("-center", "-center"),
+    ("left of center", "left of center"),
+    ("center left of center", "center"),
+    ("3' left of center right of center", "3' left of center"),
+  )
+
+  expect refusal("{two_lines}fixture: 5 lb at {written}")
+    == "5: {bad_part} isn't feet and inches, such as 12'-6 1/2\""
+}
+
+test "a center that's between two sixteenths is never rounded" {
+  odd_pipe = two_lines.replace("20'", `20'-0 1/16"`)
+  written = each("center", `0" left of center`, "3' left of center", `1/16" right of center`)
+  expect refusal("{odd_pipe}fixture: 5 lb at 10'") == "accepted"
+  expect refusal("{odd_pipe}fixture: 5 lb at {written}")
+    == `5: the center of the 20'-0 1/16" pipe falls between two sixteenths of an inch`
+  expect refusal("{odd_pipe}fixture: 5 lb at 1/32\" right of center")
+    == `5: 1/32" isn't a whole number of sixteenths of an inch`
+}
+
+test "a position from center isn't blamed for a length that's bad or missing" {
+  (rest, expected) = each(
+    ("", "0: the pipe's length is missing"),
+    ("length: 0'\nlength: 20'", "2: the length has to be more than 0 and at most 1,000 feet"),
+    ("length: 20'\nlength: 30'", "3: the length is given twice"),
+    ("length: center", `2: center isn't feet and inches, such as 12'-6 1/2"`),
+    (
+      "length: 9' right of center",
+      `2: 9' right of center isn't feet and inches, such as 12'-6 1/2"`,
+    ),
+    (
+      "lenght: 20'",
+      "2: expected length:, section:, line NAME:, fixture NAME:, row NAME: or spread NAME:",
+    ),
+  )
+
+  expect refusal("fixture: 5 lb at center\n{rest}") == expected
+}
+
+test "the first line at fault is refused, though the length is read ahead of it" {
+  expect refusal("spread: 5 lb from 1' to 1'\n" + each("", "length: 0'", "length: 20'\noak"))
+    == "1: a spread load's two marks have to differ"
+}
