@@ -303,8 +303,8 @@ fn read_statement(text: Str, line_number: Int, length: Length?) -> Statement {
     ("section", none, some(written)) => :section(read_section(written))
     ("line", _, some(written)) => :line(read_item(name else "", written, line_number, length))
     ("fixture", _, some(written)) => :fixture(read_item(name else "", written, line_number, length))
-    ("row", _, some(written)) => :row(read_row(name else "", written, line_number))
-    ("spread", _, some(written)) => :spread(read_spread(name else "", written, line_number))
+    ("row", _, some(written)) => :row(read_row(name else "", written, line_number, length))
+    ("spread", _, some(written)) => :spread(read_spread(name else "", written, line_number, length))
     else => fail Mistake {
       reason: "expected length:, section:, line NAME:, fixture NAME:, row NAME: or spread NAME:",
     }
@@ -330,7 +330,7 @@ fn read_item(name: Str, text: Str, line_number: Int, length: Length?) -> Item {
   Item { line_number, name: name.trim(), pounds, at: read_position(words[3..].join(" "), length) }
 }
 
-fn read_row(name: Str, text: Str, line_number: Int) -> Row {
+fn read_row(name: Str, text: Str, line_number: Int, length: Length?) -> Row {
   words = text.words().list()
   ([count, "x", number, "lb", "from", ..], some((first, step))) = (words, two_marks(words, "every"))
     else fail Mistake { reason: `expected a row such as 6 x 18 lb from 2'-0" every 1'-6"` }
@@ -340,18 +340,19 @@ fn read_row(name: Str, text: Str, line_number: Int) -> Row {
       line_number,
       name: name.trim(),
       pounds: read_weight(number),
-      at: read_mark(first),
+      at: read_position(first, length),
     },
     step: Step.of(read_mark(step))
       else fail Mistake { reason: "a row's step has to be more than 0" },
   }
 }
 
-fn read_spread(name: Str, text: Str, line_number: Int) -> Spread {
+fn read_spread(name: Str, text: Str, line_number: Int, length: Length?) -> Spread {
   words = text.words().list()
   ([number, unit, "from", ..], some((a, b))) = (words, two_marks(words, "to"))
     else fail Mistake { reason: `expected a spread load such as 30 lb from 2'-0" to 12'-6"` }
-  Spread.new(line_number, name.trim(), read_amount(number, unit), read_mark(a), read_mark(b))
+  amount = read_amount(number, unit)
+  Spread.new(line_number, name.trim(), amount, read_position(a, length), read_position(b, length))
 }
 
 fn read_amount(number: Str, unit: Str) -> Amount {

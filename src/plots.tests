@@ -294,3 +294,52 @@ test "the first line at fault is refused, though the length is read ahead of it"
   expect refusal("spread: 5 lb from 1' to 1'\n" + each("", "length: 0'", "length: 20'\noak"))
     == "1: a spread load's two marks have to differ"
 }
+
+test "a row from center runs to the right, and can cross center" {
+  (first, places) = each(
+    ("1' left of center", [1728, 2016, 2304]),
+    ("center", [1920, 2208, 2496]),
+    ("7' right of center", [3264, 3552, 3840]),
+  )
+
+  expect read("row: 3 x 5 lb from {first} every 18\"\n{two_lines}").fixtures.map(it => it.at)
+    == places
+}
+
+test "either mark of a spread load can be from center, in either order" {
+  (a, b) = (each("6'", "4' left of center"), each("10'", "center", "0' left of center"))
+  ends = each("{a} to {b}", "{b} to {a}")
+  expect read("spread: 10 lb from {ends}\n{two_lines}").spreads
+    == [Spread { line_number: 1, name: "", per_foot: 2.5, from: 1152, to: 1920 }]
+}
+
+test "a row or a spread load from center that breaks a rule is refused with its line number" {
+  minus = "a distance from center can't have a minus sign"
+  same_place = "a spread load's two marks have to differ"
+  (line, reason) = each(
+    ("row: 2 x 5 lb from -1' left of center every 1'", minus),
+    ("row: 1 x 5 lb from 1' every center", `center isn't feet and inches, such as 12'-6 1/2"`),
+    (
+      "row: 12 x 5 lb from center every 1'",
+      `the fixture at 21'-0" is beyond the right end of the 20'-0" pipe`,
+    ),
+    (
+      "row: 2 x 5 lb from 11' left of center every 5'",
+      `the fixture at -1'-0" is beyond the left end of the 20'-0" pipe`,
+    ),
+    ("spread: 5 lb from -1' left of center to 1'", minus),
+    ("spread: 5 lb from 1' to -0' right of center", minus),
+    ("spread: 5 lb from 0' left of center to 0' right of center", same_place),
+    ("spread: 5 lb/ft from 7' to 3' left of center", same_place),
+    (
+      `spread: 5 lb from center to 10'-0 1/16" right of center`,
+      `the spread load's end at 20'-0 1/16" is beyond the right end of the 20'-0" pipe`,
+    ),
+    (
+      "spread: 5 lb from 4294967295' right of center to 1'",
+      "4294967295' from center is beyond the end of the pipe",
+    ),
+  )
+
+  expect refusal(two_lines + line) == "5: {reason}"
+}
