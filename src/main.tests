@@ -793,3 +793,25 @@ test "a spread load's two marks can't be one place, however each is written" wit
     "line 5: a spread load's two marks have to differ",
   )
 }
+
+// The fixtures at 10' share one label, which only the picture shows.
+test "positions from center give the report and the picture that plain marks would" with scenarios {
+  from_left = """
+    fixture: 35 lb at 10'
+    fixture: 8 lb at 10'
+    row: 3 x 9 lb from 4' every 6'
+    spread: 20 lb from 1' to 17'-6"
+    """
+  from_center = """
+    fixture: 35 lb at center
+    fixture: 8 lb at 10'
+    row: 3 x 9 lb from 6' left of center every 6'
+    spread: 20 lb from 1' to 7'-6" right of center
+    """
+  with_plot(from_left, () => {
+    write_file("centered", three_lines.replace("at 0'", "at 10' left of center") + from_center)
+    result = run_command("plot -o plain.ppm")
+    expect result.exit_code == 0 and result == run_command("centered -o centered.ppm")
+    expect read_file_bytes("plain.ppm") is some(file) and read_file_bytes("centered.ppm") == file
+  })
+}

@@ -1,3 +1,5 @@
+import random
+
 const heading = "length: 20'\nsection: 1-1/2 sch40 steel\n"
 const two_lines = "{heading}line: 500 lb at 2'\nline: 500 lb at 18'\n"
 
@@ -342,4 +344,51 @@ test "a row or a spread load from center that breaks a rule is refused with its 
   )
 
   expect refusal(two_lines + line) == "5: {reason}"
+}
+
+// A plot whose positions are each written by `spell`, with its length on any line. A few are beyond
+// an end, and many are at the same place.
+fn random_plot(seed: Int, spell: fn(Int, Int) -> Text) -> Text {
+  var rng = random.new(seed)
+  center = 1 + rng.below([10, 5_000, 96_000][seed % 3])
+  landmarks = [-1, 0, center, center, 2 * center, 2 * center + 1]
+  var lines: List<Text> = ["length: {marks.write(2 * center)}", "section: 2 sch40 steel"]
+  for kind in [0, 0, 0, 1, 1, 2, 3] {
+    places = List.filled_by(2, _ => landmarks.get(rng.below(30)) else rng.below(2 * center + 1))
+    (a, b) = (spell(places[0], center), spell(places[1], center))
+    lines.push(match kind {
+      0 => "line: 500 lb at {a}"
+      1 => "fixture: 20 lb at {a}"
+      2 => "row: 3 x 9 lb from {a} every {marks.write(1 + rng.below(center) / 8)}"
+      else => "spread: 30 lb from {a} to {b}"
+    })
+  }
+
+  rng.shuffle(edit lines)
+  lines.join("\n")
+}
+
+fn from_center(at: Int, center: Int) -> Text {
+  if at == center { return "center" }
+  side = if at < center { "left" } else { "right" }
+  "{marks.write((at - center).abs())} {side} of center"
+}
+
+test "a plot is read or refused just the same, however its positions are written" {
+  var rng = random.new(0), outcomes = ""
+  for seed in 0..2_000 {
+    plain = random_plot(seed, (at, _) => marks.write(at))
+    mixed = random_plot(seed, (at, center) => {
+      if rng.below(3) == 0 { marks.write(at) } else { from_center(at, center) }
+    })
+
+    outcome = refusal(plain)
+    expect refusal(mixed) == outcome
+    if outcome == "accepted" { expect read(mixed) == read(plain) }
+    outcomes.add(outcome)
+  }
+
+  for kind in ["accepted", "left end", "right end", "already a lift line", "have to differ"] {
+    expect outcomes.count(kind) >= 20
+  }
 }

@@ -44,3 +44,24 @@ awk 'BEGIN {
   for (i = 0; i < 5000; i++) print "spread: 1000 lb/ft from 0\" to 12000\""
 }' >> plot
 expect_answer 1 20 10500000001
+
+# The same plot from center, with its length last, gives the same report and picture.
+mv out plain
+mv out.ppm plain.ppm
+awk '
+  function from_center(inches, sixteenths,   offset, side) {
+    offset = 16 * inches + sixteenths - 96000
+    side = offset < 0 ? "left" : "right"
+    if (offset < 0) offset = -offset
+    return int(offset / 16) " " offset % 16 "/16\" " side " of center"
+  }
+  /^length/ { next }
+  /^line/ { $5 = from_center($5, $6); $6 = "" }
+  /^row/ { $7 = from_center($7, $8); $8 = "" }
+  /^spread/ { $5 = from_center($5, 0) }
+  { print }
+  END { print "length: 12000\"" }' plot > centered
+mv centered plot
+expect_answer 1 20 10500000001
+cmp out plain
+cmp out.ppm plain.ppm
