@@ -80,7 +80,8 @@ spread: 0.275 lb/ft from 0'-0" to 15'-0"
 - A `spread` hangs evenly between two different marks, in either order, and can overlap anything. Give
   its total, or from 0.001 to 1,000 lb/ft. A total is turned into pounds per foot, rounded up to a
   thousandth, and every figure is worked out from that.
-- Positions run from the pipe's left end, as `12'`, `12'-6"`, `12' 6 1/2"` or `150 1/2"`.
+- Positions run from the pipe's left end, as `12'`, `12'-6"`, `12' 6 1/2"` or `150 1/2"`. They can
+  also be [given from center](#positions-from-center).
 - A section is `1`, `1-1/4`, `1-1/2` or `2`, then `sch40` or `sch80`, then `steel` or `aluminum`. For
   another tube, give its outside diameter and wall in inches, as in `2 x 0.125 aluminum`.
 
@@ -93,6 +94,35 @@ Spread       0.275 lb/ft from 0'-0" to 15'-0", 4.13 lb
 Total load   259.06 lb, from the pipe, 2 spread loads and 7 fixtures
 ```
 
+## Positions from center
+
+```
+length: 48'-0"
+section: 1-1/2 sch40 steel
+line Short: 500 lb at 20'-0" left of center
+line Short center: 500 lb at 10'-0" left of center
+line Center: 500 lb at center
+line Long center: 500 lb at 10'-0" right of center
+line Long: 500 lb at 44'-0"
+fixture Mover: 78 lb at 7'-6" right of center
+fixture Mirror ball: 35 lb at center
+row Pars: 7 x 9 lb from 18'-0" left of center every 6'-0"
+spread Cable: 0.9 lb/ft from 0'-0" to 16'-0" right of center
+```
+
+Center is the middle of the pipe. **Left is the picture's left,** toward the end that plain marks are
+measured from. It doesn't mean stage left.
+
+- These forms work for a line, a fixture, a row's first mark and either mark of a spread load, and can
+  be mixed with plain marks. The length can come anywhere in the plot.
+- The words apply only to the mark just before them, so the cable above starts at the pipe's left end.
+- The distance is written like any mark, but with no minus sign. Zero to either side is center.
+- The pipe's length and a row's step aren't positions, and can't use these words. A row still runs to
+  the right, and can cross center.
+- The report, the picture and its ruler measure from the left end, so line Short is printed at 4'-0".
+- If the length is an odd number of sixteenths, center falls between two of them. A position from
+  center is then refused, since it would have to be rounded.
+
 ## What's proved, and what's tested
 
 The proofs start from the numbers that were read from the plot, and stop at the figures that go to the
@@ -100,6 +130,9 @@ report and the picture. They cover every run that ends without a crash.
 
 Proved:
 - A mark's feet, inches and fraction convert to sixteenths exactly, or it's refused.
+- A distance left or right of center becomes the position that's exactly that far from the middle of
+  the pipe, on that side. That step refuses it just if center falls between two sixteenths. Reading
+  its words, and finding the length in the plot, are only tested.
 - Every fixture, line and spread load in an accepted plot is wholly on the pipe. The check that
   refuses one names the line number of one that's really beyond an end.
 - A row becomes just as many fixtures as it says, each of its weight, at its mark and with the row's
@@ -152,6 +185,8 @@ Only tested:
 - The printed report, which is compared with that model's on 1,200 plots, of standard and custom
   sections in both metals, with positions at any sixteenth. Half of them have spread loads.
 - That a row gives the same report and picture as its fixtures.
+- That a position from center gives the same report and picture as its mark from the left end, and
+  counts as the same place.
 - Reading the plot's text and counting its lines, that a good plot isn't refused as it's read, the
   wording of refusals, and the picture, including that no label overlaps a fixture, the pipe or
   another label.
