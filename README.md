@@ -126,49 +126,52 @@ measured from. It doesn't mean stage left.
 ## What's proved, and what's tested
 
 The proofs start from the numbers that were read from the plot, and stop at the figures that go to the
-report and the picture. They cover every run that ends without a crash.
+report and the picture. Reading the plot's words, printing the report and drawing the picture are only
+tested, and so is the stress. The proofs cover every run that ends without a crash.
 
-Proved:
+Proved about the plot:
 - A mark's feet, inches and fraction convert to sixteenths exactly, or it's refused.
-- A distance left or right of center becomes the position that's exactly that far from the middle of
-  the pipe, on that side. That step refuses it just if center falls between two sixteenths. Reading
-  its words, and finding the length in the plot, are only tested.
-- Every fixture, line and spread load in an accepted plot is wholly on the pipe. The check that
-  refuses one names the line number of one that's really beyond an end.
-- A row becomes just as many fixtures as it says, each of its weight, at its mark and with the row's
-  line number. It's refused instead just if its last would be past 1,000 feet.
-- A spread load keeps its two marks, and its weight per foot if that's given. A total loses nothing,
-  and gains less than 0.001 lb/ft. The weight that's shown for it is rounded up to 0.01 lb.
-- A spread load is carried whole, centered between its marks, and all that's said below holds with it.
-- Splitting a load given per foot into two that meet changes neither the total load nor its center,
-  nor how the pipe comes to rest. So it changes no tension, no refusal for tipping, and no warning for
-  close lines or tipping. That it changes no stress and no sag warning is only tested.
-- The solver refuses a pipe just when its load is centered at or beyond an outermost line, and says
-  which side. It answers every other plot.
-- Each tension is the true one, rounded up to 0.01 lb, so none is negative or understated. The true
-  tensions are those that balance the load and its moment, with the pipe level at each line that
-  pulls, and at or above each that doesn't. Only one set of tensions can do that.
-- A line counts as overloaded just when its true tension is above its rating, and as slack just when
-  that's 0. The pipe then hangs at or above it.
-- The tensions add up to at least the total load, and at most 0.01 lb more for each line. The total
-  is the pipe at its rounded-up weight per foot plus the fixtures and spread loads, rounded up once to
-  0.01 lb.
+- A distance left or right of center lands exactly that far from the middle of the pipe, on that side.
+  It's refused if center falls between two sixteenths.
+- Every fixture, line and spread load in an accepted plot is wholly on the pipe. When one is refused
+  for being beyond an end, it really is, and the line number is its own.
+- A row becomes as many fixtures as it says, each of the row's weight and in its right place.
+- A spread load keeps its two marks and its weight. Turning a total into pounds per foot loses
+  nothing, and adds less than 0.001 lb/ft. The weight that's shown is rounded up to 0.01 lb.
+
+Proved about the answer:
+- A pipe is refused for tipping just when its load is centered at or beyond an outermost line, and the
+  side is right. The solver answers every other plot.
+- Each tension is the true one, rounded up to 0.01 lb, so none is negative or below the true one.
+- A line counts as overloaded just when its true tension is above its rating. It counts as slack just
+  when its true tension is 0, and the pipe then hangs at or above it.
+- The total load is the pipe, the fixtures and the spread loads, rounded up once to 0.01 lb. The
+  tensions add up to at least that, and to at most 0.01 lb more for each line.
+- A spread load is carried whole, centered between its marks.
+- Splitting a load given per foot into two that meet changes no tension, no refusal for tipping, and
+  no warning for close lines or tipping.
 - The warnings for close lines and for tipping are found just when their rules apply, for the right
-  lines. With no tipping warning, neither outermost line's true tension is over nine tenths of the load.
-- The exit code of a finished run depends only on overloads and yield, and never on a warning.
-- The weight that's worked out for a fixture's label is all that hangs at its position, and no
-  fixture's position is missed. Putting it in the picture is only tested.
-- A refused plot gets no picture or report. A solved one never exits with 0 if a line is overloaded,
-  or if its picture or report couldn't be written.
-- A run that gives no answer exits with 2 just if the plot couldn't be read, was refused, or is the
-  file named for the picture, and otherwise with 3. The codes for a wrong command line and for a
-  closed pipe, which is 141, are only tested.
+  lines. With no tipping warning, neither outermost line's true tension is over nine tenths of the
+  load. A small weight on a long overhang can still tip such a pipe.
+- The weight for a fixture's label is that of all the fixtures at its position, and no position is
+  missed.
+
+Proved about a run:
+- It exits with 0 just when the picture and the report were written, no line is overloaded, and the
+  stress that was found isn't past yield. A warning never changes that.
+- A refused plot gets no picture or report.
+- A run that gives no answer exits with 2 if the plot couldn't be read, was refused, or is the file
+  named for the picture. It exits with 3 if the output couldn't be written.
 - The picture is only saved after a check that its file isn't the plot's.
 
-"True" means by ordinary beam theory for small bends, with rigid, level lines and the printed weights
-per foot, as [src/statics.stet](src/statics.stet) states it. That file is the one to read to judge
-the proofs. No proof can show that a real pipe follows it. A real line can carry far more than its
-figure if it's trimmed short, even one that's called slack.
+The "true" tensions are those that balance the pipe, with it level at each line that pulls, and at or
+above each that doesn't. It's proved that only one set of tensions can do that. They come from
+ordinary beam theory for small bends, with rigid, level lines, as [src/statics.stet](src/statics.stet)
+states it. That file is the one to read to judge the proofs. They use the printed weights per foot,
+which are rounded up, and extra weight in one place can slightly lighten a line in another.
+
+No proof can show that a real pipe follows the theory. A real line can carry far more than its figure
+if it's trimmed short, even one that's called slack.
 
 Checked on every run, with a crash in place of an answer if it fails:
 - The solver's divisions leave no remainder, its denominator is positive, and no number overflows.
@@ -179,16 +182,20 @@ Only tested:
 - That the solver doesn't crash, and that its search for slack lines ends. A plot with 1,000 lines
   takes a few seconds.
 - The stress, whether it's past yield, the sag, and how far the pipe rises at a slack line. These are
-  compared with textbook formulas, and with a separate model that tries every set of lines.
+  compared with textbook formulas, and with a separate model that tries every set of lines. Stress is
+  only found at whole sixteenths, which can miss the peak on a span of a few inches or less.
 - The warning for sag, and the warnings' order and wording. The lowest point is the lowest of some
   2,000 places along the pipe, so a sag that only passes the limit between two of them is missed.
 - The printed report, which is compared with that model's on 1,200 plots, of standard and custom
   sections in both metals, with positions at any sixteenth. Half of them have spread loads.
+- That splitting a spread load changes no stress and no sag warning.
 - That a row gives the same report and picture as its fixtures.
 - That a position from center gives the same report and picture as its mark from the left end, and
   counts as the same place.
-- Reading the plot's text and counting its lines, that a good plot isn't refused as it's read, the
-  wording of refusals, and the picture, including that no label overlaps a fixture, the pipe or
-  another label.
+- Reading the plot's text: that nothing in it is missed or misread, that its lines are counted right,
+  and that a good plot isn't refused.
+- The wording of refusals.
+- The picture, including that no label overlaps a fixture, the pipe or another label.
+- The exit codes for a wrong command line, which is 2, and for a closed output pipe, which is 141.
 - The pipe tables and each metal's weight, stiffness and yield. The tests keep these from changing
   unnoticed, but their figures haven't been checked against a printed handbook.
