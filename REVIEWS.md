@@ -41,3 +41,37 @@ Each of these was seen. They follow the written rules or need an unreal plot, bu
 
 The odd length in NOTES.md's open question is refused as it says, which can't mislead. The pipe and
 metal figures still haven't been checked against a handbook, since there's none here.
+
+## 2027-01-07, second review: no bug found
+
+This looked where the first didn't: at the picture, the warnings, the sag, and saving under stress.
+- 2,841 solved random plots against a separate model. Every warning, with its order and figures,
+  agreed. So did the lowest point, the peak stress and its place, and the tension in each line's label.
+- The same plots' pictures: the pipe's place and color in every column, red just where it's past yield,
+  and the color of each line that stands clear of its neighbors. No label overlapped a fixture, the
+  pipe or another label. The labels' boxes came from a scratch build that drew the same pixels. The
+  only wrong color was one column, at a dip in the stress, on 24 pipes at over 17 times yield.
+- 2,700 marks and weights that are one typo from a good one. None was read as anything but what it
+  says. Huge numbers and exponents, and names with escapes, direction marks and wide characters.
+- Twenty runs saving one picture at once, 60 runs with a kill timed near the save, and a save that
+  runs out of room. The picture was always whole, or left as it was. Each way to write `-o`, a file
+  name that isn't UTF-8, and the plot and picture swapped.
+- 1,000 lines at random marks, with up to 20,000 fixtures. Each plot took under 3 s.
+
+### For the owner to decide
+Each of these was seen, in the picture only. No figure in the report is affected.
+
+8. **A fixture's label can slide under the wrong fixture.** Take a 48' pipe of 1-1/2 sch40 steel with
+   lines at 5', 14'-6", 24', 33'-6" and 43', and fixtures of 78 lb at 1', 35 lb at 2' and 18 lb at
+   2'-6". "35 lb" is centered under the 18 lb fixture, which has no label of its own. NOTES.md lets a
+   label slide, but a reader could take this one for a breach of rule 9. Should a label always stay
+   nearest to its own fixture?
+9. **One fixture can hide another.** Take a 60' pipe of that section with lines at 5', 17', 30', 43'
+   and 55', and fixtures of 35 lb at 24'-1" and then 78 lb at 24'. The picture shows one fixture,
+   labeled "78 lb", where 113 lb hangs within an inch. Only its stem is a little wider. The positions
+   differ, so this follows the rules, but it misleads as the three 20 lb fixtures of an earlier ticket
+   did. Should fixtures that overlap in the picture be labeled with their sum?
+10. **"Nearer its rating" goes by the whole percent.** On a bare 40' pipe of 2 sch80 steel, a 101.4 lb
+    line at 19' and a 100.6 lb line at 21' each take 100.54 lb. Both print as 100%, and the left one
+    keeps its label, though the right one is nearer its rating. An overloaded line never loses its
+    label to one that isn't. Should NOTES.md say that a tie in the printed percent goes to the left?
