@@ -815,3 +815,24 @@ test "positions from center give the report and the picture that plain marks wou
     expect read_file_bytes("plain.ppm") is some(file) and read_file_bytes("centered.ppm") == file
   })
 }
+
+const forty_feet = """
+  length: 40'-0"
+  section: 1-1/2 sch40 steel
+  line: 500 lb at 4'-0"
+  line: 500 lb at 20'-0"
+  line: 500 lb at 36'-0"
+
+  """
+
+test "a spread load can't have one plain mark and one to a side of center" with scenarios {
+  (spreads, line_number) = each(
+    ("spread: 100 lb from 5' to 15' right of center\n", 6),
+    ("spread: 30 lb from center to 30'\nspread: 2 lb/ft from 5' left of center to 12'\n", 7),
+  )
+
+  expect_refusal(
+    forty_feet + spreads,
+    "line {line_number}: a spread load's marks must both be from center, or both from the left end",
+  )
+}
