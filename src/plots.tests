@@ -315,6 +315,47 @@ test "either mark of a spread load can be from center, in either order" {
     == [Spread { line_number: 1, name: "", per_foot: 2.5, from: 1152, to: 1920 }]
 }
 
+type Side = left | right
+type Spelling = plain(Inches) | center | beside_center(Inches, Side)
+type Inches = Int where 0 <= it <= 120
+
+fn Spelling.text(self) -> Text {
+  match self {
+    :plain(inches) => "{inches}\""
+    :center => "center"
+    :beside_center(inches, side) => "{inches}\" {side.name} of center"
+  }
+}
+
+// Each place on a 20' pipe that a rigger could mean by this mark. As in "5 to 15 feet", words that
+// are written once can be meant for both marks.
+fn Spelling.meanings(self, other: Spelling) -> List<Int> {
+  match (self, other) {
+    (:plain(inches), :beside_center(_, side)) => [16 * inches, beside_center(inches, side)]
+    (:plain(inches), _) => [16 * inches]
+    (:center, _) => [1920]
+    (:beside_center(inches, side), _) => [beside_center(inches, side)]
+  }
+}
+
+fn beside_center(inches: Int, side: Side) -> Int {
+  if side is :left { 1920 - 16 * inches } else { 1920 + 16 * inches }
+}
+
+test "a spread load hangs just where its marks say, or is refused if they can be read two ways" (
+  a: Spelling,
+  b: Spelling,
+) {
+  text = "{two_lines}spread: {each("5 lb", "5 lb/ft")} from {a.text()} to {b.text()}"
+  match (a.meanings(b), b.meanings(a)) {
+    ([first], [second]) if first != second => {
+      expect read(text).spreads.map(it => (it.from, it.to))
+        == [(min(first, second), max(first, second))]
+    }
+    else => expect refusal(text).starts_with("5: a spread load's ")
+  }
+}
+
 test "a row or a spread load from center that breaks a rule is refused with its line number" {
   minus = "a distance from center can't have a minus sign"
   same_place = "a spread load's two marks have to differ"
