@@ -26,8 +26,10 @@
 13. A row gives exactly the report and picture that its fixtures would, written one to a line.
 14. A line's name never crowds a tension out of the picture.
 15. A position given from center gets exactly the report and picture that the same position would,
-    given from the left end.
+    given from the left end. The exception is a spread load with one plain mark and one that's left
+    or right of center, which is refused.
 16. Two marks for one place count as the same place, however each is written.
+17. No weight or mark that I write is silently dropped, or measured from somewhere that I didn't say.
 
 ## Other rules
 - A dropped line is taken back if the pipe sags onto it.
@@ -49,6 +51,7 @@
 - A control character in a name is printed as U+FFFD.
 - A mark needs its `'` or `"`, and has no decimals. `4'-14"` and `4'-61/2"` are refused as slips.
 - A distance from center with a minus sign is refused even if it's zero.
+- `0' left of center` isn't bare `center`, so a spread load can't pair it with a plain mark.
 - A refusal gives a position from the left end, however it was written. A distance from center of
   over 1,000 feet is just refused as too far.
 - If the length is missing or can't be read, the refusal is for that, and not for a position from

@@ -107,15 +107,16 @@ line Long: 500 lb at 44'-0"
 fixture Mover: 78 lb at 7'-6" right of center
 fixture Mirror ball: 35 lb at center
 row Pars: 7 x 9 lb from 18'-0" left of center every 6'-0"
-spread Cable: 0.9 lb/ft from 0'-0" to 16'-0" right of center
+spread Cable: 0.9 lb/ft from 24'-0" left of center to 16'-0" right of center
 ```
 
 Center is the middle of the pipe. **Left is the picture's left,** toward the end that plain marks are
 measured from. It doesn't mean stage left.
 
-- These forms work for a line, a fixture, a row's first mark and either mark of a spread load, and can
-  be mixed with plain marks. The length can come anywhere in the plot.
-- The words apply only to the mark just before them, so the cable above starts at the pipe's left end.
+- These forms work for a line, a fixture, a row's first mark and a spread load's marks. A plot can mix
+  them with plain marks, and its length can come anywhere.
+- A spread load's marks must both be from center, or both from the left end. `from 5' to 15' right of
+  center` could be read two ways, so it's refused. Bare `center` goes with any mark.
 - The distance is written like any mark, but with no minus sign. Zero to either side is center.
 - The pipe's length and a row's step aren't positions, and can't use these words. A row still runs to
   the right, and can cross center.

@@ -697,7 +697,7 @@ test "a whole plot can be given from center" with scenarios {
     fixture Mover: 78 lb at 7'-6" right of center
     fixture Mirror ball: 35 lb at center
     row Pars: 7 x 9 lb from 18'-0" left of center every 6'-0"
-    spread Cable: 0.9 lb/ft from 0'-0" to 16'-0" right of center
+    spread Cable: 0.9 lb/ft from 24'-0" left of center to 16'-0" right of center
     """
   report = """
     Pipe         48'-0" of 1.900 x 0.145 in steel, 2.721 lb/ft
@@ -806,7 +806,7 @@ test "positions from center give the report and the picture that plain marks wou
     fixture: 35 lb at center
     fixture: 8 lb at 10'
     row: 3 x 9 lb from 6' left of center every 6'
-    spread: 20 lb from 1' to 7'-6" right of center
+    spread: 20 lb from 9' left of center to 7'-6" right of center
     """
   with_plot(from_left, () => {
     write_file("centered", three_lines.replace("at 0'", "at 10' left of center") + from_center)
@@ -828,6 +828,7 @@ const forty_feet = """
 test "a spread load can't have one plain mark and one to a side of center" with scenarios {
   (spreads, line_number) = each(
     ("spread: 100 lb from 5' to 15' right of center\n", 6),
+    ("spread Cable: 0.9 lb/ft from 0'-0\" to 16'-0\" right of center\n", 6),
     ("spread: 30 lb from center to 30'\nspread: 2 lb/ft from 5' left of center to 12'\n", 7),
   )
 

@@ -237,6 +237,19 @@ fn Offset.position(self, length: Length) -> Sixteenths {
   }
 }
 
+// A position, as the plot gives it.
+type Place = plain(Sixteenths) | center | off_center(Offset)
+
+fn Place.position(self, length: Length?) -> Sixteenths {
+  offset: Offset = match self {
+    :plain(mark) => return mark
+    :center => :right(0)
+    :off_center(given) => given
+  }
+
+  offset.position(length else fail NoCenter {})
+}
+
 // What one line of a plot's file says.
 type Statement =
   | length(Length)
@@ -368,7 +381,16 @@ fn read_spread(name: Str, text: Str, line_number: Int, length: Length?) -> Sprea
   ([number, unit, "from", ..], some((a, b))) = (words, two_marks(words, "to"))
     else fail Mistake { reason: `expected a spread load such as 30 lb from 2'-0" to 12'-6"` }
   amount = read_amount(number, unit)
-  Spread.new(line_number, name.trim(), amount, read_position(a, length), read_position(b, length))
+  (first, second) = (read_place(a), read_place(b))
+
+  // In "from 5' to 15' right of center", the 5' could be from center or from the left end.
+  if (first, second) is (:plain(_), :off_center(_)) | (:off_center(_), :plain(_)) {
+    fail Mistake {
+      reason: "a spread load's marks must both be from center, or both from the left end",
+    }
+  }
+
+  Spread.new(line_number, name.trim(), amount, first.position(length), second.position(length))
 }
 
 fn read_amount(number: Str, unit: Str) -> Amount {
@@ -402,17 +424,18 @@ fn read_weight(text: Str) -> Weight {
   fail Mistake { reason: "{text} isn't a number of pounds from 0.01 to 100000" }
 }
 
-fn read_position(text: Str, length: Length?) -> Sixteenths {
-  offset = read_offset(text) else return read_mark(text)
-  offset.position(length else fail NoCenter {})
-}
+fn read_position(text: Str, length: Length?) -> Sixteenths { read_place(text).position(length) }
 
-// Returns none if the text isn't measured from center.
-fn read_offset(text: Str) -> Offset? {
-  if text == "center" { return :right(0) }
-  if text.strip_suffix(" left of center") is some(mark) { return :left(read_distance(mark)) }
-  if text.strip_suffix(" right of center") is some(mark) { return :right(read_distance(mark)) }
-  none
+fn read_place(text: Str) -> Place {
+  if text == "center" {
+    :center
+  } else if text.strip_suffix(" left of center") is some(mark) {
+    :off_center(:left(read_distance(mark)))
+  } else if text.strip_suffix(" right of center") is some(mark) {
+    :off_center(:right(read_distance(mark)))
+  } else {
+    :plain(read_mark(text))
+  }
 }
 
 fn read_distance(text: Str) -> Distance {

@@ -308,8 +308,14 @@ test "a row from center runs to the right, and can cross center" {
     == places
 }
 
-test "either mark of a spread load can be from center, in either order" {
-  (a, b) = (each("6'", "4' left of center"), each("10'", "center", "0' left of center"))
+test "a spread load's marks can both be from center, and bare center goes with any mark" {
+  (a, b) = each(
+    ("6'", "10'"),
+    ("6'", "center"),
+    ("4' left of center", "center"),
+    ("4' left of center", "0' left of center"),
+  )
+
   ends = each("{a} to {b}", "{b} to {a}")
   expect read("spread: 10 lb from {ends}\n{two_lines}").spreads
     == [Spread { line_number: 1, name: "", per_foot: 2.5, from: 1152, to: 1920 }]
@@ -359,6 +365,7 @@ test "a spread load hangs just where its marks say, or is refused if they can be
 test "a row or a spread load from center that breaks a rule is refused with its line number" {
   minus = "a distance from center can't have a minus sign"
   same_place = "a spread load's two marks have to differ"
+  mixed = "a spread load's marks must both be from center, or both from the left end"
   (line, reason) = each(
     ("row: 2 x 5 lb from -1' left of center every 1'", minus),
     ("row: 1 x 5 lb from 1' every center", `center isn't feet and inches, such as 12'-6 1/2"`),
@@ -373,7 +380,10 @@ test "a row or a spread load from center that breaks a rule is refused with its 
     ("spread: 5 lb from -1' left of center to 1'", minus),
     ("spread: 5 lb from 1' to -0' right of center", minus),
     ("spread: 5 lb from 0' left of center to 0' right of center", same_place),
-    ("spread: 5 lb/ft from 7' to 3' left of center", same_place),
+    ("spread: 5 lb/ft from 10' to center", same_place),
+    ("spread: 5 lb/ft from 7' to 3' left of center", mixed),
+    ("spread: 5 lb from 4' left of center to 10'", mixed),
+    ("spread: 5 lb from 6' to 0' left of center", mixed),
     (
       `spread: 5 lb from center to 10'-0 1/16" right of center`,
       `the spread load's end at 20'-0 1/16" is beyond the right end of the 20'-0" pipe`,
@@ -387,16 +397,16 @@ test "a row or a spread load from center that breaks a rule is refused with its 
   expect refusal(two_lines + line) == "5: {reason}"
 }
 
-// A plot whose positions are each written by `spell`, with its length on any line. A few are beyond
-// an end, and many are at the same place.
-fn random_plot(seed: Int, spell: fn(Int, Int) -> Text) -> Text {
+// A plot whose statements each have their positions written by `spell`, with its length on any
+// line. A few are beyond an end, and many are at the same place.
+fn random_plot(seed: Int, spell: fn([Int], Int) -> List<Text>) -> Text {
   var rng = random.new(seed)
   center = 1 + rng.below([10, 5_000, 96_000][seed % 3])
   landmarks = [-1, 0, center, center, 2 * center, 2 * center + 1]
   var lines: List<Text> = ["length: {marks.write(2 * center)}", "section: 2 sch40 steel"]
   for kind in [0, 0, 0, 1, 1, 2, 3] {
     places = List.filled_by(2, _ => landmarks.get(rng.below(30)) else rng.below(2 * center + 1))
-    (a, b) = (spell(places[0], center), spell(places[1], center))
+    [a, b] = spell(places, center) else panic("each place is written")
     lines.push(match kind {
       0 => "line: 500 lb at {a}"
       1 => "fixture: 20 lb at {a}"
@@ -418,9 +428,13 @@ fn from_center(at: Int, center: Int) -> Text {
 test "a plot is read or refused just the same, however its positions are written" {
   var rng = random.new(0), outcomes = ""
   for seed in 0..2_000 {
-    plain = random_plot(seed, (at, _) => marks.write(at))
-    mixed = random_plot(seed, (at, center) => {
-      if rng.below(3) == 0 { marks.write(at) } else { from_center(at, center) }
+    plain = random_plot(seed, (places, _) => places.map(at => marks.write(at)))
+    mixed = random_plot(seed, (places, center) => {
+      is_plain = rng.below(3) == 0
+      places.map(at => {
+        is_bare_center = at == center and rng.below(2) == 0
+        if is_plain and not is_bare_center { marks.write(at) } else { from_center(at, center) }
+      })
     })
 
     outcome = refusal(plain)

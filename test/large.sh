@@ -58,7 +58,7 @@ awk '
   /^length/ { next }
   /^line/ { $5 = from_center($5, $6); $6 = "" }
   /^row/ { $7 = from_center($7, $8); $8 = "" }
-  /^spread/ { $5 = from_center($5, 0) }
+  /^spread/ { $5 = from_center($5, 0); $7 = from_center($7, $8); $8 = "" }
   { print }
   END { print "length: 12000\"" }' plot > centered
 mv centered plot
