@@ -837,3 +837,10 @@ test "a spread load can't have one plain mark and one to a side of center" with 
     "line {line_number}: a spread load's marks must both be from center, or both from the left end",
   )
 }
+
+test "a fixture with no colon can't vanish into the next one's name" with scenarios {
+  expect_refusal(
+    "{forty_feet}fixture A 150 lb at 30' fixture B: 5 lb at 10'\n",
+    `line 6: a name can't have "lb at" in it: is a colon or a line break missing?`,
+  )
+}
