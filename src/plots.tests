@@ -71,6 +71,52 @@ test "a second statement on a line isn't read in place of the first" {
   expect refusal("{two_lines}fixture A: 20 lb at 5' {joined}").starts_with("5: 5' ")
 }
 
+// Each statement of a plot gets its own MARK, since two lines can't share a place.
+table Sample  | label: Str              | value: Str {
+  line        | "line"                  | "500 lb at MARK"
+  center_line | "line Rated 500 lb"     | "500 lb at MARK right of center"
+  fixture     | "fixture 45 lb sandbag" | "45 lb at MARK"
+  row         | "row Pars"              | "3 x 9 lb from MARK every 2'"
+  total       | "spread"                | "30 lb from MARK to 19'"
+  per_foot    | "spread Cable"          | "0.9 lb/ft from center to MARK"
+}
+
+table Gap        | text: Str {
+  space          | " "
+  tab            | "\t"
+  several        | "  \t "
+  no_break_space | "\u{a0}"
+}
+
+// A statement as it might be mistyped, with `gap` between the words of its value.
+data Typed { sample: Sample, gap: Gap, has_colon: Bool, ends_line: Bool }
+
+fn typed_plot(statements: [Typed]) -> Text {
+  var text = "{two_lines}"
+  for i, it in statements {
+    value = it.sample.value.replace("MARK", "{3 + i}'").replace(" ", it.gap.text)
+    (colon, end) = (if it.has_colon { ":" } else { "" }, if it.ends_line { "\n" } else { " " })
+    text.add("{it.sample.label}{colon} {value}{end}")
+  }
+
+  text
+}
+
+test "a plot with colons or line breaks missing is refused, or loses nothing" (
+  first: Typed,
+  second: Typed,
+  third: Typed?,
+) {
+  typed: List<Typed> = if third is some(last) { [first, second, last] } else { [first, second] }
+  meant = typed.map(it => Typed { ..it, gap: :space, has_colon: true, ends_line: true })
+  plot = read(typed_plot(typed)) catch e {
+    expect typed != meant and e.line_number is some(number) and 5 <= number < 5 + typed.size
+    return
+  }
+
+  expect plot == read(typed_plot(meant))
+}
+
 test "a fixture can't be lost in a comment, behind a line break of another kind" {
   line_break = each("\r", "\u{b}", "\u{c}", "\u{85}", "\u{2028}", "\u{2029}")
   expect refusal("{two_lines}# Added{line_break}fixture: 900 lb at 3'")
