@@ -48,6 +48,7 @@
 - A weight per foot is written and printed with no commas, as the pipe's is. Zeros after its third
   decimal are allowed, as they are after a fixture's second.
 - A row of one fixture can have any step that's more than zero.
+- Any kind of space separates a name's words, even a no-break one.
 - A control character in a name is printed as U+FFFD.
 - A mark needs its `'` or `"`, and has no decimals. `4'-14"` and `4'-61/2"` are refused as slips.
 - A distance from center with a minus sign is refused even if it's zero.

@@ -1,4 +1,5 @@
 // The plot: a pipe, the lines that lift it, and the fixtures and spread loads that hang on it.
+import unicode
 import ./marks { Sixteenths }
 import ./sections { PoundsPerFoot, Section }
 
@@ -330,14 +331,31 @@ fn read_statement(text: Str, line_number: Int, length: Length?) -> Statement {
   match (keyword, name, value) {
     ("length", none, some(written)) => :length(read_length(written.trim()))
     ("section", none, some(written)) => :section(read_section(written))
-    ("line", _, some(written)) => :line(read_item(name else "", written, line_number, length))
-    ("fixture", _, some(written)) => :fixture(read_item(name else "", written, line_number, length))
-    ("row", _, some(written)) => :row(read_row(name else "", written, line_number, length))
-    ("spread", _, some(written)) => :spread(read_spread(name else "", written, line_number, length))
+    ("line", _, some(written)) => :line(read_item(read_name(name), written, line_number, length))
+    ("fixture", _, some(written)) =>
+      :fixture(read_item(read_name(name), written, line_number, length))
+    ("row", _, some(written)) => :row(read_row(read_name(name), written, line_number, length))
+    ("spread", _, some(written)) =>
+      :spread(read_spread(read_name(name), written, line_number, length))
     else => fail Mistake {
       reason: "expected length:, section:, line NAME:, fixture NAME:, row NAME: or spread NAME:",
     }
   }
+}
+
+// A statement that has lost its colon and its line break would pass for the next one's name.
+fn read_name(written: Str?) -> Text {
+  name = written else ""
+  words = unicode.split_where(name, c => c.is_space()).filter(word => not word.is_empty())
+  for i in 1..words.size {
+    if words[i - 1] is "lb" | "lb/ft" and words[i] is "at" | "from" {
+      fail Mistake {
+        reason: "a name can't have \"{words[i - 1]} {words[i]}\" in it: is a colon or a line break missing?",
+      }
+    }
+  }
+
+  name.trim()
 }
 
 fn read_length(text: Str) -> Length {
@@ -356,7 +374,7 @@ fn read_item(name: Str, text: Str, line_number: Int, length: Length?) -> Item {
   [number, "lb", "at", _, ..] = words
     else fail Mistake { reason: `expected pounds and a position, such as 25 lb at 12'-6"` }
   pounds = read_weight(number)
-  Item { line_number, name: name.trim(), pounds, at: read_position(words[3..].join(" "), length) }
+  Item { line_number, name, pounds, at: read_position(words[3..].join(" "), length) }
 }
 
 fn read_row(name: Str, text: Str, line_number: Int, length: Length?) -> Row {
@@ -367,7 +385,7 @@ fn read_row(name: Str, text: Str, line_number: Int, length: Length?) -> Row {
     count: read_count(count),
     first: Item {
       line_number,
-      name: name.trim(),
+      name,
       pounds: read_weight(number),
       at: read_position(first, length),
     },
@@ -390,7 +408,7 @@ fn read_spread(name: Str, text: Str, line_number: Int, length: Length?) -> Sprea
     }
   }
 
-  Spread.new(line_number, name.trim(), amount, first.position(length), second.position(length))
+  Spread.new(line_number, name, amount, first.position(length), second.position(length))
 }
 
 fn read_amount(number: Str, unit: Str) -> Amount {

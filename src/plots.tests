@@ -71,6 +71,25 @@ test "a second statement on a line isn't read in place of the first" {
   expect refusal("{two_lines}fixture A: 20 lb at 5' {joined}").starts_with("5: 5' ")
 }
 
+const named_statements: List<Text> = [
+  "line NAME: 500 lb at 3'",
+  "fixture NAME: 5 lb at 3'",
+  "row NAME: 2 x 5 lb from 3' every 1'",
+  "spread NAME: 5 lb from 3' to 4'",
+]
+
+test "no name can have lb or lb/ft just before at or from" {
+  words = "{each("lb", "lb/ft")} {each("at", "from")}"
+  name = each("{words}", "A 150 {words} 30' B", "A\t{words.replace(" ", " \t\u{a0}")} ")
+  expect refusal(two_lines + each(named_statements).replace("NAME", name))
+    == "5: a name can't have \"{words}\" in it: is a colon or a line break missing?"
+}
+
+test "a name can have those words in any other way" {
+  name = each("45 lb sandbag", "45 lb sandbag at center", "bulb at left", "9 lb atrium", "at lb")
+  expect refusal(two_lines + each(named_statements).replace("NAME", name)) == "accepted"
+}
+
 // Each statement of a plot gets its own MARK, since two lines can't share a place.
 table Sample  | label: Str              | value: Str {
   line        | "line"                  | "500 lb at MARK"
