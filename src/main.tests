@@ -844,3 +844,28 @@ test "a fixture with no colon can't vanish into the next one's name" with scenar
     `line 6: a name can't have "lb at" in it: is a colon or a line break missing?`,
   )
 }
+
+test "a pipe that 6 lb would tip gets a warning for each end" with scenarios {
+  plot = """
+    length: 24'
+    section: 1-1/2 sch40 steel
+    line: 500 lb at 11'
+    line: 500 lb at 13'
+    """
+  report = """
+    Pipe         24'-0" of 1.900 x 0.145 in steel, 2.721 lb/ft
+    Total load   65.31 lb, from the pipe and 0 fixtures
+
+    Line  Name  Position   Tension     Rating  Used
+       1        11'-0"    32.66 lb  500.00 lb    7%
+       2        13'-0"    32.66 lb  500.00 lb    7%
+
+    Tensions     65.32 lb in all (rounded up, so at most 0.02 lb over the load)
+    Peak stress  6,056 psi at 11'-0"; yield is 30,000 psi
+    Lowest point 1.30 in below level, near 0'-0"
+    Warning      The pipe is close to tipping: 25 lb more at its left end would tip it
+    Warning      The pipe is close to tipping: 25 lb more at its right end would tip it
+
+    """
+  expect_report(plot, report)
+}
