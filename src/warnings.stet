@@ -33,6 +33,17 @@ pub fn find(plot: Plot, solution: Solution) -> List<Warning> {
     }
   }
 
+  // With no warning of tipping, up to 25 lb more can't tip the pipe, wherever it hangs.
+  claim if not (statics.tips_left(plot) or statics.tips_right(plot))
+      and result.all(it => it is :close_lines(_) | :deep_sag) {
+    every hundredths in 0..=2_500 {
+      every at in 0..=plot.length {
+        not (statics.tips_left_with(plot, hundredths, at)
+          or statics.tips_right_with(plot, hundredths, at))
+      }
+    }
+  }
+
   var found = close_pairs(solution.lifts).map(left => Warning.close_lines(left))
   if line_near_center(plot) is some(line) { found.push(:near_tipping(line)) }
   if sags_deeply(plot, solution) { found.push(:deep_sag) }
