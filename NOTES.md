@@ -30,6 +30,7 @@
     or right of center, which is refused.
 16. Two marks for one place count as the same place, however each is written.
 17. No weight or mark that I write is silently dropped, or measured from somewhere that I didn't say.
+18. With no tipping warning, 25 lb more anywhere on the pipe can't tip it.
 
 ## Other rules
 - A dropped line is taken back if the pipe sags onto it.

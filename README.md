@@ -45,6 +45,7 @@ read the report even when the code is 0.
 ```
 Warning      Lines 2 and 3 are only 0'-6" apart, so trim decides how they share 239.71 lb
 Warning      The pipe is close to tipping: its load is centered near line 2
+Warning      The pipe is close to tipping: 25 lb more at its left end would tip it
 Warning      The pipe sags more than a hundredth of its length
 ```
 
@@ -54,6 +55,8 @@ Warning      The pipe sags more than a hundredth of its length
   with only two lines, since trim can't change their shares.
 - **Close to tipping.** The load, pipe included, is centered nearer to an outermost line than a tenth
   of the distance between the two outermost lines. A small change in the load could tip the pipe.
+- **25 lb from tipping.** One more fixture of 25 lb, at the very end, would get the pipe refused for
+  tipping. Each end gets its own warning, left first, unless the one above names that end's line.
 - **Deep sag.** The report's lowest point, before rounding, is further below level than a hundredth
   of the pipe's length. The figures assume a small bend, and are less reliable the deeper it is.
 
@@ -153,9 +156,10 @@ Proved about the answer:
 - A spread load is carried whole, centered between its marks.
 - Splitting a load given per foot into two that meet changes no tension, no refusal for tipping, and
   no warning for close lines or tipping.
-- The warnings for close lines and for tipping are found just when their rules apply, for the right
-  lines. With no tipping warning, neither outermost line's true tension is over nine tenths of the
-  load. A small weight on a long overhang can still tip such a pipe.
+- The warning for close lines and both kinds for tipping are found just when their rules apply, for
+  the right lines and ends.
+- With no tipping warning, one more fixture of up to 25 lb can't tip the pipe, wherever it hangs. And
+  neither outermost line's true tension is over nine tenths of the load.
 - The weight for a fixture's label is that of all the fixtures at its position, and no position is
   missed.
 
@@ -189,7 +193,7 @@ Only tested:
   only found at whole sixteenths, which can miss the peak on a span of a few inches or less.
 - The warning for sag, and the warnings' order and wording. The lowest point is the lowest of some
   2,000 places along the pipe, so a sag that only passes the limit between two of them is missed.
-- The printed report, which is compared with that model's on 1,200 plots, of standard and custom
+- The printed report, which is compared with that model's on 1,400 plots, of standard and custom
   sections in both metals, with positions at any sixteenth. Half of them have spread loads.
 - That splitting a spread load changes no stress and no sag warning.
 - That a row gives the same report and picture as its fixtures.

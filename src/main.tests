@@ -298,7 +298,8 @@ test "a warning numbers the lines from the left, and adds up their printed tensi
   expect_report(plot, report)
 }
 
-test "a load that's centered just a tenth of the way in gets no warning" with scenarios {
+test "a load that's centered just a tenth of the way in isn't said to be near a line"
+    with scenarios {
   plot = """
     length: 10'-0"
     section: 1-1/2 sch40 steel
@@ -316,6 +317,8 @@ test "a load that's centered just a tenth of the way in gets no warning" with sc
     Tensions     27.22 lb in all (rounded up, so at most 0.02 lb over the load)
     Peak stress  1,130 psi at 4'-9"; yield is 30,000 psi
     Lowest point 0.06 in below level, near 0'-0"
+    Warning      The pipe is close to tipping: 25 lb more at its left end would tip it
+    Warning      The pipe is close to tipping: 25 lb more at its right end would tip it
 
     """
   expect_report(plot, report)
@@ -865,6 +868,32 @@ test "a pipe that 6 lb would tip gets a warning for each end" with scenarios {
     Lowest point 1.30 in below level, near 0'-0"
     Warning      The pipe is close to tipping: 25 lb more at its left end would tip it
     Warning      The pipe is close to tipping: 25 lb more at its right end would tip it
+
+    """
+  expect_report(plot, report)
+}
+
+test "25 lb tips the end that it would just balance, and not one that's a sixteenth shorter"
+    with scenarios {
+  plot = """
+    length: 20'-0"
+    section: 1-1/2 sch40 steel
+    line Rated 500 lb: 500 lb at 8'-0"
+    line: 500 lb at 12'-0 1/16"
+    fixture 45 lb sandbag at center: 45.58 lb at 10'-0"
+    """
+  report = """
+    Pipe         20'-0" of 1.900 x 0.145 in steel, 2.721 lb/ft
+    Total load   100.00 lb, from the pipe and 1 fixture
+
+    Line  Name          Position      Tension     Rating  Used
+       1  Rated 500 lb  8'-0"        50.07 lb  500.00 lb   11%
+       2                12'-0 1/16"  49.94 lb  500.00 lb   10%
+
+    Tensions     100.01 lb in all (rounded up, so at most 0.02 lb over the load)
+    Peak stress  3,204 psi at 8'-0"; yield is 30,000 psi
+    Lowest point 0.45 in below level, near 0'-0"
+    Warning      The pipe is close to tipping: 25 lb more at its left end would tip it
 
     """
   expect_report(plot, report)

@@ -330,6 +330,7 @@ test "the heading gives the length and the load, and counts any overloaded lines
 test "the heading counts the warnings, below any overloaded lines" {
   file = drawn(plot_in_feet(24, [8, 10, 13, 16, 22], [(30, 0)]))
   expect shows(file, corner("3 warnings", caution))
+  expect shows(drawn(plot_in_feet(24, [11, 13])), corner("2 warnings", caution))
 
   overloaded = drawn(plot_in_feet(20, [0, 20], [(1_000, 10)]))
   expect shows(overloaded, corner("2 lines overloaded", alarm))

@@ -84,6 +84,9 @@ fn warning(it: Warning, lifts: [Lift]) -> Text {
       "Lines {left + 1} and {left + 2} are only {gap} apart, so trim decides how they share {shared_load}"
     }
     :near_tipping(line) => "The pipe is close to tipping: its load is centered near line {line + 1}"
+    :easily_tipped(end) => {
+      "The pipe is close to tipping: {warnings.tipping_margin} lb more at its {end.name} end would tip it"
+    }
     :deep_sag => "The pipe sags more than a hundredth of its length"
   }
 }

@@ -73,6 +73,12 @@ fn random_sample(seed: Int, drape_count: Int) -> Sample {
   Sample { length, tube, metal, lines, fixtures, drapes }
 }
 
+// Few samples are otherwise so light that 25 lb would tip them.
+fn Sample.lighten(edit self) {
+  for edit it in @fixtures { it.hundredths = it.hundredths.ceil_div(50) }
+  for edit it in @drapes { it.amount = it.amount.ceil_div(50) }
+}
+
 fn Sample.text(self) -> Text {
   var text = "length: {mark(@length)}\nsection: {@tube.name} {@metal.name}\n"
   for it in @fixtures {
@@ -230,11 +236,19 @@ fn Sample.expected_warnings(self, answer: Answer) -> List<Text> {
   }
 
   tenth = feet(lines[lines.size - 1].at - lines[0].at) / 10
-  for number in [1, lines.size] {
+  var end_rows = List<Text>()
+  for (number, side, end) in [(1, "left", 0), (lines.size, "right", @length)] {
+    heavier = Sample { ..self, fixtures: @fixtures + [Entry { hundredths: 2_500, at: end }] }
     if (moment / load - feet(lines[number - 1].at)).abs() < tenth {
       rows.push("Warning The pipe is close to tipping: its load is centered near line {number}")
+    } else if model.solve(heavier.rig()) is none {
+      end_rows.push(
+        "Warning The pipe is close to tipping: 25 lb more at its {side} end would tip it"
+      )
     }
   }
+
+  rows += end_rows
 
   if List
       .filled_by(@length + 1, at => at)
@@ -249,8 +263,9 @@ test "the report matches the model's, for any section, weight and sixteenth" {
   set_time_limit(120s)
   has_drapes = each(false, true)
   var reports = ""
-  for seed in 0..600 {
-    sample = random_sample(seed, if has_drapes { 1 + seed % 3 } else { 0 })
+  for seed in 0..700 {
+    var sample = random_sample(seed, if has_drapes { 1 + seed % 3 } else { 0 })
+    if seed >= 600 { sample.lighten() }
     plot = plots.read(sample.text())
     answer = model.solve(sample.rig()) else {
       expect solutions.solve(plot) fails
@@ -276,7 +291,7 @@ test "the report matches the model's, for any section, weight and sixteenth" {
     expect reports.count(kind) >= 5
   }
 
-  for warning in ["trim decides", "close to tipping", "sags more"] {
+  for warning in ["trim decides", "centered near", "left end", "right end", "sags more"] {
     expect reports.count(warning) >= 5
   }
 }

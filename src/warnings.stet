@@ -5,13 +5,18 @@ part proofs/warnings
 import ./loading { Loading }
 import ./marks
 import ./plots { Plot }
+import ./slack { Tips }
 import ./solutions { Lift, Solution }
 import ./statics { Pose }
 
+// A pipe that this many more pounds would tip gets a warning.
+pub const tipping_margin = 25
+
 // A line is given by its index, counting from the left.
 pub type Warning =
-  | close_lines(left: Int)   // Trim decides how this line and the next share their load.
-  | near_tipping(line: Int)  // The load is centered near this outermost line.
+  | close_lines(left: Int)    // Trim decides how this line and the next share their load.
+  | near_tipping(line: Int)   // The load is centered near this outermost line.
+  | easily_tipped(end: Tips)  // The margin's weight at this end would tip the pipe.
   | deep_sag
 
 // These are in the order that the report gives them.
@@ -33,6 +38,14 @@ pub fn find(plot: Plot, solution: Solution) -> List<Warning> {
     }
   }
 
+  claim if not (statics.tips_left(plot) or statics.tips_right(plot)) {
+    result.has(:easily_tipped(:left))
+        == (statics.tips_left_with(plot, 2_500, 0) and not result.has(:near_tipping(0)))
+      and result.has(:easily_tipped(:right))
+        == (statics.tips_right_with(plot, 2_500, plot.length)
+          and not result.has(:near_tipping(plot.lines.size - 1)))
+  }
+
   // With no warning of tipping, up to 25 lb more can't tip the pipe, wherever it hangs.
   claim if not (statics.tips_left(plot) or statics.tips_right(plot))
       and result.all(it => it is :close_lines(_) | :deep_sag) {
@@ -45,7 +58,13 @@ pub fn find(plot: Plot, solution: Solution) -> List<Warning> {
   }
 
   var found = close_pairs(solution.lifts).map(left => Warning.close_lines(left))
-  if line_near_center(plot) is some(line) { found.push(:near_tipping(line)) }
+  named = line_near_center(plot)
+  if named is some(line) { found.push(:near_tipping(line)) }
+  if named != 0 and is_easily_tipped(plot, :left) { found.push(:easily_tipped(:left)) }
+  if named != plot.lines.size - 1 and is_easily_tipped(plot, :right) {
+    found.push(:easily_tipped(:right))
+  }
+
   if sags_deeply(plot, solution) { found.push(:deep_sag) }
   found
 }
@@ -97,6 +116,16 @@ fn line_near_center(plot: Plot) -> Int? {
   [0, last].first_where(line => {
     10 * weight.moment_about(plot.lines[line].at).abs() < weight.total() * spread
   })
+}
+
+// As in the refusal, a load that would be centered exactly under the outermost line tips the pipe.
+fn is_easily_tipped(plot: Plot, end: Tips) -> Bool {
+  (weight, extra) = (Loading.of(plot), tipping_margin * loading.per_pound)
+  (first, last) = (plot.lines[0].at, plot.lines[plot.lines.size - 1].at)
+  match end {
+    :left => weight.moment_about(first) + extra * first >= 0
+    :right => weight.moment_about(last) - extra * (plot.length - last) <= 0
+  }
 }
 
 fn sags_deeply(plot: Plot, solution: Solution) -> Bool {

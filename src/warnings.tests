@@ -2,6 +2,8 @@ import ./samples { plot_in_feet, plot_of }
 
 fn warnings_for(plot: Plot) -> List<Warning> { find(plot, solutions.solve(plot)) }
 
+const both_ends: List<Warning> = [:easily_tipped(:left), :easily_tipped(:right)]
+
 test "lines are close if they're less than four feet apart" {
   expect warnings_for(plot_of(3840, [0, 1500, 2267, 3840], [])) == [:close_lines(1)]
   expect warnings_for(plot_of(3840, [0, 1500, 2268, 3840], [])) == []
@@ -19,26 +21,47 @@ test "a close pair gets one if either line pulls, and none if both are slack" {
 }
 
 test "a pipe with only two lines gets none, however close they are" {
-  expect warnings_for(plot_of(1920, [959, 961], [])) == []
+  expect warnings_for(plot_of(1920, [959, 961], [])) == both_ends
 }
 
-test "a load that's centered exactly a tenth of the way in isn't close to tipping" {
-  // The bare pipe is centered at 960, and its lines are 480 apart.
-  expect warnings_for(plot_of(1920, [912, 1392], [])) == []
-  expect warnings_for(plot_of(1920, [913, 1393], [])) == [:near_tipping(0)]
-  expect warnings_for(plot_of(1920, [528, 1008], [])) == []
-  expect warnings_for(plot_of(1920, [527, 1007], [])) == [:near_tipping(1)]
+test "a load that's centered exactly a tenth of the way in isn't near a line" {
+  // The bare pipe is centered at 960, and its lines are 480 apart. 25 lb would tip either end, but
+  // an end gets only one warning.
+  expect warnings_for(plot_of(1920, [912, 1392], [])) == both_ends
+  expect warnings_for(plot_of(1920, [913, 1393], [])) == [:near_tipping(0), :easily_tipped(:right)]
+  expect warnings_for(plot_of(1920, [528, 1008], [])) == both_ends
+  expect warnings_for(plot_of(1920, [527, 1007], [])) == [:near_tipping(1), :easily_tipped(:left)]
 }
 
 test "a pound that's a sixteenth off center is enough to pass that tenth" {
-  expect warnings_for(plot_of(1920, [912, 1392], [(1, 959)])) == [:near_tipping(0)]
-  expect warnings_for(plot_of(1920, [912, 1392], [(1, 961)])) == []
+  expect warnings_for(plot_of(1920, [912, 1392], [(1, 959)]))
+    == [:near_tipping(0), :easily_tipped(:right)]
+  expect warnings_for(plot_of(1920, [912, 1392], [(1, 961)])) == both_ends
 }
 
 test "the tenth is measured between the outermost lines, even if one is slack" {
   plot = plot_in_feet(20, [0, 10, 20], [(900, 1)])
   expect solutions.solve(plot).lifts[2].status() is :slack
   expect warnings_for(plot) == [:near_tipping(0)]
+}
+
+// With 100 lb centered at 10', 25 lb at an end moves the center by just 2'.
+test "an end gets a warning if 25 lb would bring the load's center as far as its line" {
+  (first, last, expected) = each(
+    ("8'", "12'", both_ends),
+    (`7'-11 15/16"`, "12'", both_ends[1..].list()),
+    ("8'", `12'-0 1/16"`, both_ends[..1].list()),
+    (`7'-11 15/16"`, `12'-0 1/16"`, List<Warning>()),
+  )
+
+  rig = "length: 20'\nsection: 1-1/2 sch40 steel\nfixture: 45.58 lb at 10'\n"
+  expect warnings_for(plots.read("{rig}line: 500 lb at {first}\nline: 500 lb at {last}"))
+    == expected
+}
+
+test "an end's warning comes after those for close lines and tipping, and before the sag's" {
+  expect warnings_for(plot_of(5760, [2304, 2496, 2912], []))
+    == [:close_lines(0), :close_lines(1), :near_tipping(2), :easily_tipped(:left), :deep_sag]
 }
 
 // By the textbook, this pipe sags 1.0900 in by itself, and 0.032047 in more for each pound in the
