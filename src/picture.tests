@@ -232,6 +232,14 @@ test "three fixtures at one position are labeled with their sum" {
   expect fixture_label_texts(plot) == ["60 lb", "30 lb"]
 }
 
+test "two fixtures an inch apart are drawn as one, of their summed weight" {
+  lines = [5, 17, 30, 43, 55].map(feet => 192 * feet)
+  fixtures: List<(Int, Int)> = each([(35, 4_624), (78, 4_608)], [(78, 4_608), (35, 4_624)])
+  plot = plot_of(11_520, lines, fixtures)
+  expect fixture_label_texts(plot) == ["113 lb"]
+  expect plot.clusters() == [Cluster { at: 4_608, pounds: 113 }]
+}
+
 test "a position can hold more than any one fixture may weigh" {
   plot = plot_in_feet(20, [0, 20], List.filled(21, (100_000, 10)))
   expect fixture_label_texts(plot) == ["2100000 lb"]
