@@ -61,6 +61,11 @@ pub fn Plot.clusters(self) -> List<Cluster> {
   claim every cluster in result { cluster.pounds.units == weight_at(@fixtures, cluster.at) }
   claim every fixture in @fixtures { result.any(cluster => cluster.at == fixture.at) }
 
+  // None can hide another, since they're at least an inch apart for each ten feet of pipe.
+  claim every i in 0..result.size {
+    every j in 0..i { 10 * 12 * (result[i].at - result[j].at).abs() >= @length }
+  }
+
   var weights = Map<Int, Pounds>()
   for i, fixture in @fixtures {
     invariant every at: Int {
