@@ -18,7 +18,8 @@
 6. A tension is never understated, and a line that's over its rating is always flagged.
 7. A pipe that would tip gets a refusal, and no numbers.
 8. I get each warning exactly when its rule applies, and it never changes a figure or the exit code.
-9. A fixture's label gives all the fixture weight that hangs at that position, and no spread weight.
+9. A fixture's label gives all the weight that its drawn fixture stands for, and no spread weight.
+   Each fixture is counted just once.
 10. No label is cut off by the picture's edge, or overlaps a fixture, the pipe or another label.
 11. A spread load is carried whole, just where I put it, and every rule about tensions, slack and
     tipping holds with it.
@@ -66,10 +67,12 @@
 - A refused plot saves no picture, and leaves any earlier one as it was. The picture can't be saved
   over the plot, or to a named pipe.
 - The report counts each fixture, even where the picture draws several as one.
+- Of two positions with the same weight, the left one counts as the heavier in the picture. A fixture
+  that's midway between two drawn ones joins the heavier position.
 - The leader to the peak stress has a gap at any label in its way. A label that's too near the
   picture's edge is moved in.
-- Where labels in the picture would collide, the line that's nearer its rating or the position with
-  more weight keeps its own. So does the heavier band.
+- Where labels in the picture would collide, the line that's nearer its rating or the drawn fixture
+  with more weight keeps its own. So does the heavier band.
 - A fixture's label slides aside or drops lower to clear the pipe and other fixtures. A band's label
   slides along it to clear lines and other bands. A sag note that's too long is drawn smaller.
 - A named line is labeled as "2: Short center". The name can reach halfway to the next labeled line,

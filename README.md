@@ -26,9 +26,13 @@ Lowest point 0.89 in below level, near 42'-0"
 In the picture, the pipe goes from blue at no stress, through green at a quarter of yield, to pale
 yellow at yield. Any part past yield is red. A line is wider the more it carries, and goes from green
 to orange as it nears its rating. An overloaded line is red, and a slack one is gray and wavy. Each
-line's name is beside its number. Fixtures hang below the pipe, and those at one position are drawn
-as one, of their summed weight. Spread loads are bands above it, stacked where they overlap, and
-labeled with their weight where there's room. The heading counts any overloaded lines and warnings.
+line's name is beside its number. Spread loads are bands above the pipe, stacked where they overlap,
+and labeled with their weight where there's room. The heading counts any overloaded lines and warnings.
+
+Fixtures hang below the pipe. **Two are too close to draw apart if they're less than an inch apart for
+each ten feet of pipe,** which is 6" on a 60' pipe. Starting with the heaviest, each position is drawn
+unless it's that close to one that's drawn already. Every fixture then counts toward the label of the
+nearest one that's drawn. The report still uses each true position.
 
 The exit code is 0 if all is within limits, 1 if a line is overloaded or the pipe is past yield, 2 if
 the plot or the command is refused, and 3 if the output couldn't be written.
@@ -160,8 +164,9 @@ Proved about the answer:
   the right lines and ends.
 - With no tipping warning, one more fixture of up to 25 lb can't tip the pipe, wherever it hangs. And
   neither outermost line's true tension is over nine tenths of the load.
-- The weight for a fixture's label is that of all the fixtures at its position, and no position is
-  missed.
+- The weight for a drawn fixture's label is that of all the fixtures that are nearest to it, and each
+  fixture is counted just once. Drawn fixtures are at least an inch apart for each ten feet of pipe.
+  Each is where a fixture really hangs, and every fixture is less than that distance from one.
 
 Proved about a run:
 - It exits with 0 just when the picture and the report were written, no line is overloaded, and the
@@ -202,6 +207,7 @@ Only tested:
 - Reading the plot's text: that nothing in it is missed or misread, that its lines are counted right,
   and that a good plot isn't refused.
 - The wording of refusals.
+- That the heaviest positions are the ones that are drawn, whatever their order in the plot.
 - The picture, including that no label overlaps a fixture, the pipe or another label.
 - The exit codes for a wrong command line, which is 2, and for a closed output pipe, which is 141.
 - The pipe tables and each metal's weight, stiffness and yield. The tests keep these from changing

@@ -898,3 +898,34 @@ test "25 lb tips the end that it would just balance, and not one that's a sixtee
     """
   expect_report(plot, report)
 }
+
+test "the report uses the true positions of fixtures that are drawn as one" with scenarios {
+  plot = """
+    length: 60'
+    section: 1-1/2 sch40 steel
+    line: 500 lb at 5'
+    line: 500 lb at 17'
+    line: 500 lb at 30'
+    line: 500 lb at 43'
+    line: 500 lb at 55'
+    fixture: 35 lb at 24'-1"
+    fixture: 78 lb at 24'
+    """
+  report = """
+    Pipe         60'-0" of 1.900 x 0.145 in steel, 2.721 lb/ft
+    Total load   276.26 lb, from the pipe and 2 fixtures
+
+    Line  Name  Position    Tension     Rating  Used
+       1        5'-0"      20.97 lb  500.00 lb    5%
+       2        17'-0"     93.36 lb  500.00 lb   19%
+       3        30'-0"    110.20 lb  500.00 lb   23%
+       4        43'-0"     19.25 lb  500.00 lb    4%
+       5        55'-0"     32.51 lb  500.00 lb    7%
+
+    Tensions     276.29 lb in all (rounded up, so at most 0.05 lb over the load)
+    Peak stress  9,866 psi at 24'-0"; yield is 30,000 psi
+    Lowest point 0.56 in below level, near 23'-8"
+
+    """
+  expect_report(plot, report)
+}

@@ -205,7 +205,6 @@ fn Scene.lamp_area(self, cluster: Cluster) -> Area {
   Area { top_left: top - vec2(size / 2, 0), bottom_right: top + vec2(size / 2, size) }
 }
 
-// The fixtures at one position are drawn as one.
 fn Scene.draw_fixture(self, edit canvas: Canvas, cluster: Cluster) {
   clamp = @pipe_at(cluster.at)
   size = lamp_size(cluster)

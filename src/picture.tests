@@ -180,7 +180,7 @@ test "of two lines too close to label both, the more loaded one is labeled" {
 }
 
 test "where two fixtures' labels would collide, the heavier one keeps its own" {
-  (first, second) = each(((20, 1900), (75, 1920)), ((75, 1900), (20, 1920)))
+  (first, second) = each(((20, 1880), (75, 1920)), ((75, 1880), (20, 1920)))
   plot = plot_of(3840, [0, 3840], [first, second, (5, 3000)])
   solution = solutions.solve(plot)
   labels = Scene.of(plot, solution).fixture_labels()
@@ -245,21 +245,55 @@ test "a position can hold more than any one fixture may weigh" {
   expect fixture_label_texts(plot) == ["2100000 lb"]
 }
 
-// Spots are an inch apart in threes, so the labels within a three collide, and no others do.
+// Spots are half an inch apart in threes, so each three is drawn as one, and no labels collide.
 type Spot = Int where 0 <= it < 9
 
-fn spot_position(spot: Int) -> Int { 1_000 * (1 + spot / 3) + 16 * (spot % 3) }
+fn spot_position(spot: Int) -> Int { 1_000 * (1 + spot / 3) + 8 * (spot % 3) }
 
-test "the heaviest position in each crowd is labeled with all that hangs there" (
-  hung: List<(u8, Spot)>,
-) {
+test "each crowd is labeled with all that hangs there" (hung: List<(u8, Spot)>) {
   var pounds_at = List.filled(9, 0)
   for (pounds, spot) in hung { pounds_at[spot] += Int(pounds) + 1 }
-  heaviest = pounds_at.chunks(3).filter_map(crowd => crowd.max()).filter(pounds => pounds > 0)
+  sums = pounds_at.chunks(3).map(crowd => crowd.sum()).filter(pounds => pounds > 0)
 
   fixtures = hung.map(((pounds, spot)) => (Int(pounds) + 1, spot_position(spot)))
   expect fixture_label_texts(plot_of(3840, [0, 3840], fixtures))
-    == heaviest.sorted().reversed().map(pounds => "{pounds} lb")
+    == sums.sorted().reversed().map(pounds => "{pounds} lb")
+}
+
+// Each drawn fixture on a 60 foot pipe, as (pounds, position).
+fn drawn_fixtures(fixtures: [(Int, Int)]) -> List<(Int, Int)> {
+  plot_of(11_520, [0, 11_520], fixtures).clusters().map(it => (it.pounds.units / 100, it.at))
+}
+
+test "on a 60 foot pipe, fixtures are drawn as one if they're less than six inches apart" {
+  expect drawn_fixtures([(35, 1_000), (78, 1_095)]) == [(113, 1_095)]
+  expect drawn_fixtures([(35, 1_000), (78, 1_096)]) == [(78, 1_096), (35, 1_000)]
+}
+
+test "fixtures a foot apart on that pipe stay separate, whatever hangs between them" {
+  between = each(1_000..=1_192)
+  expect drawn_fixtures([(35, 1_000), (78, between), (18, 1_192)]).size >= 2
+}
+
+test "a fixture joins the nearest drawn one, or the heavier of two that are equally near" {
+  expect drawn_fixtures([(100, 1_000), (5, 1_051), (35, 1_100)]) == [(100, 1_000), (40, 1_100)]
+  expect drawn_fixtures([(35, 1_000), (5, 1_050), (100, 1_100)]) == [(105, 1_100), (35, 1_000)]
+}
+
+test "a long, tight row shows along its length" {
+  row = List.filled_by(600, i => (1, 960 + 16 * i))
+  expect drawn_fixtures(row).map(((_, at)) => at) == List.filled_by(100, i => 960 + 96 * i)
+}
+
+test "the order of the fixtures in the plot doesn't change a pixel" {
+  set_time_limit(120s)
+  for seed in 0..8 {
+    var rng = random.new(seed)
+    var fixtures = List.filled_by(30, _ => (10.pow(rng.below(3)), 1_000 + 8 * rng.below(60)))
+    first = drawn(plot_of(3840, [0, 3840], fixtures))
+    rng.shuffle(edit fixtures)
+    expect drawn(plot_of(3840, [0, 3840], fixtures)) == first
+  }
 }
 
 test "splitting a fixture into several at its position doesn't change a pixel" {

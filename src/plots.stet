@@ -1,4 +1,6 @@
 // The plot: a pipe, the lines that lift it, and the fixtures and spread loads that hang on it.
+part clusters
+
 import unicode
 import ./marks { Sixteenths }
 import ./sections { PoundsPerFoot, Section }
@@ -51,35 +53,6 @@ pub spec fn Plot.load(self) -> Int {
   @section.pounds_per_foot().units * @length
     + 1_920 * @fixtures.sum(it => it.pounds.units)
     + @spreads.sum(it => it.load())
-}
-
-// All the fixture weight that hangs at one position.
-pub data Cluster { at: Int, pounds: Pounds }
-
-// There's one for each position that has a fixture, in the order that the plot first names them.
-pub fn Plot.clusters(self) -> List<Cluster> {
-  claim every cluster in result { cluster.pounds.units == weight_at(@fixtures, cluster.at) }
-  claim every fixture in @fixtures { result.any(cluster => cluster.at == fixture.at) }
-
-  // None can hide another, since they're at least an inch apart for each ten feet of pipe.
-  claim every i in 0..result.size {
-    every j in 0..i { 10 * 12 * (result[i].at - result[j].at).abs() >= @length }
-  }
-
-  var weights = Map<Int, Pounds>()
-  for i, fixture in @fixtures {
-    invariant every at: Int {
-      (weights.get(at) else 0).units == weight_at(@fixtures[..i], at)
-    }
-
-    weights.get_or_insert(fixture.at, 0) += fixture.pounds
-  }
-
-  weights.map((at, pounds) => Cluster { at, pounds })
-}
-
-spec fn weight_at(fixtures: [Item], at: Int) -> Int {
-  fixtures.sum(it => if it.at == at { it.pounds.units } else { 0 })
 }
 
 // Why a plot can't be used, and which line of its file is at fault, if any one is.
