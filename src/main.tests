@@ -929,3 +929,35 @@ test "the report uses the true positions of fixtures that are drawn as one" with
     """
   expect_report(plot, report)
 }
+
+test "fixtures that crowd an overhang slacken two lines" with scenarios {
+  plot = """
+    length: 48'
+    section: 1-1/2 sch40 steel
+    line: 500 lb at 5'
+    line: 500 lb at 14'-6"
+    line: 500 lb at 24'
+    line: 500 lb at 33'-6"
+    line: 500 lb at 43'
+    fixture: 78 lb at 1'
+    fixture: 35 lb at 2'
+    fixture: 18 lb at 2'-6"
+    """
+  report = """
+    Pipe         48'-0" of 1.900 x 0.145 in steel, 2.721 lb/ft
+    Total load   261.61 lb, from the pipe and 3 fixtures
+
+    Line  Name  Position    Tension     Rating  Used
+       1        5'-0"     199.92 lb  500.00 lb   40%
+       2        14'-6"      0.00 lb  500.00 lb    0%  SLACK: the pipe rises 1.07 in
+       3        24'-0"      0.00 lb  500.00 lb    0%  SLACK: the pipe rises 0.16 in
+       4        33'-6"     34.17 lb  500.00 lb    7%
+       5        43'-0"     27.52 lb  500.00 lb    6%
+
+    Tensions     261.61 lb in all (rounded up, so at most 0.05 lb over the load)
+    Peak stress  18,247 psi at 5'-0"; yield is 30,000 psi
+    Lowest point 2.77 in below level, near 0'-0"
+
+    """
+  expect_report(plot, report)
+}

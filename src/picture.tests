@@ -346,6 +346,15 @@ test "a label that a neighbor's fixture would cross is moved, and not left out" 
   expect_clear_fixture_labels(plot)
 }
 
+test "the label of a 35 lb fixture doesn't sit under its 18 lb neighbor" {
+  plot = plot_of(9_216, [960, 2_784, 4_608, 6_432, 8_256], [(78, 192), (35, 384), (18, 480)])
+  solution = solutions.solve(plot)
+  scene = Scene.of(plot, solution)
+  labels = scene.fixture_labels()
+  expect labels[0].text == "78 lb"
+  expect labels.all(label => label.text != "35 lb" or label.at.x < scene.x(432))
+}
+
 test "no fixture's label touches a fixture, the pipe or another label" {
   set_time_limit(120s)
   for seed in 0..30 {
