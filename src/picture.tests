@@ -355,6 +355,39 @@ test "the label of a 35 lb fixture doesn't sit under its 18 lb neighbor" {
   expect labels.all(label => label.text != "35 lb" or label.at.x < scene.x(432))
 }
 
+// A reader takes a label for the drawn fixture that's nearest to its middle, so no other may be as
+// near.
+test "each fixture's label gives the weight of the drawn fixture that it's nearest to" {
+  set_time_limit(120s)
+  for seed in 0..300 {
+    var rng = random.new(seed)
+
+    // On the second pipe a pixel is four sixteenths, so a label can be just midway between two.
+    length = [3_840, 4_960, 11_520][seed % 3]
+    lines = [length / 8, length / 2, length - length / 8]
+    (reach, count) = (1 + rng.below(length / 8), 1 + rng.below(12))
+    from = [0, length - reach, rng.below(length - reach)][rng.below(3)]
+    crowd = List.filled_by(
+      count,
+      _ => (1 + rng.below(10.pow(1 + rng.below(3))), from + rng.below(reach + 1)),
+    )
+    plot = plot_of(length, lines, crowd + [(5_000, length / 2)])
+    solution = solutions.solve(plot)
+    scene = Scene.of(plot, solution)
+
+    labels = scene.fixture_labels()
+    expect labels.size > 0
+    for label in labels {
+      middle = (label.area().top_left.x + label.area().bottom_right.x) / 2
+      gaps = plot.clusters()
+        .map(it => (abs(scene.x(it.at) - middle), it.pounds.units / 100))
+        .sorted_by(it => it.0)
+      expect label.text == "{gaps[0].1} lb"
+      expect gaps[1..].all(it => it.0 > gaps[0].0 + 1)
+    }
+  }
+}
+
 test "no fixture's label touches a fixture, the pipe or another label" {
   set_time_limit(120s)
   for seed in 0..30 {
