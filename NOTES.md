@@ -19,7 +19,7 @@
 7. A pipe that would tip gets a refusal, and no numbers.
 8. I get each warning exactly when its rule applies, and it never changes a figure or the exit code.
 9. A fixture's label gives all the weight that its drawn fixture stands for, and no spread weight.
-   Each fixture is counted just once.
+   Each fixture is counted just once, and the label is nearest to its own drawn fixture.
 10. No label is cut off by the picture's edge, or overlaps a fixture, the pipe or another label.
 11. A spread load is carried whole, just where I put it, and every rule about tensions, slack and
     tipping holds with it.
@@ -73,8 +73,9 @@
   picture's edge is moved in.
 - Where labels in the picture would collide, the line that's nearer its rating or the drawn fixture
   with more weight keeps its own. So does the heavier band.
-- A fixture's label slides aside or drops lower to clear the pipe and other fixtures. A band's label
-  slides along it to clear lines and other bands. A sag note that's too long is drawn smaller.
+- A fixture's label slides aside or drops lower to clear the pipe and other fixtures. Its middle stops
+  a pixel short of halfway to the next one. A band's label slides along it to clear lines and other
+  bands. A sag note that's too long is drawn smaller.
 - A named line is labeled as "2: Short center". The name can reach halfway to the next labeled line,
   and ends in ".." if it's shortened. The picture can draw A to Z, digits, spaces and `" % ' , - . / : ?`.
 - Bands that meet are stacked, as overlapping ones are. More than six deep, they're thinner and some

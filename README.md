@@ -32,7 +32,8 @@ and labeled with their weight where there's room. The heading counts any overloa
 Fixtures hang below the pipe. **Two are too close to draw apart if they're less than an inch apart for
 each ten feet of pipe,** which is 6" on a 60' pipe. Starting with the heaviest, each position is drawn
 unless it's that close to one that's drawn already. Every fixture then counts toward the label of the
-nearest one that's drawn. The report still uses each true position.
+nearest one that's drawn. The report still uses each true position. A label's middle is nearer to its
+own fixture than to any other, and where there's no room for that, the label is left out.
 
 The exit code is 0 if all is within limits, 1 if a line is overloaded or the pipe is past yield, 2 if
 the plot or the command is refused, and 3 if the output couldn't be written.
@@ -208,7 +209,8 @@ Only tested:
   and that a good plot isn't refused.
 - The wording of refusals.
 - That the heaviest positions are the ones that are drawn, whatever their order in the plot.
-- The picture, including that no label overlaps a fixture, the pipe or another label.
+- The picture, including that no label overlaps a fixture, the pipe or another label, and that a
+  fixture's label is nearest to that fixture.
 - The exit codes for a wrong command line, which is 2, and for a closed output pipe, which is 141.
 - The pipe tables and each metal's weight, stiffness and yield. The tests keep these from changing
   unnoticed, but their figures haven't been checked against a printed handbook.

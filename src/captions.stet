@@ -110,22 +110,34 @@ fn Scene.line_label(self, number: Int, lift: Lift) -> List<Label> {
 fn Scene.fixture_labels(self) -> List<Label> {
   heaviest_first = @plot.clusters().sorted_by(cluster => -cluster.pounds.units)
   undersides = @undersides(heaviest_first)
-  arrange(heaviest_first.map(cluster => {
-    [tucked_under(undersides, weight_label(cluster.pounds, vec2(@x(cluster.at), 0), muted))]
+  xs = heaviest_first.map(cluster => @x(cluster.at))
+  arrange(heaviest_first.filter_map(cluster => {
+    centered = weight_label(cluster.pounds, vec2(@x(cluster.at), 0), muted)
+    some([try tucked_under(undersides, centered, xs)])
   })).flat_map(((_, group)) => group)
 }
 
-// Puts a label below the pipe and every fixture. It slides a little to one side if that keeps it
-// nearer to its own fixture.
-fn tucked_under(undersides: [F32], label: Label) -> Label {
-  area = label.area().grown(4)
+// Puts a label below the pipe and every fixture, given each one's x. It slides a little to one side
+// if that lets it sit higher, but never so far that it could be taken for another fixture's.
+fn tucked_under(undersides: [F32], label: Label, xs: [F32]) -> Label? {
+  own = label.at.x
   places = [F32(0), 4, -4, 8, -8, 12, -12].map(shift => {
-    (first, end) = area.shifted(vec2(shift, 0)).columns(width)
-    vec2(label.at.x + shift, 7 + (undersides[first..end].max() else panic("a label has a width")))
+    slid = Label { ..label, at: vec2(own + shift, 0) }.moved_between(
+      edge_margin,
+      F32(width) - edge_margin,
+    )
+    (first, end) = slid.area().grown(4).columns(width)
+    vec2(slid.at.x, 7 + (undersides[first..end].max() else panic("a label has a width")))
   })
 
-  at = places.min_by(it => it.y + abs(it.x - label.at.x)) else panic("there are places")
+  at = try places.filter(it => is_nearest(own, it.x, xs)).min_by(it => it.y + abs(it.x - own))
   Label { ..label, at }
+}
+
+// A label's middle has to be a pixel short of halfway to the next fixture, or the eye couldn't
+// tell.
+fn is_nearest(own: F32, middle: F32, xs: [F32]) -> Bool {
+  xs.all(x => x == own or abs(x - middle) >= abs(own - middle) + 2)
 }
 
 fn weight_label(pounds: Pounds, at: Vec2, color: Rgb) -> Label {

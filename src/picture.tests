@@ -351,8 +351,8 @@ test "the label of a 35 lb fixture doesn't sit under its 18 lb neighbor" {
   solution = solutions.solve(plot)
   scene = Scene.of(plot, solution)
   labels = scene.fixture_labels()
-  expect labels[0].text == "78 lb"
-  expect labels.all(label => label.text != "35 lb" or label.at.x < scene.x(432))
+  expect labels.map(label => label.text) == ["78 lb", "18 lb"]
+  expect labels[1].at.x == scene.x(480)
 }
 
 // A reader takes a label for the drawn fixture that's nearest to its middle, so no other may be as
