@@ -1,10 +1,9 @@
 # Notes
 
 ## Open questions
-- Should a pipe whose length is an odd number of sixteenths, such as 20'-0 1/16", take positions from
-  center? Its center falls between two sixteenths, and rule 1 forbids rounding. So for now each such
-  position is refused with its line number, and marks from the left end still work. A distance in
-  thirty-seconds is refused too, like any such mark, even where it would land on a sixteenth.
+- Should a name also be refused for `150lb at`, `150 lbs at` or `150 LB AT`? For now only the exact
+  words `lb` and `lb/ft` count, as the ticket gives them. So a statement that has lost its colon and
+  its line break, and misspells its unit too, still passes for a name, against rule 17.
 
 ## Rules that must always hold
 1. A mark that I write is the position that's used and printed, to the sixteenth. One that falls
@@ -53,6 +52,7 @@
 - Any kind of space separates a name's words, even a no-break one.
 - A control character in a name is printed as U+FFFD.
 - A mark needs its `'` or `"`, and has no decimals. `4'-14"` and `4'-61/2"` are refused as slips.
+- A distance from center in thirty-seconds is refused, even where it would land on a sixteenth.
 - A distance from center with a minus sign is refused even if it's zero.
 - `0' left of center` isn't bare `center`, so a spread load can't pair it with a plain mark.
 - A refusal gives a position from the left end, however it was written. A distance from center of
@@ -72,7 +72,8 @@
 - The leader to the peak stress has a gap at any label in its way. A label that's too near the
   picture's edge is moved in.
 - Where labels in the picture would collide, the line that's nearer its rating or the drawn fixture
-  with more weight keeps its own. So does the heavier band.
+  with more weight keeps its own. So does the heavier band. Of two lines at the same printed percent,
+  the left keeps its own. An overloaded line never prints the same percent as one that isn't.
 - A fixture's label slides aside or drops lower to clear the pipe and other fixtures. Its middle stops
   a pixel short of halfway to the next one. A band's label slides along it to clear lines and other
   bands. A sag note that's too long is drawn smaller.

@@ -35,6 +35,8 @@ unless it's that close to one that's drawn already. Every fixture then counts to
 nearest one that's drawn. The report still uses each true position. A label's middle is nearer to its
 own fixture than to any other, and where there's no room for that, the label is left out.
 
+`-o` replaces whatever other file it names, without asking. Only the plot that's being read is safe.
+
 The exit code is 0 if all is within limits, 1 if a line is overloaded or the pipe is past yield, 2 if
 the plot or the command is refused, and 3 if the output couldn't be written.
 

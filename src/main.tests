@@ -173,6 +173,14 @@ test "the picture never overwrites the plot" with scenarios {
   })
 }
 
+test "the picture replaces any other file that it's told to" with scenarios {
+  with_plot("", () => {
+    write_file("other", three_lines)
+    expect run_command("plot -o other").exit_code == 0
+    expect read_file_bytes("other") is some(file) and file.starts_with("P6\n")
+  })
+}
+
 test "a picture that can't be saved is reported" with scenarios {
   with_plot("", () => {
     expect run_command("plot -o nowhere/out.ppm") == CommandResult {

@@ -179,6 +179,16 @@ test "of two lines too close to label both, the more loaded one is labeled" {
   expect texts.has("Line 2") and texts.has("Line 3") and not texts.has("Line 1")
 }
 
+// Each line takes 100.54 lb.
+test "of two lines at the same percent the left is labeled, but never in place of an overloaded one" {
+  (rating, expected) =
+    each(("100.54", ["Line 1", "100.54 lb", "100%"]), ("100.53", ["Line 2", "100.54 lb", "101%"]))
+  plot = plots.read(
+    "length: 40'\nsection: 2 sch80 steel\nline: 101.4 lb at 19'\nline: {rating} lb at 21'"
+  )
+  expect line_label_texts(plot) == expected.map(it => "{it}")
+}
+
 test "where two fixtures' labels would collide, the heavier one keeps its own" {
   (first, second) = each(((20, 1880), (75, 1920)), ((75, 1880), (20, 1920)))
   plot = plot_of(3840, [0, 3840], [first, second, (5, 3000)])
