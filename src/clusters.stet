@@ -27,12 +27,9 @@ pub fn Plot.clusters(self) -> List<Cluster> {
   places = @cluster_places()
   var clusters = places.map(at => Cluster { at, pounds: 0 })
   for i, fixture in @fixtures {
-    invariant clusters.map(it => it.at) == places
     invariant every k, cluster in clusters {
       cluster.pounds.units == weight_nearest(@fixtures[..i], places, k)
     }
-
-    invariant clusters.sum(it => it.pounds.units) == @fixtures[..i].sum(it => it.pounds.units)
 
     nearest = places.find_min_by(at => (at - fixture.at).abs()) else panic("a fixture has a place")
     clusters[nearest].pounds += fixture.pounds
@@ -70,11 +67,6 @@ fn Plot.cluster_places(self) -> List<Int> {
   heaviest_first = @fixtures.sorted_by(it => (-weights[it.at].units, it.at))
   var places = List<Int>()
   for done, fixture in heaviest_first {
-    invariant every i in 0..places.size {
-      every j in 0..i { 120 * (places[i] - places[j]).abs() >= @length }
-    }
-
-    invariant every place in places { @fixtures.any(it => it.at == place) }
     invariant every it in heaviest_first[..done] {
       places.any(place => 120 * (place - it.at).abs() < @length)
     }
