@@ -1,10 +1,5 @@
 # Notes
 
-## Open questions
-- Should a name also be refused for `150lb at`, `150 lbs at` or `150 LB AT`? For now only the exact
-  words `lb` and `lb/ft` count, as the ticket gives them. So a statement that has lost its colon and
-  its line break, and misspells its unit too, still passes for a name, against rule 17.
-
 ## Rules that must always hold
 1. A mark that I write is the position that's used and printed, to the sixteenth. One that falls
    between sixteenths is refused, and never rounded.
@@ -30,6 +25,8 @@
     or right of center, which is refused.
 16. Two marks for one place count as the same place, however each is written.
 17. No weight or mark that I write is silently dropped, or measured from somewhere that I didn't say.
+    The exception is a statement that has lost its colon and its line break, and misspells its `lb`,
+    `lb/ft`, `at` or `from` too. That passes for part of the next one's name.
 18. With no tipping warning, 25 lb more anywhere on the pipe can't tip it.
 
 ## Other rules

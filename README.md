@@ -86,7 +86,9 @@ spread: 0.275 lb/ft from 0'-0" to 15'-0"
 
 - A `line` gives its rating, and a `fixture` its weight. Names are optional, and can't have a colon.
 - A name can't have the word `lb` or `lb/ft` just before the word `at` or `from`, since that's how two
-  statements look when they've run together. `45 lb sandbag` is fine.
+  statements look when they've run together. `45 lb sandbag` is fine. **Only those exact words are
+  caught.** `150lb at`, `150 lbs at` and `150 LB AT` pass as part of a name, so a statement that's
+  written that way, and has lost both its colon and its line break, is left out with no refusal.
 - A `row` is from 1 to 1,000 like fixtures. The first is at the mark, and the rest run to the right,
   a step apart. It's just the same as writing them one to a line.
 - A `spread` hangs evenly between two different marks, in either order, and can overlap anything. Give

@@ -90,6 +90,11 @@ test "a name can have those words in any other way" {
   expect refusal(two_lines + each(named_statements).replace("NAME", name)) == "accepted"
 }
 
+test "only the exact words get a name refused" {
+  name = each("A 150lb at 30' B", "A 150 lbs at 30' B", "A 150 LB AT 30' B")
+  expect refusal(two_lines + each(named_statements).replace("NAME", name)) == "accepted"
+}
+
 // Each statement of a plot gets its own MARK, since two lines can't share a place.
 table Sample  | label: Str              | value: Str {
   line        | "line"                  | "500 lb at MARK"
