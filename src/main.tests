@@ -187,6 +187,8 @@ test "a picture that can't be saved is reported" with scenarios {
       exit_code: 3,
       stderr: "batten: the picture wasn't saved: \"nowhere/out.ppm\": no such file or folder\n",
     }
+
+    expect read_file_bytes("nowhere/out.ppm") is none
   })
 }
 
@@ -212,6 +214,7 @@ test "so is one whose name is too long" with scenarios {
 fn expect_report(plot: Str, report: Str, exit_code: u8 = 0) {
   scenarios.run(main, autostart: false, files: [("plot", "{plot}")], () => {
     expect run_command("plot -o out.ppm") == CommandResult { exit_code, stdout: report }
+    expect read_file_bytes("out.ppm") is some(file) and file.starts_with("P6\n")
   })
 }
 
@@ -968,4 +971,114 @@ test "fixtures that crowd an overhang slacken two lines" with scenarios {
 
     """
   expect_report(plot, report)
+}
+
+test "a plot can be pasted from a drawing, with its primes, curly quotes and line ends"
+    with scenarios {
+  plot = """
+    # Pasted from the drawing.
+    length: 26′-0\u{2033}
+    section: 2 x 0.125 aluminum
+    line Short: 200 lb at 2’ 3-1/2”
+    line Mid: 200 lb at 13'-0"
+    line Long: 200 lb at 23'-6"
+    fixture Wash: 21.5 lb at 88 1/2\u{2033}
+    fixture Spot: 33 lb at 5’-2” right of center
+    """
+  report = """
+    Pipe         26'-0" of 2.000 x 0.125 in aluminum, 0.865 lb/ft
+    Total load   76.99 lb, from the pipe and 2 fixtures
+
+    Line  Name   Position    Tension     Rating  Used
+       1  Short  2'-3 1/2"  12.09 lb  200.00 lb    7%
+       2  Mid    13'-0"     47.87 lb  200.00 lb   24%
+       3  Long   23'-6"     17.05 lb  200.00 lb    9%
+
+    Tensions     77.01 lb in all (rounded up, so at most 0.03 lb over the load)
+    Peak stress  2,386 psi at 13'-0"; yield is 25,000 psi
+    Lowest point 0.25 in below level, near 18'-8"
+
+    """
+  expect_report("\u{feff}" + plot.replace("\n", "\r\n") + "\r\n", report)
+}
+
+test "a line that's dropped and then taken back is reported as pulling" with scenarios {
+  plot = """
+    length: 23'
+    section: 1-1/2 sch40 steel
+    line: 500 lb at 1'
+    line: 500 lb at 11'
+    line: 500 lb at 17'
+    line: 500 lb at 19'
+    line: 500 lb at 20'
+    fixture: 223 lb at 17'
+    fixture: 256 lb at 0'
+    """
+  report = """
+    Pipe         23'-0" of 1.900 x 0.145 in steel, 2.721 lb/ft
+    Total load   541.59 lb, from the pipe and 2 fixtures
+
+    Line  Name  Position    Tension     Rating  Used
+       1        1'-0"     298.92 lb  500.00 lb   60%
+       2        11'-0"      0.00 lb  500.00 lb    0%  SLACK: the pipe rises 0.15 in
+       3        17'-0"    204.60 lb  500.00 lb   41%
+       4        19'-0"     27.78 lb  500.00 lb    6%
+       5        20'-0"     10.30 lb  500.00 lb    3%
+
+    Tensions     541.60 lb in all (rounded up, so at most 0.05 lb over the load)
+    Peak stress  9,468 psi at 1'-0"; yield is 30,000 psi
+    Lowest point 0.17 in below level, near 0'-0"
+    Warning      Lines 3 and 4 are only 2'-0" apart, so trim decides how they share 232.38 lb
+    Warning      Lines 4 and 5 are only 1'-0" apart, so trim decides how they share 38.08 lb
+
+    """
+  expect_report(plot, report)
+}
+
+test "a center that's between two sixteenths is refused, though the length comes later"
+    with scenarios {
+  plot = """
+    section: 1-1/2 sch40 steel
+    line: 500 lb at 2'
+    line: 500 lb at 18'
+    fixture: 20 lb at center
+    length: 20'-0 1/16"
+    """
+  expect_refusal(
+    plot,
+    `line 4: the center of the 20'-0 1/16" pipe falls between two sixteenths of an inch`,
+  )
+}
+
+test "with no length to find center from, the first other mistake is refused" with scenarios {
+  (rest, message) = each(
+    (`length: 20'-14"`, `line 4: 20'-14" has 12 or more inches after its feet`),
+    (
+      "fixture: 20 lb at 5'-0 1/32\"\nlength: 0'",
+      `line 4: 5'-0 1/32" isn't a whole number of sixteenths of an inch`,
+    ),
+    (`row: 3 x 18 lb from center every 1'-6"`, "the pipe's length is missing"),
+  )
+
+  plot = """
+    section: 1-1/2 sch40 steel
+    line: 500 lb at 8' left of center
+    line: 500 lb at 8' right of center
+    {rest}
+    """
+  expect_refusal(plot, message)
+}
+
+test "a load that's centered exactly under the leftmost line is refused" with scenarios {
+  plot = """
+    length: 20'
+    section: 1-1/2 sch40 steel
+    line: 500 lb at 8'
+    line: 500 lb at 18'
+    fixture: 13.61 lb at 0'
+    """
+  expect_refusal(
+    plot,
+    "the pipe would tip: its load is centered at or beyond the leftmost lift line",
+  )
 }

@@ -367,6 +367,38 @@ test "the first line at fault is refused, though the length is read ahead of it"
     == "1: a spread load's two marks have to differ"
 }
 
+test "a statement's mistakes are found in the order that it's read, as far as its length allows" {
+  (missing, odd, even) = ("", `length: 20'-0 1/16"`, "length: 20'")
+  no_length = "0: the pipe's length is missing"
+  no_center = `1: the center of the 20'-0 1/16" pipe falls between two sixteenths of an inch`
+  (statement, length, expected) = each(
+    ("fixture: 0 lb at center", missing, "1: 0 isn't a number of pounds from 0.01 to 100000"),
+    ("row: 2 x 5 lb from center every 0'", missing, no_length),
+    ("row: 2 x 5 lb from center every 0'", odd, no_center),
+    ("row: 2 x 5 lb from center every 0'", even, "1: a row's step has to be more than 0"),
+    ("row: 2 x 5 lb from 1' every 0'", missing, "1: a row's step has to be more than 0"),
+    (
+      "row: 3 x 5 lb from 1' every 600'",
+      missing,
+      "1: the row runs beyond the right end of the pipe",
+    ),
+    ("row: 3 x 5 lb from center every 600'", missing, no_length),
+    ("spread: 5 lb from center to center", missing, no_length),
+    ("spread: 5 lb from center to center", odd, no_center),
+    ("spread: 5 lb from center to x", odd, `1: x isn't feet and inches, such as 12'-6 1/2"`),
+  )
+
+  expect refusal("{statement}\n{length}") == expected
+}
+
+test "a length with a stray line break is refused in its turn, and still gives center until then" {
+  length = "length:\r20'"
+  expect refusal("fixture: 5 lb at center\n{length}")
+    == "2: there's a stray line break inside this line"
+  expect refusal("spread: 5 lb from center to 10'\n{length}")
+    == "1: a spread load's two marks have to differ"
+}
+
 test "a row from center runs to the right, and can cross center" {
   (first, places) = each(
     ("1' left of center", [1728, 2016, 2304]),
