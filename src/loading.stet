@@ -4,7 +4,8 @@
 // spread load weighs a multiple of 24 of them, and a fixture a multiple of 6, so no division here
 // has a remainder.
 import ./marks
-import ./plots { Item, Plot, Spread }
+import ./plots { Item, Plot }
+import ./spreads { Spread }
 import ./statics
 
 pub const per_pound = 24 * marks.per_foot * 1_000

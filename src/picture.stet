@@ -4,9 +4,10 @@ part bands, captions
 import math
 import shading { Rgb, Vec2, abs, mix, saturate, sin, smoothstep, sqrt, srgb, vec2, white }
 import ./canvas { Area, Canvas, coverage }
+import ./forces { Pounds }
 import ./lettering { Label }
 import ./marks
-import ./plots { Cluster, Plot, Pounds }
+import ./plots { Cluster, Plot }
 import ./report
 import ./solutions { Lift, Point, Solution }
 import ./warnings

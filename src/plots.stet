@@ -2,37 +2,21 @@
 part clusters
 
 import unicode
+import ./center { Distance, Offset }
+import ./forces { Pounds, Weight }
 import ./marks { Sixteenths }
+import ./refusals { Mistake, Refusal }
+import ./rows { Count, Row, Step }
 import ./sections { PoundsPerFoot, Section }
+import ./spreads { Amount, Rate, Spread }
 
 // These limits are far beyond any batten's. They keep the beam's sums inside an i128.
-const longest_pipe = 1_000 * marks.per_foot
+pub const longest_pipe = 1_000 * marks.per_foot
 pub type Position = Int where 0 <= it <= longest_pipe
 pub type Length = Position where it > 0
-pub type Pounds = Decimal(2)
-pub type Weight = Pounds where 0 < it <= 100_000
 
 // A lift line, whose `pounds` is its rating, or a fixture, whose `pounds` is its weight.
 pub data Item { line_number: Int, name: Text, pounds: Weight, at: Sixteenths }
-
-// A weight that hangs evenly between two marks, such as a drape or a cable.
-pub data Spread {
-  line_number: Int,
-  name: Text,
-  per_foot: PoundsPerFoot,
-  from: Sixteenths,
-  to: Sixteenths,
-} where from < to and per_foot > 0
-
-// In the unit of `Plot.load`.
-pub spec fn Spread.load(self) -> Int { @per_foot.units * (@to - @from) }
-
-// This is rounded up, and is only for show. The solver and the total load don't use it.
-pub fn Spread.pounds(self) -> Pounds {
-  claim 0 <= 1_920 * result.units - @load() < 1_920
-
-  Pounds.units((@per_foot.units * (@to - @from)).ceil_div(10 * marks.per_foot))
-}
 
 pub type Plot {
   pub readonly length: Length,
@@ -54,9 +38,6 @@ pub spec fn Plot.load(self) -> Int {
     + 1_920 * @fixtures.sum(it => it.pounds.units)
     + @spreads.sum(it => it.load())
 }
-
-// Why a plot can't be used, and which line of its file is at fault, if any one is.
-pub data Refusal { line_number: Int?, reason: Text }
 
 fn Plot.new(
   length: Length,
@@ -125,97 +106,6 @@ fn beyond_end(kind: Str, at: Sixteenths, length: Length) -> Text {
 
 fn Item.refusal(self, reason: Str) -> Refusal { Refusal { line_number: @line_number, reason } }
 
-// Like fixtures, a step apart, which run to the right from the first.
-data Row { first: Item, count: Count, step: Step }
-type Count = Int where 1 <= it <= 1_000
-type Step = Sixteenths where it > 0
-
-// From here on, nothing can tell a row from its fixtures.
-fn Row.fixtures(self) -> List<Item> {
-  spec last = @first.at + (@count - 1) * @step
-  claim fails == (last > 1_000 * 12 * 16)
-  claim if succeeds {
-    result.size == @count and every i, fixture in result {
-      fixture.at == @first.at + i * @step
-        and fixture.pounds == @first.pounds
-        and fixture.line_number == @first.line_number
-    }
-  }
-
-  // A long step could go further than a mark can say. `Plot.new` checks the pipe's real ends.
-  if @first.at + (@count - 1) * @step > longest_pipe {
-    fail Mistake { reason: "the row runs beyond the right end of the pipe" }
-  }
-
-  List.filled_by(@count, i => Item { ..@first, at: @first.at + i * @step })
-}
-
-// A spread load's weight, as the plot gives it.
-type Amount = total(Weight) | per_foot(Rate)
-type Rate = PoundsPerFoot where 0 < it <= 1_000
-
-// The marks may come in either order.
-fn Spread.new(line_number: Int, name: Str, amount: Amount, a: Sixteenths, b: Sixteenths) -> Spread {
-  claim fails == (a == b)
-  claim if succeeds {
-    result.from == min(a, b) and result.to == max(a, b) and result.line_number == line_number
-  }
-
-  // None of a total is lost, and it gains less than a thousandth of a pound per foot.
-  claim if succeeds {
-    match amount {
-      :total(pounds) => 0 <= result.load() - 1_920 * pounds.units < result.to - result.from
-      :per_foot(rate) => result.per_foot == rate
-    }
-  }
-
-  if a == b {
-    fail Mistake { reason: "a spread load's two marks have to differ" }
-  }
-
-  (from, to) = (min(a, b), max(a, b))
-  per_foot: PoundsPerFoot = match amount {
-    :total(pounds) => PoundsPerFoot.units((10 * marks.per_foot * pounds.units).ceil_div(to - from))
-    :per_foot(rate) => rate
-  }
-
-  Spread { line_number, name, per_foot, from, to }
-}
-
-// A distance to one side of the pipe's middle. Left is toward the end that marks are measured from.
-type Offset = left(Distance) | right(Distance)
-type Distance = Int where 0 <= it <= longest_pipe
-
-// From here on, nothing can tell it from a mark that was measured from the left end.
-fn Offset.position(self, length: Length) -> Sixteenths {
-  claim fails == (length % 2 == 1)
-  claim if succeeds {
-    match self {
-      :left(distance) => 2 * (result + distance) == length
-      :right(distance) => 2 * (result - distance) == length
-    }
-  }
-
-  // It's never nearer to the wrong end, and one that's too far out is never brought onto the pipe.
-  claim if succeeds {
-    match self {
-      :left(distance) => result <= length - result and (result < 0) == (2 * distance > length)
-      :right(distance) => result >= length - result and (result > length) == (2 * distance > length)
-    }
-  }
-
-  if length % 2 != 0 {
-    fail Mistake {
-      reason: "the center of the {marks.write(length)} pipe falls between two sixteenths of an inch",
-    }
-  }
-
-  match self {
-    :left(distance) => length / 2 - distance
-    :right(distance) => length / 2 + distance
-  }
-}
-
 // A position, as the plot gives it.
 type Place = plain(Sixteenths) | center | off_center(Offset)
 
@@ -237,9 +127,6 @@ type Statement =
   | fixture(Item)
   | row(Row)
   | spread(Spread)
-
-// What's wrong with one line of a plot's file.
-data Mistake { reason: Text }
 
 // A position is given from center, in a plot with no length that can be read.
 data NoCenter {}

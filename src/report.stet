@@ -1,10 +1,12 @@
 // What the command prints.
 import printf
 import unicode
+import ./forces { Pounds }
 import ./marks
-import ./plots { Plot, Pounds, Spread }
+import ./plots { Plot }
 import ./slack { Tips }
 import ./solutions { Lift, Solution }
+import ./spreads { Spread }
 import ./warnings { Warning }
 
 pub fn write(plot: Plot, solution: Solution) -> Text {

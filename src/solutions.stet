@@ -3,8 +3,9 @@ part proofs/solutions
 
 import big { Integer }
 import ./beam { Beam, Hang }
+import ./forces { Pounds }
 import ./loading
-import ./plots { Item, Plot, Pounds }
+import ./plots { Item, Plot }
 import ./sections { Section }
 import ./slack { Tips }
 import ./statics { Pose, tips_left, tips_right }

@@ -4,7 +4,8 @@
 // Distances are in sixteenths from the pipe's left end, and forces are in the unit of `Plot.load`.
 part proofs/statics
 
-import ./plots { Item, Plot, Spread }
+import ./plots { Item, Plot }
+import ./spreads { Spread }
 
 // Twice the load's moment about the left end. The pipe's own weight acts at its middle, and so does
 // each spread load's.
