@@ -3,7 +3,7 @@ import cli
 import io
 import system
 import ./picture
-import ./plots
+import ./reading
 import ./report
 import ./solutions
 
@@ -59,7 +59,7 @@ fn run(options: Options) -> u8 {
 
   // It's 2 just for a bad plot, or a picture that would overwrite it. All else is lost output.
   claim if fails Failure { exit_code, .. } {
-    is_bad_plot = io.read_text failed or plots.read failed or solutions.solve failed
+    is_bad_plot = io.read_text failed or reading.read failed or solutions.solve failed
     exit_code == if is_bad_plot or io.is_same_file returned true { 2 } else { 3 }
   }
 
@@ -67,7 +67,7 @@ fn run(options: Options) -> u8 {
     fail Failure { exit_code: refused, message: "{e}" }
   }
 
-  plot = plots.read(text) catch refusal {
+  plot = reading.read(text) catch refusal {
     place = if refusal.line_number is some(number) { "line {number}: " } else { "" }
     fail Failure { exit_code: refused, message: place + refusal.reason }
   }

@@ -1,4 +1,5 @@
 import random
+import ./reading
 import ./samples { plot_in_feet, plot_of }
 
 const header = "P6\n1400 720\n255\n"
@@ -58,7 +59,7 @@ test "stress is shaded from zero to the metal's own yield" {
   (metal, pounds, color) =
     each(("aluminum", "636.04", stress_colors[8]), ("steel", "142.9", stress_colors[2]))
 
-  colors = pipe_colors(plots.read("""
+  colors = pipe_colors(reading.read("""
     length: 10'
     section: 2 x 1 {metal}
     line: 500 lb at 0'
@@ -86,7 +87,7 @@ test "just the part that's past yield is red" {
 // line 2.
 test "a peak that's barely past yield is red, even between samples" {
   (pounds, red_columns) = each(("239.41", 0), ("239.42", 1))
-  colors = pipe_colors(plots.read("""
+  colors = pipe_colors(reading.read("""
     length: 40'
     section: 1-1/2 sch40 steel
     line: 500 lb at 0'
@@ -137,7 +138,7 @@ test "each line is labeled with its number in the report, its tension and how mu
 }
 
 test "a line's name is shown with its number" {
-  plot = plots.read(crowded.replace("Mid SL", "Côté #4"))
+  plot = reading.read(crowded.replace("Mid SL", "Côté #4"))
   solution = solutions.solve(plot)
   (labels, file) = (Scene.of(plot, solution).line_labels(), draw(plot, solution))
   expect labels.chunks(3).map(group => group[0].text).sorted()
@@ -146,7 +147,7 @@ test "a line's name is shown with its number" {
 }
 
 test "a name that doesn't fit is shortened" {
-  texts = line_label_texts(plots.read(crowded.replace("Mid SL", "Middle, stage left of center")))
+  texts = line_label_texts(reading.read(crowded.replace("Mid SL", "Middle, stage left of center")))
   expect texts.has("4: Middle, stage le..")
 }
 
@@ -157,8 +158,8 @@ test "names of any length change no other label, and touch none" {
     places = Set.of([0, 3840] + List.filled_by(rng.below(40), _ => rng.below(3_841))).keys()
     heading = "length: 20'\nsection: 1 sch40 steel\nrow: {10.pow(seed % 4)} x 100000 lb from 9' every 1/16\"\n"
     lines = places.map(at => ": 500 lb at {marks.write(at)}\n")
-    plain = plots.read(heading + lines.map(it => "line{it}").join(""))
-    plot = plots.read(
+    plain = reading.read(heading + lines.map(it => "line{it}").join(""))
+    plot = reading.read(
       heading + lines.map(it => "line {"W".repeat(rng.below(3) * rng.below(99))}{it}").join("")
     )
 
@@ -183,7 +184,7 @@ test "of two lines too close to label both, the more loaded one is labeled" {
 test "of two lines at the same percent the left is labeled, but never in place of an overloaded one" {
   (rating, expected) =
     each(("100.54", ["Line 1", "100.54 lb", "100%"]), ("100.53", ["Line 2", "100.54 lb", "101%"]))
-  plot = plots.read(
+  plot = reading.read(
     "length: 40'\nsection: 2 sch80 steel\nline: 101.4 lb at 19'\nline: {rating} lb at 21'"
   )
   expect line_label_texts(plot) == expected.map(it => "{it}")
@@ -199,7 +200,7 @@ test "where two fixtures' labels would collide, the heavier one keeps its own" {
 }
 
 test "a line that's nearer its rating keeps its label, and is drawn over a neighbor that carries more" {
-  plot = plots.read("""
+  plot = reading.read("""
     length: 20'
     section: 1-1/2 sch40 steel
     line: 10 lb at 9'-11 15/16"
@@ -218,7 +219,7 @@ test "a slack line is gray, and snakes to either side" {
 }
 
 test "a fixture hangs below the pipe, with its weight to the hundredth" {
-  plot = plots.read("""
+  plot = reading.read("""
     length: 20'
     section: 1-1/2 sch40 steel
     line: 500 lb at 0'
@@ -351,7 +352,7 @@ fn expect_clear_fixture_labels(plot: Plot) {
 }
 
 test "a label that a neighbor's fixture would cross is moved, and not left out" {
-  plot = plots.read(crowded)
+  plot = reading.read(crowded)
   expect fixture_label_texts(plot)[0] == "80.5 lb"
   expect_clear_fixture_labels(plot)
 }
@@ -472,7 +473,7 @@ test "the leader crosses no label, and is only broken beside one" {
   })
 
   var crossings = List<Int>()
-  for plot in samples + [plots.read(crowded)] {
+  for plot in samples + [reading.read(crowded)] {
     solution = solutions.solve(plot)
     scene = Scene.of(plot, solution)
     var canvas = Canvas(width, height, background)
@@ -542,7 +543,7 @@ test "no label reaches the edge, another line's label or a legend, however long 
   count = each(1, 30, 1_000)
   end = each(`0'`, `999'-11 15/16"`)
   fixtures = [end, `75'`, `925'`].map(at => "fixture: 99999.99 lb at {at}\n")
-  plot = plots.read("""
+  plot = reading.read("""
     length: 999'-11 15/16"
     section: 0.002 x 0.001 aluminum
     line: 0.01 lb at 0'
@@ -619,7 +620,7 @@ fn are_apart(a: [u8], b: [u8]) -> Bool {
 }
 
 test "a band changes no pixel of the pipe or of a fixture, and no fixture's label" {
-  plot = plots.read(crowded)
+  plot = reading.read(crowded)
   solution = solutions.solve(plot)
   scene = Scene.of(plot, solution)
   var bands = Canvas(width, height, background), rest = Canvas(width, height, background)
@@ -638,7 +639,7 @@ fn band_label_texts(plot: Plot) -> List<Text> {
 }
 
 test "a band is labeled with its weight, even if it's narrow, steep or centered on a line" {
-  expect band_label_texts(plots.read(crowded)) == ["88 lb", "12.38 lb"]
+  expect band_label_texts(reading.read(crowded)) == ["88 lb", "12.38 lb"]
   expect band_label_texts(plot_of(3840, [0, 1_920, 3840], [], [(192, 1_800, 2_040)])) == ["240 lb"]
   expect band_label_texts(plot_of(3840, [0, 3840], [], [(192, 900, 901)])) == ["1 lb"]
   expect band_label_texts(plot_of(3840, [0, 3_500], [], List.filled(6, (1, 3_648, 3_840)))).size

@@ -3,6 +3,7 @@
 import math { pi }
 import random
 import ./model { Answer, Rig }
+import ./reading
 
 // Sizes are in thousandths of an inch.
 data Tube { name: Text, diameter: Int, wall: Int }
@@ -266,7 +267,7 @@ test "the report matches the model's, for any section, weight and sixteenth" {
   for seed in 0..700 {
     var sample = random_sample(seed, if has_drapes { 1 + seed % 3 } else { 0 })
     if seed >= 600 { sample.lighten() }
-    plot = plots.read(sample.text())
+    plot = reading.read(sample.text())
     answer = model.solve(sample.rig()) else {
       expect solutions.solve(plot) fails
       reports.add("tips\n")

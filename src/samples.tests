@@ -1,5 +1,6 @@
 // Plots for the other tests.
 import ./plots { Plot }
+import ./reading
 
 // A plot of 1-1/2 sch40 steel. Positions are in feet, and each fixture is (pounds, position).
 pub fn plot_in_feet(length: Int, lines: [Int], fixtures: [(Int, Int)] = []) -> Plot {
@@ -20,7 +21,7 @@ pub fn plot_of(
     text.add("spread: {rate} lb/ft from {mark(from)} to {mark(to)}\n")
   }
 
-  plots.read(text) catch e { panic("{e.reason}") }
+  reading.read(text) catch e { panic("{e.reason}") }
 }
 
 fn mark(sixteenths: Int) -> Text { "{sixteenths / 16} {sixteenths % 16}/16\"" }

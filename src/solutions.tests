@@ -1,5 +1,6 @@
 import random
 import ./marks
+import ./reading
 import ./samples { plot_in_feet, plot_of }
 import ./warnings
 
@@ -23,12 +24,12 @@ test "stress and sag are in psi and inches" {
 test "a line at its rating holds, and one that's the least bit over doesn't" {
   // The pipe weighs 272.10 lb, so with 727.90 lb in the middle each line has just 500 lb.
   rig = "length: 100'\nsection: 1-1/2 sch40 steel\nline: 500 lb at 0'\nline: 500 lb at 100'\n"
-  level = solve(plots.read("{rig}fixture: 727.9 lb at 50'"))
+  level = solve(reading.read("{rig}fixture: 727.9 lb at 50'"))
   expect level.lifts.map(lift => (lift.status(), lift.percent_of_rating()))
     == [(:holds, 100), (:holds, 100)]
 
   // Moving a hundredth of a pound by a sixteenth shifts half a millionth of a pound.
-  nudged = solve(plots.read("{rig}fixture: 727.89 lb at 50'\nfixture: 0.01 lb at 50'-0 1/16\""))
+  nudged = solve(reading.read("{rig}fixture: 727.89 lb at 50'\nfixture: 0.01 lb at 50'-0 1/16\""))
   expect nudged.tensions() == [500, 500.01]
   expect nudged.lifts[1].status() == :overloaded and nudged.lifts[1].percent_of_rating() == 101
 }
@@ -41,7 +42,7 @@ test "a slack line has no tension, and the pipe is above its end" {
 test "the largest numbers that a plot allows don't overflow" {
   section = each("100 x 50 steel", "0.002 x 0.001 aluminum")
   first = each(`0'`, `499'-11 15/16"`)
-  solution = solve(plots.read("""
+  solution = solve(reading.read("""
     length: 1000'
     section: {section}
     line: 0.01 lb at {first}
@@ -55,7 +56,7 @@ test "the largest numbers that a plot allows don't overflow" {
 test "the densest and the heaviest spread loads don't overflow" {
   section = each("100 x 50 steel", "0.002 x 0.001 aluminum")
   spreads = "spread: 100000 lb from 0' to 1/16\"\nspread: 1000 lb/ft from 0' to 1000'\n"
-  solution = solve(plots.read("""
+  solution = solve(reading.read("""
     length: 1000'
     section: {section}
     line: 0.01 lb at 0'
@@ -96,7 +97,7 @@ test "the search ends on a crowded pipe" {
     }
 
     // With a line at each end, the pipe can't tip.
-    expect solve(plots.read(text)) succeeds
+    expect solve(reading.read(text)) succeeds
   }
 }
 

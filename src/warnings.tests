@@ -1,3 +1,4 @@
+import ./reading
 import ./samples { plot_in_feet, plot_of }
 
 fn warnings_for(plot: Plot) -> List<Warning> { find(plot, solutions.solve(plot)) }
@@ -55,7 +56,7 @@ test "an end gets a warning if 25 lb would bring the load's center as far as its
   )
 
   rig = "length: 20'\nsection: 1-1/2 sch40 steel\nfixture: 45.58 lb at 10'\n"
-  expect warnings_for(plots.read("{rig}line: 500 lb at {first}\nline: 500 lb at {last}"))
+  expect warnings_for(reading.read("{rig}line: 500 lb at {first}\nline: 500 lb at {last}"))
     == expected
 }
 
@@ -68,8 +69,8 @@ test "an end's warning comes after those for close lines and tipping, and before
 // middle. So it reaches 2.4 in at 40.879 lb, and both of these sags are printed as 2.40 in.
 test "a hundredth of a pound takes the sag past a hundredth of the length" {
   rig = "length: 20'\nsection: 1-1/2 sch40 steel\nline: 500 lb at 0'\nline: 500 lb at 20'\n"
-  expect warnings_for(plots.read("{rig}fixture: 40.87 lb at 10'")) == []
-  expect warnings_for(plots.read("{rig}fixture: 40.88 lb at 10'")) == [:deep_sag]
+  expect warnings_for(reading.read("{rig}fixture: 40.87 lb at 10'")) == []
+  expect warnings_for(reading.read("{rig}fixture: 40.88 lb at 10'")) == [:deep_sag]
 }
 
 test "an end that rises that far isn't a sag" {
