@@ -1,4 +1,5 @@
 import random
+import ./sections { PoundsPerFoot }
 
 const heading = "length: 20'\nsection: 1-1/2 sch40 steel\n"
 const two_lines = "{heading}line: 500 lb at 2'\nline: 500 lb at 18'\n"
@@ -77,6 +78,10 @@ const named_statements: List<Text> = [
   "row NAME: 2 x 5 lb from 3' every 1'",
   "spread NAME: 5 lb from 3' to 4'",
 ]
+
+test "a tab can follow a keyword, and one in a name is a space" {
+  expect read("{two_lines}fixture\tMoving\twash\t: 5 lb at 3'").fixtures[0].name == "Moving wash"
+}
 
 test "no name can have lb or lb/ft just before at or from" {
   words = "{each("lb", "lb/ft")} {each("at", "from")}"

@@ -5,3 +5,7 @@ pub data Refusal { line_number: Int?, reason: Text }
 
 // What's wrong with one line of a plot's file.
 pub data Mistake { reason: Text }
+
+pub fn Mistake.on_line(self, line_number: Int) -> Refusal {
+  Refusal { line_number, reason: @reason }
+}
