@@ -20,7 +20,28 @@ const crowded = """
   spread Raceway: 2 lb/ft from 6'-0" to 50'-0"
   """
 
+// A Scene only borrows its plot and solution, so this holds them for it.
+data Solved { plot: Plot, solution: Solution }
+
+fn solved(plot: Plot) -> Solved { Solved { plot, solution: solutions.solve(plot) } }
+fn Solved.scene(self) -> Scene { Scene.of(@plot, @solution) }
+
+// The finished picture.
+fn Scene.file(self) -> List<u8> { draw(@plot, @solution) }
 fn drawn(plot: Plot) -> List<u8> { draw(plot, solutions.solve(plot)) }
+
+type Labeled = lines | fixtures | bands
+
+fn label_texts(labeled: Labeled, plot: Plot) -> List<Text> {
+  scene = solved(plot).scene()
+  labels = match labeled {
+    :lines => scene.line_labels()
+    :fixtures => scene.fixture_labels()
+    :bands => scene.band_labels(scene.bands())
+  }
+
+  labels.map(label => label.text)
+}
 
 fn pixel(file: [u8], x: Int, y: Int) -> Rgb {
   at = header.size + 3 * (y * width + x)
@@ -47,8 +68,8 @@ test "the pipe sags under a weight, and is hottest there and coolest at its ends
 
 // The color along the middle of the pipe, in each of its columns.
 fn pipe_colors(plot: Plot) -> List<Rgb> {
-  solution = solutions.solve(plot)
-  (scene, file) = (Scene.of(plot, solution), draw(plot, solution))
+  scene = solved(plot).scene()
+  file = scene.file()
   List.filled_by(1_240, step => {
     pixel(file, 80 + step, scene.column(F32(80 + step) + 0.5).y.to_int_clamped(0, height))
   })
@@ -114,8 +135,7 @@ test "an overloaded line is red, and a slack one is thin, with the pipe above le
 
 test "a sharp bend on a long pipe is drawn no steeper than 45 degrees" {
   plot = plot_in_feet(60, List.filled_by(60, feet => feet), [(1, 60)])
-  solution = solutions.solve(plot)
-  scene = Scene.of(plot, solution)
+  scene = solved(plot).scene()
   for x in 80..1320 { expect abs(scene.column(F32(x)).slope) < 1.01 }
   expect scene.pipe_at(plot.length).y > level_y + 10
 }
@@ -127,27 +147,22 @@ test "the shortest and longest pipes can be drawn" {
   expect line_pixels(file, 80) == 12
 }
 
-fn line_label_texts(plot: Plot) -> List<Text> {
-  solution = solutions.solve(plot)
-  Scene.of(plot, solution).line_labels().map(label => label.text)
-}
-
 test "each line is labeled with its number in the report, its tension and how much it's used" {
-  expect line_label_texts(plot_in_feet(20, [0, 10, 20], [(300, 5)]))
+  expect label_texts(:lines, plot_in_feet(20, [0, 10, 20], [(300, 5)]))
     == ["Line 2", "204.42 lb", "41%", "Line 1", "150.00 lb", "30%", "Line 3", "0.00 lb", "slack"]
 }
 
 test "a line's name is shown with its number" {
-  plot = reading.read(crowded.replace("Mid SL", "Côté #4"))
-  solution = solutions.solve(plot)
-  (labels, file) = (Scene.of(plot, solution).line_labels(), draw(plot, solution))
+  scene = solved(reading.read(crowded.replace("Mid SL", "Côté #4"))).scene()
+  (labels, file) = (scene.line_labels(), scene.file())
   expect labels.chunks(3).map(group => group[0].text).sorted()
     == ["1: Short", "2: Short center", "3: Mid SR", "4: C?t? ?4", "5: Long center", "6: Long"]
   expect labels.all(label => shows(file, label))
 }
 
 test "a name that doesn't fit is shortened" {
-  texts = line_label_texts(reading.read(crowded.replace("Mid SL", "Middle, stage left of center")))
+  texts =
+    label_texts(:lines, reading.read(crowded.replace("Mid SL", "Middle, stage left of center")))
   expect texts.has("4: Middle, stage le..")
 }
 
@@ -163,9 +178,9 @@ test "names of any length change no other label, and touch none" {
       heading + lines.map(it => "line {"W".repeat(rng.below(3) * rng.below(99))}{it}").join("")
     )
 
-    solution = solutions.solve(plot)
-    (labels, file) = (Scene.of(plot, solution).line_labels(), draw(plot, solution))
-    without = Scene.of(plain, solutions.solve(plain)).line_labels()
+    scene = solved(plot).scene()
+    (labels, file) = (scene.line_labels(), scene.file())
+    without = solved(plain).scene().line_labels()
     expect labels.size == without.size and has_clear_edges(file)
     for i, label in labels {
       number = without[i].text.trim_prefix("Line ")
@@ -176,7 +191,7 @@ test "names of any length change no other label, and touch none" {
 }
 
 test "of two lines too close to label both, the more loaded one is labeled" {
-  texts = line_label_texts(plot_of(3840, [0, 16, 3840], []))
+  texts = label_texts(:lines, plot_of(3840, [0, 16, 3840], []))
   expect texts.has("Line 2") and texts.has("Line 3") and not texts.has("Line 1")
 }
 
@@ -187,16 +202,15 @@ test "of two lines at the same percent the left is labeled, but never in place o
   plot = reading.read(
     "length: 40'\nsection: 2 sch80 steel\nline: 101.4 lb at 19'\nline: {rating} lb at 21'"
   )
-  expect line_label_texts(plot) == expected.map(it => "{it}")
+  expect label_texts(:lines, plot) == expected.map(it => "{it}")
 }
 
 test "where two fixtures' labels would collide, the heavier one keeps its own" {
   (first, second) = each(((20, 1880), (75, 1920)), ((75, 1880), (20, 1920)))
-  plot = plot_of(3840, [0, 3840], [first, second, (5, 3000)])
-  solution = solutions.solve(plot)
-  labels = Scene.of(plot, solution).fixture_labels()
+  scene = solved(plot_of(3840, [0, 3840], [first, second, (5, 3000)])).scene()
+  labels = scene.fixture_labels()
   expect labels.map(label => label.text) == ["75 lb", "5 lb"]
-  expect shows(draw(plot, solution), labels[1])
+  expect shows(scene.file(), labels[1])
 }
 
 test "a line that's nearer its rating keeps its label, and is drawn over a neighbor that carries more" {
@@ -208,7 +222,7 @@ test "a line that's nearer its rating keeps its label, and is drawn over a neigh
     fixture: 50 lb at 10'-0 1/16"
     """)
 
-  expect line_label_texts(plot) == ["Line 1", "27.21 lb", "273%"]
+  expect label_texts(:lines, plot) == ["Line 1", "27.21 lb", "273%"]
   expect pixel(drawn(plot), 699, 200) == alarm
 }
 
@@ -227,33 +241,27 @@ test "a fixture hangs below the pipe, with its weight to the hundredth" {
     fixture: 18.25 lb at 10'
     """)
 
-  solution = solutions.solve(plot)
-  expect Scene.of(plot, solution).fixture_labels().map(label => label.text) == ["18.25 lb"]
-  file = draw(plot, solution)
+  expect label_texts(:fixtures, plot) == ["18.25 lb"]
+  file = drawn(plot)
   expect pixel(file, 703, 488) != background and pixel(file, 720, 488) == background
-}
-
-fn fixture_label_texts(plot: Plot) -> List<Text> {
-  solution = solutions.solve(plot)
-  Scene.of(plot, solution).fixture_labels().map(label => label.text)
 }
 
 test "three fixtures at one position are labeled with their sum" {
   plot = plot_in_feet(20, [2, 18], [(20, 10), (20, 10), (20, 10), (30, 5)])
-  expect fixture_label_texts(plot) == ["60 lb", "30 lb"]
+  expect label_texts(:fixtures, plot) == ["60 lb", "30 lb"]
 }
 
 test "two fixtures an inch apart are drawn as one, of their summed weight" {
   lines = [5, 17, 30, 43, 55].map(feet => 192 * feet)
   fixtures: List<(Int, Int)> = each([(35, 4_624), (78, 4_608)], [(78, 4_608), (35, 4_624)])
   plot = plot_of(11_520, lines, fixtures)
-  expect fixture_label_texts(plot) == ["113 lb"]
+  expect label_texts(:fixtures, plot) == ["113 lb"]
   expect plot.clusters() == [Cluster { at: 4_608, pounds: 113 }]
 }
 
 test "a position can hold more than any one fixture may weigh" {
   plot = plot_in_feet(20, [0, 20], List.filled(21, (100_000, 10)))
-  expect fixture_label_texts(plot) == ["2100000 lb"]
+  expect label_texts(:fixtures, plot) == ["2100000 lb"]
 }
 
 // Spots are half an inch apart in threes, so each three is drawn as one, and no labels collide.
@@ -267,7 +275,7 @@ test "each crowd is labeled with all that hangs there" (hung: List<(u8, Spot)>) 
   sums = pounds_at.chunks(3).map(crowd => crowd.sum()).filter(pounds => pounds > 0)
 
   fixtures = hung.map(((pounds, spot)) => (Int(pounds) + 1, spot_position(spot)))
-  expect fixture_label_texts(plot_of(3840, [0, 3840], fixtures))
+  expect label_texts(:fixtures, plot_of(3840, [0, 3840], fixtures))
     == sums.sorted().reversed().map(pounds => "{pounds} lb")
 }
 
@@ -341,8 +349,7 @@ fn corner(text: Str, color: Rgb, y: F32 = 26) -> Label {
 
 // This leaves out the dashed level line, which may pass behind a label, and the leader.
 fn expect_clear_fixture_labels(plot: Plot) {
-  solution = solutions.solve(plot)
-  scene = Scene.of(plot, solution)
+  scene = solved(plot).scene()
   var canvas = Canvas(width, height, background)
   for cluster in plot.clusters() { scene.draw_fixture(edit canvas, cluster) }
   scene.draw_pipe(edit canvas)
@@ -353,14 +360,14 @@ fn expect_clear_fixture_labels(plot: Plot) {
 
 test "a label that a neighbor's fixture would cross is moved, and not left out" {
   plot = reading.read(crowded)
-  expect fixture_label_texts(plot)[0] == "80.5 lb"
+  expect label_texts(:fixtures, plot)[0] == "80.5 lb"
   expect_clear_fixture_labels(plot)
 }
 
 test "the label of a 35 lb fixture doesn't sit under its 18 lb neighbor" {
-  plot = plot_of(9_216, [960, 2_784, 4_608, 6_432, 8_256], [(78, 192), (35, 384), (18, 480)])
-  solution = solutions.solve(plot)
-  scene = Scene.of(plot, solution)
+  scene = solved(
+    plot_of(9_216, [960, 2_784, 4_608, 6_432, 8_256], [(78, 192), (35, 384), (18, 480)])
+  ).scene()
   labels = scene.fixture_labels()
   expect labels.map(label => label.text) == ["78 lb", "18 lb"]
   expect labels[1].at.x == scene.x(480)
@@ -383,8 +390,7 @@ test "each fixture's label gives the weight of the drawn fixture that it's neare
       _ => (1 + rng.below(10.pow(1 + rng.below(3))), from + rng.below(reach + 1)),
     )
     plot = plot_of(length, lines, crowd + [(5_000, length / 2)])
-    solution = solutions.solve(plot)
-    scene = Scene.of(plot, solution)
+    scene = solved(plot).scene()
 
     labels = scene.fixture_labels()
     expect labels.size > 0
@@ -439,7 +445,7 @@ test "with no warning, and its lines just under their ratings, the heading's cor
 
 test "one overloaded line is counted, and labeled in place of its slack neighbor" {
   plot = plot_of(3840, [0, 1, 3840], [(600, 100)])
-  expect line_label_texts(plot)[..3] == ["Line 2", "611.75 lb", "123%"]
+  expect label_texts(:lines, plot)[..3] == ["Line 2", "611.75 lb", "123%"]
 
   file = drawn(plot)
   expect shows(file, corner("1 line overloaded", alarm))
@@ -455,10 +461,9 @@ test "the callout gives the peak stress, and warns if it's past yield" {
 }
 
 test "the leader doesn't run through the label of the fixture that's at the peak" {
-  plot = plot_in_feet(20, [2, 18], [(20, 10), (20, 10), (20, 10), (30, 5)])
-  solution = solutions.solve(plot)
-  file = draw(plot, solution)
-  expect shows(file, Scene.of(plot, solution).fixture_labels()[0])
+  scene = solved(plot_in_feet(20, [2, 18], [(20, 10), (20, 10), (20, 10), (30, 5)])).scene()
+  file = scene.file()
+  expect shows(file, scene.fixture_labels()[0])
   expect pixel(file, 700, 535) != background
 }
 
@@ -474,13 +479,12 @@ test "the leader crosses no label, and is only broken beside one" {
 
   var crossings = List<Int>()
   for plot in samples + [reading.read(crowded)] {
-    solution = solutions.solve(plot)
-    scene = Scene.of(plot, solution)
+    scene = solved(plot).scene()
     var canvas = Canvas(width, height, background)
     scene.draw_peak_callout(edit canvas)
     file = canvas.ppm()
 
-    top = scene.pipe_at(solution.most_stressed.at)
+    top = scene.pipe_at(scene.solution.most_stressed.at)
     x = top.x.to_int_clamped(0, width)
     areas = (scene.line_labels() + scene.fixture_labels()).map(label => label.area())
     for y in top.y.to_int_clamped(0, height)..541 {
@@ -529,12 +533,11 @@ fn has_clear_edges(file: [u8]) -> Bool {
 }
 
 test "a tension of a million pounds at either end of the pipe is labeled whole" {
-  plot = plot_in_feet(20, [0, 20], List.filled(21, (100_000, 10)))
-  solution = solutions.solve(plot)
-  file = draw(plot, solution)
+  scene = solved(plot_in_feet(20, [0, 20], List.filled(21, (100_000, 10)))).scene()
+  file = scene.file()
   expect has_clear_edges(file)
 
-  labels = Scene.of(plot, solution).line_labels()
+  labels = scene.line_labels()
   expect labels.count(label => label.text == "1,050,027.21 lb" and shows(file, label)) == 2
 }
 
@@ -553,10 +556,9 @@ test "no label reaches the edge, another line's label or a legend, however long 
     {fixtures.join("").repeat(count)}
     """)
 
-  solution = solutions.solve(plot)
-  file = draw(plot, solution)
+  scene = solved(plot).scene()
+  file = scene.file()
   expect has_clear_edges(file)
-  scene = Scene.of(plot, solution)
   for label in scene.line_labels() + scene.notes() { expect shows(file, label) }
 }
 
@@ -568,9 +570,7 @@ fn bands_over(scene: Scene, file: [u8], x: Int) -> List<Int> {
 }
 
 test "a band follows the pipe from one mark to the other, and one that overlaps it runs above it" {
-  plot = plot_of(3840, [0, 3840], [], [(9, 2_880, 960), (2, 1_920, 3_840)])
-  solution = solutions.solve(plot)
-  scene = Scene.of(plot, solution)
+  scene = solved(plot_of(3840, [0, 3840], [], [(9, 2_880, 960), (2, 1_920, 3_840)])).scene()
   var canvas = Canvas(width, height, background)
   for band in scene.bands() { scene.fill_along_pipe(edit canvas, band.area, band.color) }
   file = canvas.ppm()
@@ -585,27 +585,24 @@ test "a band follows the pipe from one mark to the other, and one that overlaps 
 }
 
 test "loads that meet are in different lanes, and a lane is used again after a gap" {
-  plot = plot_of(3840, [0, 3840], [], [(1, 2_000, 3_000), (2, 960, 1_920), (3, 0, 960)])
-  solution = solutions.solve(plot)
-  expect Scene.of(plot, solution).lanes().map(lane => lane.map(it => it.pounds))
-    == [[15, 5.21], [10]]
+  scene =
+    solved(plot_of(3840, [0, 3840], [], [(1, 2_000, 3_000), (2, 960, 1_920), (3, 0, 960)])).scene()
+  expect scene.lanes().map(lane => lane.map(it => it.pounds)) == [[15, 5.21], [10]]
 }
 
 test "many loads can be told apart below the grid, and any past 32 are drawn as one" {
   // The pipe's right end rises as far as the picture allows.
   count = each(1, 6, 7, 32, 40)
-  plot = plot_of(3840, [0, 1_920], [(100_000, 960)], List.filled(count, (1, 3_648, 3_840)))
-  solution = solutions.solve(plot)
-  scene = Scene.of(plot, solution)
-  expect bands_over(scene, draw(plot, solution), 1_319).size == min(count, 32)
+  scene = solved(plot_of(3840, [0, 1_920], [(100_000, 960)], List.filled(count, (1, 3_648, 3_840))))
+    .scene()
+  expect bands_over(scene, scene.file(), 1_319).size == min(count, 32)
   expect scene.bands().sum(band => band.pounds) == Pounds.units(100 * count)
 }
 
 test "the narrowest load shows, even at an end of the longest pipe" {
   (from, x) = each((0, 80), (96_000, 700), (191_999, 1_319))
-  plot = plot_of(192_000, [40_000, 150_000], [], [(1, from, from + 1)])
-  solution = solutions.solve(plot)
-  expect bands_over(Scene.of(plot, solution), draw(plot, solution), x).size == 1
+  scene = solved(plot_of(192_000, [40_000, 150_000], [], [(1, from, from + 1)])).scene()
+  expect bands_over(scene, scene.file(), x).size == 1
 }
 
 // Whether no pixel below the grid is drawn in both pictures.
@@ -621,39 +618,33 @@ fn are_apart(a: [u8], b: [u8]) -> Bool {
 
 test "a band changes no pixel of the pipe or of a fixture, and no fixture's label" {
   plot = reading.read(crowded)
-  solution = solutions.solve(plot)
-  scene = Scene.of(plot, solution)
+  scene = solved(plot).scene()
   var bands = Canvas(width, height, background), rest = Canvas(width, height, background)
   scene.draw_bands(edit bands)
   for cluster in plot.clusters() { scene.draw_fixture(edit rest, cluster) }
   scene.draw_pipe(edit rest)
   expect are_apart(bands.ppm(), rest.ppm())
-  expect Set.of(fixture_label_texts(plot))
+  expect Set.of(label_texts(:fixtures, plot))
     == Set.of(["80.5 lb", "55 lb", "18 lb"].map(it => "{it}"))
 }
 
-fn band_label_texts(plot: Plot) -> List<Text> {
-  solution = solutions.solve(plot)
-  scene = Scene.of(plot, solution)
-  scene.band_labels(scene.bands()).map(label => label.text)
-}
-
 test "a band is labeled with its weight, even if it's narrow, steep or centered on a line" {
-  expect band_label_texts(reading.read(crowded)) == ["88 lb", "12.38 lb"]
-  expect band_label_texts(plot_of(3840, [0, 1_920, 3840], [], [(192, 1_800, 2_040)])) == ["240 lb"]
-  expect band_label_texts(plot_of(3840, [0, 3840], [], [(192, 900, 901)])) == ["1 lb"]
-  expect band_label_texts(plot_of(3840, [0, 3_500], [], List.filled(6, (1, 3_648, 3_840)))).size
+  expect label_texts(:bands, reading.read(crowded)) == ["88 lb", "12.38 lb"]
+  expect label_texts(:bands, plot_of(3840, [0, 1_920, 3840], [], [(192, 1_800, 2_040)]))
+    == ["240 lb"]
+  expect label_texts(:bands, plot_of(3840, [0, 3840], [], [(192, 900, 901)])) == ["1 lb"]
+  expect label_texts(:bands, plot_of(3840, [0, 3_500], [], List.filled(6, (1, 3_648, 3_840)))).size
     == 6
 }
 
 test "where two bands' labels would collide, the heavier one keeps its own" {
   (first, second) = each((192, 384), (384, 192))
   plot = plot_of(3840, [0, 3840], [], [(first, 900, 901), (second, 960, 961)])
-  expect band_label_texts(plot) == ["2 lb"]
+  expect label_texts(:bands, plot) == ["2 lb"]
 }
 
 test "a band has no label if a line leaves no room for one" {
-  expect band_label_texts(plot_of(3840, [0, 1_920, 3840], [], [(192, 1_900, 1_940)])) == []
+  expect label_texts(:bands, plot_of(3840, [0, 1_920, 3840], [], [(192, 1_900, 1_940)])) == []
 }
 
 test "each band's label is in the picture, over its band, and touches nothing" {
@@ -668,12 +659,12 @@ test "each band's label is in the picture, over its band, and touches nothing" {
     })
 
     plot = plot_of(3840, lines, fixtures, spreads)
-    solution = solutions.solve(plot)
-    (scene, file) = (Scene.of(plot, solution), draw(plot, solution))
+    scene = solved(plot).scene()
+    file = scene.file()
     bands = scene.bands()
     var rest = Canvas(width, height, background)
     for band in bands { scene.fill_along_pipe(edit rest, band.area, band.color) }
-    for lift in solution.lifts { scene.draw_line(edit rest, lift) }
+    for lift in scene.solution.lifts { scene.draw_line(edit rest, lift) }
     for cluster in plot.clusters() { scene.draw_fixture(edit rest, cluster) }
     scene.draw_pipe(edit rest)
     scene.draw_captions(edit rest)
