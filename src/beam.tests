@@ -1,7 +1,5 @@
 // The expected values are the formulas in any table of beams, in inches and pounds.
-import ./samples { is_close, pipe_weight, plot_in_feet, plot_of }
-
-const foot = marks.per_foot
+import ./samples { foot, is_close, pipe_weight, plot_in_feet, plot_of }
 
 test "one span with a weight in the middle" {
   beam = Beam.of(plot_in_feet(10, [0, 10], [(100, 5)]))

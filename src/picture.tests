@@ -1,6 +1,6 @@
 import random
 import ./reading
-import ./samples { plot_in_feet, plot_of }
+import ./samples { foot, inch, mark, plot_at, plot_in_feet, plot_of }
 
 const header = "P6\n1400 720\n255\n"
 
@@ -141,7 +141,7 @@ test "a sharp bend on a long pipe is drawn no steeper than 45 degrees" {
 }
 
 test "the shortest and longest pipes can be drawn" {
-  length = each(1, 2, 192_000)
+  length = each(1, 2, 1_000 * foot)
   file = drawn(plot_of(length, [0, length], [(100_000, 0), (1, length)]))
   expect file.size == header.size + 3 * width * height
   expect line_pixels(file, 80) == 12
@@ -170,7 +170,8 @@ test "names of any length change no other label, and touch none" {
   set_time_limit(120s)
   for seed in 0..20 {
     var rng = random.new(seed)
-    places = Set.of([0, 3840] + List.filled_by(rng.below(40), _ => rng.below(3_841))).keys()
+    places =
+      Set.of([0, 20 * foot] + List.filled_by(rng.below(40), _ => rng.below(20 * foot + 1))).keys()
     heading = "length: 20'\nsection: 1 sch40 steel\nrow: {10.pow(seed % 4)} x 100000 lb from 9' every 1/16\"\n"
     lines = places.map(at => ": 500 lb at {marks.write(at)}\n")
     plain = reading.read(heading + lines.map(it => "line{it}").join(""))
@@ -191,7 +192,7 @@ test "names of any length change no other label, and touch none" {
 }
 
 test "of two lines too close to label both, the more loaded one is labeled" {
-  texts = label_texts(:lines, plot_of(3840, [0, 16, 3840], []))
+  texts = label_texts(:lines, plot_at("20'", ["0'", `0'-1"`, "20'"]))
   expect texts.has("Line 2") and texts.has("Line 3") and not texts.has("Line 1")
 }
 
@@ -206,8 +207,10 @@ test "of two lines at the same percent the left is labeled, but never in place o
 }
 
 test "where two fixtures' labels would collide, the heavier one keeps its own" {
-  (first, second) = each(((20, 1880), (75, 1920)), ((75, 1880), (20, 1920)))
-  scene = solved(plot_of(3840, [0, 3840], [first, second, (5, 3000)])).scene()
+  (first, second) = each((20, 75), (75, 20))
+  scene = solved(
+    plot_at("20'", ["0'", "20'"], [(first, `9'-9 1/2"`), (second, "10'"), (5, `15'-7 1/2"`)])
+  ).scene()
   labels = scene.fixture_labels()
   expect labels.map(label => label.text) == ["75 lb", "5 lb"]
   expect shows(scene.file(), labels[1])
@@ -252,11 +255,11 @@ test "three fixtures at one position are labeled with their sum" {
 }
 
 test "two fixtures an inch apart are drawn as one, of their summed weight" {
-  lines = [5, 17, 30, 43, 55].map(feet => 192 * feet)
-  fixtures: List<(Int, Int)> = each([(35, 4_624), (78, 4_608)], [(78, 4_608), (35, 4_624)])
-  plot = plot_of(11_520, lines, fixtures)
+  light = (35, `24'-1"`)
+  heavy = (78, "24'")
+  plot = plot_at("60'", ["5'", "17'", "30'", "43'", "55'"], each([light, heavy], [heavy, light]))
   expect label_texts(:fixtures, plot) == ["113 lb"]
-  expect plot.clusters() == [Cluster { at: 4_608, pounds: 113 }]
+  expect plot.clusters() == [Cluster { at: 24 * foot, pounds: 113 }]
 }
 
 test "a position can hold more than any one fixture may weigh" {
@@ -267,7 +270,7 @@ test "a position can hold more than any one fixture may weigh" {
 // Spots are half an inch apart in threes, so each three is drawn as one, and no labels collide.
 type Spot = Int where 0 <= it < 9
 
-fn spot_position(spot: Int) -> Int { 1_000 * (1 + spot / 3) + 8 * (spot % 3) }
+fn spot_position(spot: Int) -> Int { mark(`5'-2 1/2"`) * (1 + spot / 3) + inch / 2 * (spot % 3) }
 
 test "each crowd is labeled with all that hangs there" (hung: List<(u8, Spot)>) {
   var pounds_at = List.filled(9, 0)
@@ -275,50 +278,56 @@ test "each crowd is labeled with all that hangs there" (hung: List<(u8, Spot)>) 
   sums = pounds_at.chunks(3).map(crowd => crowd.sum()).filter(pounds => pounds > 0)
 
   fixtures = hung.map(((pounds, spot)) => (Int(pounds) + 1, spot_position(spot)))
-  expect label_texts(:fixtures, plot_of(3840, [0, 3840], fixtures))
+  expect label_texts(:fixtures, plot_of(20 * foot, [0, 20 * foot], fixtures))
     == sums.sorted().reversed().map(pounds => "{pounds} lb")
 }
 
 // Each drawn fixture on a 60 foot pipe, as (pounds, position).
 fn drawn_fixtures(fixtures: [(Int, Int)]) -> List<(Int, Int)> {
-  plot_of(11_520, [0, 11_520], fixtures).clusters().map(it => (it.pounds.units / 100, it.at))
+  plot_of(60 * foot, [0, 60 * foot], fixtures).clusters().map(it => (it.pounds.units / 100, it.at))
 }
 
 test "on a 60 foot pipe, fixtures are drawn as one if they're less than six inches apart" {
-  expect drawn_fixtures([(35, 1_000), (78, 1_095)]) == [(113, 1_095)]
-  expect drawn_fixtures([(35, 1_000), (78, 1_096)]) == [(78, 1_096), (35, 1_000)]
+  (first, too_near, just_clear) = (mark(`5'-2 1/2"`), mark(`5'-8 7/16"`), mark(`5'-8 1/2"`))
+  expect drawn_fixtures([(35, first), (78, too_near)]) == [(113, too_near)]
+  expect drawn_fixtures([(35, first), (78, just_clear)]) == [(78, just_clear), (35, first)]
 }
 
 test "fixtures a foot apart on that pipe stay separate, whatever hangs between them" {
-  between = each(1_000..=1_192)
-  expect drawn_fixtures([(35, 1_000), (78, between), (18, 1_192)]).size >= 2
+  (first, last) = (mark(`5'-2 1/2"`), mark(`6'-2 1/2"`))
+  expect drawn_fixtures([(35, first), (78, each(first..=last)), (18, last)]).size >= 2
 }
 
 test "a fixture joins the nearest drawn one, or the heavier of two that are equally near" {
-  expect drawn_fixtures([(100, 1_000), (5, 1_051), (35, 1_100)]) == [(100, 1_000), (40, 1_100)]
-  expect drawn_fixtures([(35, 1_000), (5, 1_050), (100, 1_100)]) == [(105, 1_100), (35, 1_000)]
+  (first, midway, last) = (mark(`5'-2 1/2"`), mark(`5'-5 5/8"`), mark(`5'-8 3/4"`))
+  expect drawn_fixtures([(100, first), (5, midway + 1), (35, last)]) == [(100, first), (40, last)]
+  expect drawn_fixtures([(35, first), (5, midway), (100, last)]) == [(105, last), (35, first)]
 }
 
 test "a long, tight row shows along its length" {
-  row = List.filled_by(600, i => (1, 960 + 16 * i))
-  expect drawn_fixtures(row).map(((_, at)) => at) == List.filled_by(100, i => 960 + 96 * i)
+  row = List.filled_by(600, i => (1, 5 * foot + inch * i))
+  expect drawn_fixtures(row).map(((_, at)) => at)
+    == List.filled_by(100, i => 5 * foot + 6 * inch * i)
 }
 
 test "the order of the fixtures in the plot doesn't change a pixel" {
   set_time_limit(120s)
   for seed in 0..8 {
     var rng = random.new(seed)
-    var fixtures = List.filled_by(30, _ => (10.pow(rng.below(3)), 1_000 + 8 * rng.below(60)))
-    first = drawn(plot_of(3840, [0, 3840], fixtures))
+    var fixtures =
+      List.filled_by(30, _ => (10.pow(rng.below(3)), mark(`5'-2 1/2"`) + inch / 2 * rng.below(60)))
+    first = drawn(plot_of(20 * foot, [0, 20 * foot], fixtures))
     rng.shuffle(edit fixtures)
-    expect drawn(plot_of(3840, [0, 3840], fixtures)) == first
+    expect drawn(plot_of(20 * foot, [0, 20 * foot], fixtures)) == first
   }
 }
 
 test "splitting a fixture into several at its position doesn't change a pixel" {
-  parts: List<(Int, Int)> = each([(59, 1920), (1, 1920)], [(20, 1920), (20, 1920), (20, 1920)])
-  whole = drawn(plot_of(3840, [0, 3840], [(60, 1920), (50, 1930)]))
-  split = drawn(plot_of(3840, [0, 3840], parts[..1] + [(50, 1930)] + parts[1..]))
+  weights: List<Int> = each([59, 1], [20, 20, 20])
+  parts = weights.map(pounds => (pounds, 10 * foot))
+  neighbor = (50, mark(`10'-0 5/8"`))
+  whole = drawn(plot_of(20 * foot, [0, 20 * foot], [(60, 10 * foot), neighbor]))
+  split = drawn(plot_of(20 * foot, [0, 20 * foot], parts[..1] + [neighbor] + parts[1..]))
   expect whole == split
 }
 
@@ -366,11 +375,15 @@ test "a label that a neighbor's fixture would cross is moved, and not left out" 
 
 test "the label of a 35 lb fixture doesn't sit under its 18 lb neighbor" {
   scene = solved(
-    plot_of(9_216, [960, 2_784, 4_608, 6_432, 8_256], [(78, 192), (35, 384), (18, 480)])
+    plot_at(
+      "48'",
+      ["5'", `14'-6"`, "24'", `33'-6"`, "43'"],
+      [(78, "1'"), (35, "2'"), (18, `2'-6"`)],
+    )
   ).scene()
   labels = scene.fixture_labels()
   expect labels.map(label => label.text) == ["78 lb", "18 lb"]
-  expect labels[1].at.x == scene.x(480)
+  expect labels[1].at.x == scene.x(mark(`2'-6"`))
 }
 
 // A reader takes a label for the drawn fixture that's nearest to its middle, so no other may be as
@@ -381,7 +394,7 @@ test "each fixture's label gives the weight of the drawn fixture that it's neare
     var rng = random.new(seed)
 
     // On the second pipe a pixel is four sixteenths, so a label can be just midway between two.
-    length = [3_840, 4_960, 11_520][seed % 3]
+    length = mark(["20'", `25'-10"`, "60'"][seed % 3])
     lines = [length / 8, length / 2, length - length / 8]
     (reach, count) = (1 + rng.below(length / 8), 1 + rng.below(12))
     from = [0, length - reach, rng.below(length - reach)][rng.below(3)]
@@ -409,9 +422,9 @@ test "no fixture's label touches a fixture, the pipe or another label" {
   set_time_limit(120s)
   for seed in 0..30 {
     var rng = random.new(seed)
-    lines = [0, 3840] + List.filled_by(rng.below(12), i => 100 + 300 * i + rng.below(200))
-    fixtures = List.filled_by(rng.below(40), _ => (10.pow(rng.below(6)), rng.below(3_841)))
-    plot = plot_of(3840, lines, fixtures)
+    lines = [0, 20 * foot] + List.filled_by(rng.below(12), i => 100 + 300 * i + rng.below(200))
+    fixtures = List.filled_by(rng.below(40), _ => (10.pow(rng.below(6)), rng.below(20 * foot + 1)))
+    plot = plot_of(20 * foot, lines, fixtures)
     expect_clear_fixture_labels(plot)
   }
 }
@@ -444,7 +457,7 @@ test "with no warning, and its lines just under their ratings, the heading's cor
 }
 
 test "one overloaded line is counted, and labeled in place of its slack neighbor" {
-  plot = plot_of(3840, [0, 1, 3840], [(600, 100)])
+  plot = plot_at("20'", ["0'", `0'-0 1/16"`, "20'"], [(600, `0'-6 1/4"`)])
   expect label_texts(:lines, plot)[..3] == ["Line 2", "611.75 lb", "123%"]
 
   file = drawn(plot)
@@ -472,9 +485,15 @@ test "the leader crosses no label, and is only broken beside one" {
   set_time_limit(120s)
   samples = List.filled_by(24, seed => {
     var rng = random.new(seed)
-    fixtures = List.filled_by(rng.below(12), _ => (10.pow(rng.below(6)), 1_820 + rng.below(200)))
-    lines: List<Int> = if seed % 2 == 0 { [0, 3840] } else { [1_600, 2_000, 2_200] }
-    plot_of(3840, lines, fixtures)
+    fixtures =
+      List.filled_by(rng.below(12), _ => (10.pow(rng.below(6)), 10 * foot - 100 + rng.below(200)))
+    lines: List<Int> = if seed % 2 == 0 {
+      [0, 20 * foot]
+    } else {
+      [`8'-4"`, `10'-5"`, `11'-5 1/2"`].map(mark)
+    }
+
+    plot_of(20 * foot, lines, fixtures)
   })
 
   var crossings = List<Int>()
@@ -570,7 +589,7 @@ fn bands_over(scene: Scene, file: [u8], x: Int) -> List<Int> {
 }
 
 test "a band follows the pipe from one mark to the other, and one that overlaps it runs above it" {
-  scene = solved(plot_of(3840, [0, 3840], [], [(9, 2_880, 960), (2, 1_920, 3_840)])).scene()
+  scene = solved(plot_at("20'", ["0'", "20'"], [], [(9, "15'", "5'"), (2, "10'", "20'")])).scene()
   var canvas = Canvas(width, height, background)
   for band in scene.bands() { scene.fill_along_pipe(edit canvas, band.area, band.color) }
   file = canvas.ppm()
@@ -585,23 +604,31 @@ test "a band follows the pipe from one mark to the other, and one that overlaps 
 }
 
 test "loads that meet are in different lanes, and a lane is used again after a gap" {
-  scene =
-    solved(plot_of(3840, [0, 3840], [], [(1, 2_000, 3_000), (2, 960, 1_920), (3, 0, 960)])).scene()
+  scene = solved(
+    plot_at(
+      "20'",
+      ["0'", "20'"],
+      [],
+      [(1, `10'-5"`, `15'-7 1/2"`), (2, "5'", "10'"), (3, "0'", "5'")],
+    )
+  ).scene()
   expect scene.lanes().map(lane => lane.map(it => it.pounds)) == [[15, 5.21], [10]]
 }
 
 test "many loads can be told apart below the grid, and any past 32 are drawn as one" {
   // The pipe's right end rises as far as the picture allows.
   count = each(1, 6, 7, 32, 40)
-  scene = solved(plot_of(3840, [0, 1_920], [(100_000, 960)], List.filled(count, (1, 3_648, 3_840))))
-    .scene()
+  scene = solved(
+    plot_at("20'", ["0'", "10'"], [(100_000, "5'")], List.filled(count, (1, "19'", "20'")))
+  ).scene()
   expect bands_over(scene, scene.file(), 1_319).size == min(count, 32)
   expect scene.bands().sum(band => band.pounds) == Pounds.units(100 * count)
 }
 
 test "the narrowest load shows, even at an end of the longest pipe" {
-  (from, x) = each((0, 80), (96_000, 700), (191_999, 1_319))
-  scene = solved(plot_of(192_000, [40_000, 150_000], [], [(1, from, from + 1)])).scene()
+  (from, x) = each((0, 80), (500 * foot, 700), (1_000 * foot - 1, 1_319))
+  scene = solved(plot_of(1_000 * foot, [`208'-4"`, `781'-3"`].map(mark), [], [(1, from, from + 1)]))
+    .scene()
   expect bands_over(scene, scene.file(), x).size == 1
 }
 
@@ -630,35 +657,48 @@ test "a band changes no pixel of the pipe or of a fixture, and no fixture's labe
 
 test "a band is labeled with its weight, even if it's narrow, steep or centered on a line" {
   expect label_texts(:bands, reading.read(crowded)) == ["88 lb", "12.38 lb"]
-  expect label_texts(:bands, plot_of(3840, [0, 1_920, 3840], [], [(192, 1_800, 2_040)]))
-    == ["240 lb"]
-  expect label_texts(:bands, plot_of(3840, [0, 3840], [], [(192, 900, 901)])) == ["1 lb"]
-  expect label_texts(:bands, plot_of(3840, [0, 3_500], [], List.filled(6, (1, 3_648, 3_840)))).size
-    == 6
+  expect label_texts(
+    :bands,
+    plot_at("20'", ["0'", "10'", "20'"], [], [(192, `9'-4 1/2"`, `10'-7 1/2"`)]),
+  ) == ["240 lb"]
+  expect label_texts(:bands, plot_at("20'", ["0'", "20'"], [], [(192, `4'-8 1/4"`, `4'-8 5/16"`)]))
+    == ["1 lb"]
+  expect label_texts(
+    :bands,
+    plot_at("20'", ["0'", `18'-2 3/4"`], [], List.filled(6, (1, "19'", "20'"))),
+  ).size == 6
 }
 
 test "where two bands' labels would collide, the heavier one keeps its own" {
   (first, second) = each((192, 384), (384, 192))
-  plot = plot_of(3840, [0, 3840], [], [(first, 900, 901), (second, 960, 961)])
+  plot = plot_at(
+    "20'",
+    ["0'", "20'"],
+    [],
+    [(first, `4'-8 1/4"`, `4'-8 5/16"`), (second, "5'", `5'-0 1/16"`)],
+  )
   expect label_texts(:bands, plot) == ["2 lb"]
 }
 
 test "a band has no label if a line leaves no room for one" {
-  expect label_texts(:bands, plot_of(3840, [0, 1_920, 3840], [], [(192, 1_900, 1_940)])) == []
+  expect label_texts(
+    :bands,
+    plot_at("20'", ["0'", "10'", "20'"], [], [(192, `9'-10 3/4"`, `10'-1 1/4"`)]),
+  ) == []
 }
 
 test "each band's label is in the picture, over its band, and touches nothing" {
   set_time_limit(120s)
   for seed in 0..12 {
     var rng = random.new(seed)
-    lines = [0, 3840] + List.filled_by(rng.below(6), i => 300 + 600 * i + rng.below(500))
-    fixtures = List.filled_by(rng.below(9), _ => (10.pow(rng.below(4)), rng.below(3_841)))
+    lines = [0, 20 * foot] + List.filled_by(rng.below(6), i => 300 + 600 * i + rng.below(500))
+    fixtures = List.filled_by(rng.below(9), _ => (10.pow(rng.below(4)), rng.below(20 * foot + 1)))
     spreads = List.filled_by(1 + seed, _ => {
-      from = rng.below(3_840)
-      (1 + rng.below(50), from, min(from + 1 + rng.below(1 << (6 + rng.below(7))), 3_840))
+      from = rng.below(20 * foot)
+      (1 + rng.below(50), from, min(from + 1 + rng.below(1 << (6 + rng.below(7))), 20 * foot))
     })
 
-    plot = plot_of(3840, lines, fixtures, spreads)
+    plot = plot_of(20 * foot, lines, fixtures, spreads)
     scene = solved(plot).scene()
     file = scene.file()
     bands = scene.bands()

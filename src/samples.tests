@@ -1,30 +1,54 @@
 // Plots for the other tests.
+import ./marks
 import ./plots { Plot }
 import ./reading
 
-// A plot of 1-1/2 sch40 steel. Positions are in feet, and each fixture is (pounds, position).
-pub fn plot_in_feet(length: Int, lines: [Int], fixtures: [(Int, Int)] = []) -> Plot {
-  plot_of(length * 192, lines.map(at => at * 192), fixtures.map(((lb, at)) => (lb, at * 192)))
+// These give a position in sixteenths, as in `3 * foot + inch` or `mark("3'")`.
+pub const inch = 16
+pub const foot = 12 * inch
+
+pub fn mark(text: Str) -> Int {
+  marks.read(text) catch _ { panic("a sample's mark can be read") }
 }
 
-// The same, with positions in sixteenths. Each spread load is (pounds per foot, from, to).
+// A plot of 1-1/2 sch40 steel. Positions are in feet, and each fixture is (pounds, position).
+pub fn plot_in_feet(length: Int, lines: [Int], fixtures: [(Int, Int)] = []) -> Plot {
+  plot_of(length * foot, lines.map(at => at * foot), fixtures.map(((lb, at)) => (lb, at * foot)))
+}
+
+// The same, with positions as a plot gives them. Each spread load is (pounds per foot, from, to).
+pub fn plot_at(
+  length: Str,
+  lines: [Str],
+  fixtures: [(Int, Str)] = [],
+  spreads: [(Int, Str, Str)] = [],
+) -> Plot {
+  plot_of(
+    mark(length),
+    lines.map(mark),
+    fixtures.map(((pounds, at)) => (pounds, mark(at))),
+    spreads.map(((rate, from, to)) => (rate, mark(from), mark(to))),
+  )
+}
+
+// The same, with positions in sixteenths, for a test that works them out.
 pub fn plot_of(
   length: Int,
   lines: [Int],
   fixtures: [(Int, Int)],
   spreads: [(Int, Int, Int)] = [],
 ) -> Plot {
-  var text = "length: {mark(length)}\nsection: 1-1/2 sch40 steel\n"
-  for at in lines { text.add("line: 500 lb at {mark(at)}\n") }
-  for (pounds, at) in fixtures { text.add("fixture: {pounds} lb at {mark(at)}\n") }
+  var text = "length: {written(length)}\nsection: 1-1/2 sch40 steel\n"
+  for at in lines { text.add("line: 500 lb at {written(at)}\n") }
+  for (pounds, at) in fixtures { text.add("fixture: {pounds} lb at {written(at)}\n") }
   for (rate, from, to) in spreads {
-    text.add("spread: {rate} lb/ft from {mark(from)} to {mark(to)}\n")
+    text.add("spread: {rate} lb/ft from {written(from)} to {written(to)}\n")
   }
 
   reading.read(text) catch e { panic("{e.reason}") }
 }
 
-fn mark(sixteenths: Int) -> Text { "{sixteenths / 16} {sixteenths % 16}/16\"" }
+fn written(sixteenths: Int) -> Text { "{sixteenths / 16} {sixteenths % 16}/16\"" }
 
 // What that pipe weighs, in pounds per inch.
 pub const pipe_weight = 2.721 / 12

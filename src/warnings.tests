@@ -1,13 +1,14 @@
 import ./reading
-import ./samples { plot_in_feet, plot_of }
+import ./samples { plot_at, plot_in_feet }
 
 fn warnings_for(plot: Plot) -> List<Warning> { find(plot, solutions.solve(plot)) }
 
 const both_ends: List<Warning> = [:easily_tipped(:left), :easily_tipped(:right)]
 
 test "lines are close if they're less than four feet apart" {
-  expect warnings_for(plot_of(3840, [0, 1500, 2267, 3840], [])) == [:close_lines(1)]
-  expect warnings_for(plot_of(3840, [0, 1500, 2268, 3840], [])) == []
+  expect warnings_for(plot_at("20'", ["0'", `7'-9 3/4"`, `11'-9 11/16"`, "20'"]))
+    == [:close_lines(1)]
+  expect warnings_for(plot_at("20'", ["0'", `7'-9 3/4"`, `11'-9 3/4"`, "20'"])) == []
 }
 
 test "each close pair gets a warning, from left to right" {
@@ -22,22 +23,24 @@ test "a close pair gets one if either line pulls, and none if both are slack" {
 }
 
 test "a pipe with only two lines gets none, however close they are" {
-  expect warnings_for(plot_of(1920, [959, 961], [])) == both_ends
+  expect warnings_for(plot_at("10'", [`4'-11 15/16"`, `5'-0 1/16"`])) == both_ends
 }
 
 test "a load that's centered exactly a tenth of the way in isn't near a line" {
-  // The bare pipe is centered at 960, and its lines are 480 apart. 25 lb would tip either end, but
+  // The bare pipe is centered at 5', and its lines are 2'-6" apart. 25 lb would tip either end, but
   // an end gets only one warning.
-  expect warnings_for(plot_of(1920, [912, 1392], [])) == both_ends
-  expect warnings_for(plot_of(1920, [913, 1393], [])) == [:near_tipping(0), :easily_tipped(:right)]
-  expect warnings_for(plot_of(1920, [528, 1008], [])) == both_ends
-  expect warnings_for(plot_of(1920, [527, 1007], [])) == [:near_tipping(1), :easily_tipped(:left)]
+  expect warnings_for(plot_at("10'", [`4'-9"`, `7'-3"`])) == both_ends
+  expect warnings_for(plot_at("10'", [`4'-9 1/16"`, `7'-3 1/16"`]))
+    == [:near_tipping(0), :easily_tipped(:right)]
+  expect warnings_for(plot_at("10'", [`2'-9"`, `5'-3"`])) == both_ends
+  expect warnings_for(plot_at("10'", [`2'-8 15/16"`, `5'-2 15/16"`]))
+    == [:near_tipping(1), :easily_tipped(:left)]
 }
 
 test "a pound that's a sixteenth off center is enough to pass that tenth" {
-  expect warnings_for(plot_of(1920, [912, 1392], [(1, 959)]))
+  expect warnings_for(plot_at("10'", [`4'-9"`, `7'-3"`], [(1, `4'-11 15/16"`)]))
     == [:near_tipping(0), :easily_tipped(:right)]
-  expect warnings_for(plot_of(1920, [912, 1392], [(1, 961)])) == both_ends
+  expect warnings_for(plot_at("10'", [`4'-9"`, `7'-3"`], [(1, `5'-0 1/16"`)])) == both_ends
 }
 
 test "the tenth is measured between the outermost lines, even if one is slack" {
@@ -61,7 +64,7 @@ test "an end gets a warning if 25 lb would bring the load's center as far as its
 }
 
 test "an end's warning comes after those for close lines and tipping, and before the sag's" {
-  expect warnings_for(plot_of(5760, [2304, 2496, 2912], []))
+  expect warnings_for(plot_at("30'", ["12'", "13'", `15'-2"`]))
     == [:close_lines(0), :close_lines(1), :near_tipping(2), :easily_tipped(:left), :deep_sag]
 }
 
