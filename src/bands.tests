@@ -2,7 +2,7 @@
 
 import random
 import ./reading
-import ./samples { foot, mark, plot_at, plot_of }
+import ./samples { crowded, foot, mark, plot_at, plot_of }
 
 // The bands that cross a column, from the pipe upward, each as its height above the pipe's middle.
 fn bands_over(scene: Scene, file: [u8], x: Int) -> List<Int> {

@@ -2,7 +2,7 @@
 
 import random
 import ./reading
-import ./samples { foot, inch, mark, plot_at, plot_in_feet, plot_of }
+import ./samples { crowded, foot, inch, mark, plot_at, plot_in_feet, plot_of }
 
 // Whether the finished picture has this label, with nothing else in its area or just around it.
 fn shows(file: [u8], label: Label) -> Bool {

@@ -2,27 +2,48 @@
 import server/scenarios {
   CommandResult, main_host, read_file, read_file_bytes, run_command, start_command, write_file,
 }
+import ./samples { crowded, forty_feet, lines_from_center, three_lines }
 
-const three_lines = """
-  length: 20'
-  section: 1-1/2 sch40 steel
-  line left: 500 lb at 0'
-  line center: 200 lb at 10'
-  line: 500 lb at 20'
-
-  """
-
-// Runs a test's commands on a machine whose file "plot" has these three lines, and then `more`.
-fn with_plot(more: Str, scene: fn()) {
-  scenarios.run(main, autostart: false, files: [("plot", three_lines + more)], scene)
+// Runs a test's commands on a machine that has this text in its file "plot".
+fn with_plot(plot: Str, commands: fn()) {
+  scenarios.run(main, autostart: false, files: [("plot", "{plot}")], commands)
 }
 
 fn refusal(message: Str) -> CommandResult {
   CommandResult { exit_code: 2, stderr: "batten: {message}\n" }
 }
 
+fn expect_report(plot: Str, report: Str, exit_code: u8 = 0) {
+  with_plot(plot, () => {
+    expect run_command("plot -o out.ppm") == CommandResult { exit_code, stdout: report }
+    expect is_picture("out.ppm")
+  })
+}
+
+fn expect_refusal(plot: Str, message: Str) {
+  with_plot(plot, () => {
+    expect run_command("plot -o out.ppm") == refusal(message)
+    expect read_file_bytes("out.ppm") is none
+  })
+}
+
+// The two plots have to give the same picture, and the same report, which has `in_report` in it.
+fn expect_same_answer(plot: Str, other: Str, in_report: Str) {
+  with_plot(plot, () => {
+    write_file("other", other)
+    result = run_command("plot -o out.ppm")
+    expect result.exit_code == 0 and result.stdout.contains(in_report)
+    expect run_command("other -o other.ppm") == result
+    expect read_file_bytes("out.ppm") is some(file) and read_file_bytes("other.ppm") == file
+  })
+}
+
+fn is_picture(name: Str) -> Bool {
+  read_file_bytes(name) is some(file) and file.starts_with("P6\n")
+}
+
 test "a pipe that's within its limits" with scenarios {
-  expected = """
+  report = """
     Pipe         20'-0" of 1.900 x 0.145 in steel, 2.721 lb/ft
     Total load   54.42 lb, from the pipe and 0 fixtures
 
@@ -36,16 +57,14 @@ test "a pipe that's within its limits" with scenarios {
     Lowest point 0.03 in below level, near 15'-9"
 
     """
-  with_plot("", () => {
-    expect run_command("plot -o out.ppm") == CommandResult { stdout: expected }
-  })
+  expect_report(three_lines, report)
 }
 
-const first_electric: [u8] = embed "../examples/first-electric.txt"
+const first_electric: Str = embed "../examples/first-electric.txt"
 
 // This is a real plot, with comments, names and fractions, for `stet test --thorough` to damage.
 test "the example gives the report that's in README.md" with scenarios {
-  expected = """
+  report = """
     Pipe         42'-0" of 1.900 x 0.145 in steel, 2.721 lb/ft
     Total load   489.79 lb, from the pipe and 11 fixtures
 
@@ -61,17 +80,14 @@ test "the example gives the report that's in README.md" with scenarios {
     Lowest point 0.89 in below level, near 42'-0"
 
     """
-  scenarios.run(main, autostart: false, () => {
-    write_file("plot", first_electric)
-    expect run_command("plot -o out.ppm") == CommandResult { stdout: expected }
-  })
+  expect_report(first_electric, report)
 }
 
 test "a slack line and an overloaded one are both flagged" with scenarios {
-  with_plot("fixture: 300 lb at 5'", () => {
+  with_plot(three_lines + "fixture: 300 lb at 5'", () => {
     result = run_command("plot -o out.ppm")
     expect result.exit_code == 1
-    expect read_file_bytes("out.ppm") is some(file) and file.starts_with("P6\n")
+    expect is_picture("out.ppm")
     expect result.stdout.lines()[4..7] == [
       `   1  left    0'-0"     150.00 lb  500.00 lb   30%`,
       `   2  center  10'-0"    204.42 lb  200.00 lb  103%  OVERLOADED by 4.42 lb`,
@@ -81,14 +97,14 @@ test "a slack line and an overloaded one are both flagged" with scenarios {
 }
 
 test "a slack line alone isn't a failure" with scenarios {
-  with_plot("fixture: 200 lb at 5'", () => {
+  with_plot(three_lines + "fixture: 200 lb at 5'", () => {
     result = run_command("plot -o out.ppm")
     expect result.exit_code == 0 and result.stdout.contains("SLACK")
   })
 }
 
 test "a pipe past yield is flagged, though its lines hold" with scenarios {
-  with_plot("fixture: 440 lb at 3'", () => {
+  with_plot(three_lines + "fixture: 440 lb at 3'", () => {
     result = run_command("plot -o out.ppm")
     expect result.exit_code == 1 and not result.stdout.contains("OVERLOADED")
     expect result.stdout.contains(`33,541 psi at 3'-0"; PAST YIELD (30,000 psi)`)
@@ -113,27 +129,33 @@ test "a hundredth of a pound takes a pipe past its own material's yield" with sc
     line: 500 lb at 10'
     fixture: {pounds} lb at 5'
     """
-  scenarios.run(main, autostart: false, files: [("plot", plot)], () => {
+  with_plot(plot, () => {
     result = run_command("plot -o out.ppm")
     expect result.exit_code == exit_code and result.stdout.contains("Peak stress  {verdict}")
   })
 }
 
-test "a refused plot gets a reason, and no numbers or picture" with scenarios {
-  with_plot(`fixture: 20 lb at 20'-0 1/16"`, () => {
-    expect run_command("plot -o out.ppm")
-      == refusal(`line 6: the fixture at 20'-0 1/16" is beyond the right end of the 20'-0" pipe`)
+test "a fixture that's a sixteenth off the pipe is refused with its line number" with scenarios {
+  expect_refusal(
+    three_lines + `fixture: 20 lb at 20'-0 1/16"`,
+    `line 6: the fixture at 20'-0 1/16" is beyond the right end of the 20'-0" pipe`,
+  )
+}
 
-    write_file("plot", "length: 20'\nsection: 2 sch40 steel\nline: 9 lb at 1'\nline: 9 lb at 9'")
-    expect run_command("plot -o out.ppm")
-      == refusal("the pipe would tip: its load is centered at or beyond the rightmost lift line")
+test "a pipe that would tip is refused, with the side that drops" with scenarios {
+  (first, last, side) = each(("1'", "9'", "right"), ("11'", "19'", "left"))
+  expect_refusal(
+    "length: 20'\nsection: 2 sch40 steel\nline: 9 lb at {first}\nline: 9 lb at {last}",
+    "the pipe would tip: its load is centered at or beyond the {side}most lift line",
+  )
+}
 
-    write_file("plot", "")
-    expect run_command("plot -o out.ppm") == refusal("the pipe's length is missing")
-    write_file("plot", "length: 20'\nsection: 2 sch40 steel\nline: 9 lb at 11'\nline: 9 lb at 19'")
-    expect run_command("plot -o out.ppm")
-      == refusal("the pipe would tip: its load is centered at or beyond the leftmost lift line")
+test "an empty plot is refused" with scenarios {
+  expect_refusal("", "the pipe's length is missing")
+}
 
+test "a plot's file that's missing is refused" with scenarios {
+  with_plot(three_lines, () => {
     expect run_command("missing -o out.ppm") == refusal(`"missing": no such file or folder`)
     expect read_file_bytes("out.ppm") is none
   })
@@ -147,7 +169,7 @@ test "a refused plot leaves an earlier picture as it was" with scenarios {
     three_lines.replace("length: 20'", "length: 40'"),
   )
 
-  scenarios.run(main, autostart: false, files: [("plot", refused_plot)], () => {
+  with_plot(refused_plot, () => {
     write_file("out.ppm", "an earlier picture")
     result = run_command("plot -o out.ppm")
     expect result.exit_code == 2 and result.stdout == ""
@@ -156,7 +178,7 @@ test "a refused plot leaves an earlier picture as it was" with scenarios {
 }
 
 test "a reader that goes away ends the tool with 141" with scenarios {
-  with_plot("", () => {
+  with_plot(three_lines, () => {
     process = start_command("plot -o out.ppm")
     process.close_output()
     expect process.wait_for_exit(1m) == 141
@@ -164,7 +186,7 @@ test "a reader that goes away ends the tool with 141" with scenarios {
 }
 
 test "the picture never overwrites the plot" with scenarios {
-  with_plot("", () => {
+  with_plot(three_lines, () => {
     expect run_command("plot -o ./plot") == refusal("the picture would overwrite the plot")
     expect read_file("plot") == three_lines
 
@@ -174,15 +196,15 @@ test "the picture never overwrites the plot" with scenarios {
 }
 
 test "the picture replaces any other file that it's told to" with scenarios {
-  with_plot("", () => {
+  with_plot(three_lines, () => {
     write_file("other", three_lines)
     expect run_command("plot -o other").exit_code == 0
-    expect read_file_bytes("other") is some(file) and file.starts_with("P6\n")
+    expect is_picture("other")
   })
 }
 
 test "a picture that can't be saved is reported" with scenarios {
-  with_plot("", () => {
+  with_plot(three_lines, () => {
     expect run_command("plot -o nowhere/out.ppm") == CommandResult {
       exit_code: 3,
       stderr: "batten: the picture wasn't saved: \"nowhere/out.ppm\": no such file or folder\n",
@@ -194,7 +216,7 @@ test "a picture that can't be saved is reported" with scenarios {
 
 test "a picture in a folder that can't be entered is lost output, and not a refusal"
     with scenarios {
-  with_plot("", () => {
+  with_plot(three_lines, () => {
     write_file("locked/out.ppm", "an earlier picture")
     main_host().edit_disk(disk => { disk.denied = ["locked", "locked/out.ppm"] })
     expect run_command("plot -o locked/out.ppm") == CommandResult {
@@ -205,16 +227,9 @@ test "a picture in a folder that can't be entered is lost output, and not a refu
 }
 
 test "so is one whose name is too long" with scenarios {
-  with_plot("", () => {
+  with_plot(three_lines, () => {
     result = run_command("plot -o {"x".repeat(300)}")
     expect result.exit_code == 3 and result.stderr.starts_with("batten: the picture wasn't saved")
-  })
-}
-
-fn expect_report(plot: Str, report: Str, exit_code: u8 = 0) {
-  scenarios.run(main, autostart: false, files: [("plot", "{plot}")], () => {
-    expect run_command("plot -o out.ppm") == CommandResult { exit_code, stdout: report }
-    expect read_file_bytes("out.ppm") is some(file) and file.starts_with("P6\n")
   })
 }
 
@@ -466,13 +481,6 @@ test "a row can end exactly at the end of the pipe" with scenarios {
   expect_report(plot, report)
 }
 
-fn expect_refusal(plot: Str, message: Str) {
-  scenarios.run(main, autostart: false, files: [("plot", "{plot}")], () => {
-    expect run_command("plot -o out.ppm") == refusal(message)
-    expect read_file_bytes("out.ppm") is none
-  })
-}
-
 test "a row with one fixture too many is refused" with scenarios {
   plot = """
     length: 20'-0"
@@ -491,12 +499,11 @@ test "a row with one fixture too many is refused" with scenarios {
 test "a row gives the report and the picture that its fixtures would" with scenarios {
   (before, after) = (`fixture: 18 lb at 57"`, `fixture: 7 lb at 60"`)
   one_to_a_line = List.filled_by(12, i => "fixture Par: 18 lb at {48 + 4 * i}\"\n").join("")
-  with_plot("{before}\nrow Par: 12 x 18 lb from 4' every 4\"\n{after}", () => {
-    write_file("long", "{three_lines}{before}\n{one_to_a_line}{after}")
-    result = run_command("plot -o row.ppm")
-    expect result.stdout.contains("14 fixtures") and result == run_command("long -o long.ppm")
-    expect read_file_bytes("row.ppm") is some(file) and read_file_bytes("long.ppm") == file
-  })
+  expect_same_answer(
+    "{three_lines}{before}\nrow Par: 12 x 18 lb from 4' every 4\"\n{after}",
+    "{three_lines}{before}\n{one_to_a_line}{after}",
+    in_report: "14 fixtures",
+  )
 }
 
 test "a drape is shared among all the lines that it passes" with scenarios {
@@ -533,21 +540,6 @@ test "a drape is shared among all the lines that it passes" with scenarios {
 }
 
 test "rows and spread loads can overlap, and overload a line" with scenarios {
-  plot = """
-    length: 56'-0"
-    section: 1-1/2 sch40 steel
-    line Short: 215 lb at 3'-0"
-    line Short center: 215 lb at 13'-0"
-    line Mid SR: 215 lb at 23'-0"
-    line Mid SL: 215 lb at 33'-0"
-    line Long center: 215 lb at 43'-0"
-    line Long: 215 lb at 53'-0"
-    row Ellipsoidals: 26 x 18 lb from 6'-0" every 1'-6"
-    row Movers: 4 x 55 lb from 12'-0" every 11'-0"
-    fixture Scroller: 7.5 lb at 12'-0"
-    spread: 0.275 lb/ft from 0'-0" to 45'-0"
-    spread Raceway: 2 lb/ft from 6'-0" to 50'-0"
-    """
   report = """
     Pipe         56'-0" of 1.900 x 0.145 in steel, 2.721 lb/ft
     Spread       0.275 lb/ft from 0'-0" to 45'-0", 12.38 lb
@@ -567,7 +559,7 @@ test "rows and spread loads can overlap, and overload a line" with scenarios {
     Lowest point 0.20 in below level, near 7'-8"
 
     """
-  expect_report(plot, report, exit_code: 1)
+  expect_report(crowded, report, exit_code: 1)
 }
 
 test "a total is rounded up per foot, and its marks can come in either order" with scenarios {
@@ -657,7 +649,7 @@ test "a spread load that's a sixteenth too long is refused" with scenarios {
 }
 
 test "the total is rounded once, and not for each spread load" with scenarios {
-  with_plot("spread: 0.001 lb/ft from 0' to 1'\n".repeat(3), () => {
+  with_plot(three_lines + "spread: 0.001 lb/ft from 0' to 1'\n".repeat(3), () => {
     rows = run_command("plot -o out.ppm").stdout.lines()
     expect rows[1..4].all(row => row == `Spread       0.001 lb/ft from 0'-0" to 1'-0", 0.01 lb`)
     expect rows[4] == "Total load   54.43 lb, from the pipe, 3 spread loads and 0 fixtures"
@@ -665,18 +657,10 @@ test "the total is rounded once, and not for each spread load" with scenarios {
 }
 
 test "a spread load's name can't send the terminal a command" with scenarios {
-  with_plot("spread a\u{1b}[8m: 1 lb from 0' to 1'", () => {
+  with_plot(three_lines + "spread a\u{1b}[8m: 1 lb from 0' to 1'", () => {
     expect run_command("plot -o out.ppm").stdout.contains("Spread       a\u{fffd}[8m: 1.000 lb/ft")
   })
 }
-
-const lines_from_center = """
-  length: 20'-0"
-  section: 1-1/2 sch40 steel
-  line: 500 lb at 8'-0" left of center
-  line: 500 lb at 8'-0" right of center
-
-  """
 
 test "a fixture that's a sixteenth too far from center is refused" with scenarios {
   expect_refusal(
@@ -822,22 +806,12 @@ test "positions from center give the report and the picture that plain marks wou
     row: 3 x 9 lb from 6' left of center every 6'
     spread: 20 lb from 9' left of center to 7'-6" right of center
     """
-  with_plot(from_left, () => {
-    write_file("centered", three_lines.replace("at 0'", "at 10' left of center") + from_center)
-    result = run_command("plot -o plain.ppm")
-    expect result.exit_code == 0 and result == run_command("centered -o centered.ppm")
-    expect read_file_bytes("plain.ppm") is some(file) and read_file_bytes("centered.ppm") == file
-  })
+  expect_same_answer(
+    three_lines + from_left,
+    three_lines.replace("at 0'", "at 10' left of center") + from_center,
+    in_report: "1 spread load and 5 fixtures",
+  )
 }
-
-const forty_feet = """
-  length: 40'-0"
-  section: 1-1/2 sch40 steel
-  line: 500 lb at 4'-0"
-  line: 500 lb at 20'-0"
-  line: 500 lb at 36'-0"
-
-  """
 
 test "a spread load can't have one plain mark and one to a side of center" with scenarios {
   (spreads, line_number) = each(

@@ -5,22 +5,6 @@ import ./samples { foot, inch, mark, plot_in_feet, plot_of }
 
 const header = "P6\n1400 720\n255\n"
 
-const crowded = """
-  length: 56'-0"
-  section: 1-1/2 sch40 steel
-  line Short: 215 lb at 3'-0"
-  line Short center: 215 lb at 13'-0"
-  line Mid SR: 215 lb at 23'-0"
-  line Mid SL: 215 lb at 33'-0"
-  line Long center: 215 lb at 43'-0"
-  line Long: 215 lb at 53'-0"
-  row Ellipsoidals: 26 x 18 lb from 6'-0" every 1'-6"
-  row Movers: 4 x 55 lb from 12'-0" every 11'-0"
-  fixture Scroller: 7.5 lb at 12'-0"
-  spread: 0.275 lb/ft from 0'-0" to 45'-0"
-  spread Raceway: 2 lb/ft from 6'-0" to 50'-0"
-  """
-
 // A Scene only borrows its plot and solution, so this holds them for it.
 data Solved { plot: Plot, solution: Solution }
 

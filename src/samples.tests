@@ -3,6 +3,50 @@ import ./marks
 import ./plots { Plot }
 import ./reading
 
+// Each of these ends with a line break, so a test can add statements to it.
+pub const three_lines = """
+  length: 20'
+  section: 1-1/2 sch40 steel
+  line left: 500 lb at 0'
+  line center: 200 lb at 10'
+  line: 500 lb at 20'
+
+  """
+
+pub const lines_from_center = """
+  length: 20'-0"
+  section: 1-1/2 sch40 steel
+  line: 500 lb at 8'-0" left of center
+  line: 500 lb at 8'-0" right of center
+
+  """
+
+pub const forty_feet = """
+  length: 40'-0"
+  section: 1-1/2 sch40 steel
+  line: 500 lb at 4'-0"
+  line: 500 lb at 20'-0"
+  line: 500 lb at 36'-0"
+
+  """
+
+// A full electric, with rows and spread loads that overlap.
+pub const crowded = """
+  length: 56'-0"
+  section: 1-1/2 sch40 steel
+  line Short: 215 lb at 3'-0"
+  line Short center: 215 lb at 13'-0"
+  line Mid SR: 215 lb at 23'-0"
+  line Mid SL: 215 lb at 33'-0"
+  line Long center: 215 lb at 43'-0"
+  line Long: 215 lb at 53'-0"
+  row Ellipsoidals: 26 x 18 lb from 6'-0" every 1'-6"
+  row Movers: 4 x 55 lb from 12'-0" every 11'-0"
+  fixture Scroller: 7.5 lb at 12'-0"
+  spread: 0.275 lb/ft from 0'-0" to 45'-0"
+  spread Raceway: 2 lb/ft from 6'-0" to 50'-0"
+  """
+
 // These give a position in sixteenths, as in `3 * foot + inch` or `mark("3'")`.
 pub const inch = 16
 pub const foot = 12 * inch
