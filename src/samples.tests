@@ -4,6 +4,9 @@ import ./plots { Plot }
 import ./reading
 
 // Each of these ends with a line break, so a test can add statements to it.
+pub const heading = "length: 20'\nsection: 1-1/2 sch40 steel\n"
+pub const two_lines = "{heading}line: 500 lb at 2'\nline: 500 lb at 18'\n"
+
 pub const three_lines = """
   length: 20'
   section: 1-1/2 sch40 steel
