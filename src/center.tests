@@ -1,7 +1,9 @@
 import random
+import server/scenarios
+import ./main { expect_refusal, expect_report, expect_same_answer }
 import ./plots { Item }
 import ./reading { refusal }
-import ./samples { two_lines }
+import ./samples { forty_feet, lines_from_center, three_lines, two_lines }
 import ./spreads { Spread }
 
 // ---- One position ----
@@ -224,4 +226,187 @@ test "a plot is read or refused just the same, however its positions are written
   for kind in ["accepted", "left end", "right end", "already a lift line", "have to differ"] {
     expect outcomes.count(kind) >= 20
   }
+}
+
+// The fixtures at 10' share one label, which only the picture shows.
+test "positions from center give the report and the picture that plain marks would" with scenarios {
+  from_left = """
+    fixture: 35 lb at 10'
+    fixture: 8 lb at 10'
+    row: 3 x 9 lb from 4' every 6'
+    spread: 20 lb from 1' to 17'-6"
+    """
+  from_center = """
+    fixture: 35 lb at center
+    fixture: 8 lb at 10'
+    row: 3 x 9 lb from 6' left of center every 6'
+    spread: 20 lb from 9' left of center to 7'-6" right of center
+    """
+  expect_same_answer(
+    three_lines + from_left,
+    three_lines.replace("at 0'", "at 10' left of center") + from_center,
+    in_report: "1 spread load and 5 fixtures",
+  )
+}
+
+// ---- Reports ----
+
+test "a whole plot can be given from center" with scenarios {
+  plot = """
+    length: 48'-0"
+    section: 1-1/2 sch40 steel
+    line Short: 500 lb at 20'-0" left of center
+    line Short center: 500 lb at 10'-0" left of center
+    line Center: 500 lb at center
+    line Long center: 500 lb at 10'-0" right of center
+    line Long: 500 lb at 20'-0" right of center
+    fixture Mover: 78 lb at 7'-6" right of center
+    fixture Mirror ball: 35 lb at center
+    row Pars: 7 x 9 lb from 18'-0" left of center every 6'-0"
+    spread Cable: 0.9 lb/ft from 24'-0" left of center to 16'-0" right of center
+    """
+  report = """
+    Pipe         48'-0" of 1.900 x 0.145 in steel, 2.721 lb/ft
+    Spread       Cable: 0.900 lb/ft from 0'-0" to 40'-0", 36.00 lb
+    Total load   342.61 lb, from the pipe, 1 spread load and 9 fixtures
+
+    Line  Name          Position    Tension     Rating  Used
+       1  Short         4'-0"      40.50 lb  500.00 lb    9%
+       2  Short center  14'-0"     48.70 lb  500.00 lb   10%
+       3  Center        24'-0"    106.53 lb  500.00 lb   22%
+       4  Long center   34'-0"    120.02 lb  500.00 lb   25%
+       5  Long          44'-0"     26.88 lb  500.00 lb    6%
+
+    Tensions     342.63 lb in all (rounded up, so at most 0.05 lb over the load)
+    Peak stress  3,829 psi at 34'-0"; yield is 30,000 psi
+    Lowest point 0.13 in below level, near 29'-8"
+
+    """
+  expect_report(plot, report)
+}
+
+test "a plot can mix both kinds of mark, and give its length last" with scenarios {
+  plot = """
+    section: 1-1/2 sch40 steel
+    line Left of center: 250 lb at 150 1/2" left of center
+    line: 250 lb at 0'-0" right of center
+    line: 250 lb at 28'-0"
+    fixture: 12 lb at 15'-9" left of center
+    fixture: 20 lb at 15'-9" right of center
+    fixture: 62.5 lb at 6'-4 3/16" left of center
+    spread Border: 40 lb from 14' right of center to 14' left of center
+    spread: 0.275 lb/ft from center to 31'-6"
+    length: 31'-6"
+    """
+  report = """
+    Pipe         31'-6" of 1.900 x 0.145 in steel, 2.721 lb/ft
+    Spread       Border: 1.429 lb/ft from 1'-9" to 29'-9", 40.02 lb
+    Spread       0.275 lb/ft from 15'-9" to 31'-6", 4.34 lb
+    Total load   224.56 lb, from the pipe, 2 spread loads and 3 fixtures
+
+    Line  Name            Position    Tension     Rating  Used
+       1  Left of center  3'-2 1/2"  75.20 lb  250.00 lb   31%
+       2                  15'-9"     91.70 lb  250.00 lb   37%
+       3                  28'-0"     57.67 lb  250.00 lb   24%
+
+    Tensions     224.57 lb in all (rounded up, so at most 0.03 lb over the load)
+    Peak stress  7,018 psi at 9'-4 13/16"; yield is 30,000 psi
+    Lowest point 0.42 in below level, near 9'-3"
+
+    """
+  expect_report(plot, report)
+}
+
+test "a row from center can overload a line and slacken another" with scenarios {
+  plot = """
+    length: 24'-0"
+    section: 2 sch40 steel
+    line: 150 lb at 10'-0" left of center
+    line: 150 lb at 0" left of center
+    line: 150 lb at 6'-0" right of center
+    row Speakers: 2 x 45 lb from 9'-0" right of center every 1'-6"
+    fixture: 30 lb at 22'-6"
+    fixture: 15 lb at 11'-0" left of center
+    """
+  report = """
+    Pipe         24'-0" of 2.375 x 0.154 in steel, 3.657 lb/ft
+    Total load   222.77 lb, from the pipe and 4 fixtures
+
+    Line  Name  Position    Tension     Rating  Used
+       1        2'-0"      19.32 lb  150.00 lb   13%
+       2        12'-0"      0.00 lb  150.00 lb    0%  SLACK: the pipe rises 0.55 in
+       3        18'-0"    203.45 lb  150.00 lb  136%  OVERLOADED by 53.45 lb
+
+    Tensions     222.77 lb in all (rounded up, so at most 0.03 lb over the load)
+    Peak stress  11,523 psi at 18'-0"; yield is 30,000 psi
+    Lowest point 1.69 in below level, near 24'-0"
+    Warning      The pipe is close to tipping: its load is centered near line 3
+
+    """
+  expect_report(plot, report, exit_code: 1)
+}
+
+// ---- Refused runs ----
+
+test "a fixture that's a sixteenth too far from center is refused" with scenarios {
+  expect_refusal(
+    lines_from_center + `fixture: 20 lb at 10'-0 1/16" left of center`,
+    `line 5: the fixture at -0'-0 1/16" is beyond the left end of the 20'-0" pipe`,
+  )
+}
+
+test "a distance from center with a minus sign is refused" with scenarios {
+  expect_refusal(
+    "{lines_from_center}fixture: 20 lb at center\nfixture: 20 lb at -3'-0\" right of center\n",
+    "line 6: a distance from center can't have a minus sign",
+  )
+}
+
+test "a center that's between two sixteenths is refused, though the length comes later"
+    with scenarios {
+  plot = """
+    section: 1-1/2 sch40 steel
+    line: 500 lb at 2'
+    line: 500 lb at 18'
+    fixture: 20 lb at center
+    length: 20'-0 1/16"
+    """
+  expect_refusal(
+    plot,
+    `line 4: the center of the 20'-0 1/16" pipe falls between two sixteenths of an inch`,
+  )
+}
+
+test "two lines at one place are refused, however each is written" with scenarios {
+  expect_refusal(
+    "{lines_from_center}fixture: 20 lb at center\nline: 500 lb at 18'-0\"\n",
+    `line 6: there's already a lift line at 18'-0"`,
+  )
+}
+
+test "a row's step can't be given from center" with scenarios {
+  expect_refusal(
+    lines_from_center + `row: 3 x 18 lb from center every 1'-6" right of center`,
+    `line 5: 1'-6" right of center isn't feet and inches, such as 12'-6 1/2"`,
+  )
+}
+
+test "a spread load's two marks can't be one place, however each is written" with scenarios {
+  expect_refusal(
+    lines_from_center + `spread Border: 30 lb from center to 10'-0"`,
+    "line 5: a spread load's two marks have to differ",
+  )
+}
+
+test "a spread load can't have one plain mark and one to a side of center" with scenarios {
+  (spreads, line_number) = each(
+    ("spread: 100 lb from 5' to 15' right of center\n", 6),
+    ("spread Cable: 0.9 lb/ft from 0'-0\" to 16'-0\" right of center\n", 6),
+    ("spread: 30 lb from center to 30'\nspread: 2 lb/ft from 5' left of center to 12'\n", 7),
+  )
+
+  expect_refusal(
+    forty_feet + spreads,
+    "line {line_number}: a spread load's marks must both be from center, or both from the left end",
+  )
 }

@@ -1,6 +1,8 @@
 // The checks on a plot as a whole.
+import server/scenarios
+import ./main { expect_refusal }
 import ./reading { refusal }
-import ./samples { heading, two_lines }
+import ./samples { heading, three_lines, two_lines }
 
 test "a sixteenth beyond either end is refused with its line number" {
   (keyword, kind) = each(("line", "lift line"), ("fixture", "fixture"))
@@ -14,3 +16,10 @@ test "the largest numbers that a mark can hold are refused" {
 }
 
 expect refusal("{heading}line: 500 lb at 10'") == "0: a pipe needs at least two lift lines"
+
+test "a fixture that's a sixteenth off the pipe is refused with its line number" with scenarios {
+  expect_refusal(
+    three_lines + `fixture: 20 lb at 20'-0 1/16"`,
+    `line 6: the fixture at 20'-0 1/16" is beyond the right end of the 20'-0" pipe`,
+  )
+}

@@ -1,4 +1,6 @@
 // Reading a whole file: its order, its line breaks, and which of several mistakes is refused.
+import server/scenarios
+import ./main { expect_refusal, expect_report }
 import ./samples { heading, two_lines }
 
 // The refusal, as "line number: reason".
@@ -56,6 +58,35 @@ test "a damaged plot is read or refused" (position: u16, new_byte: u8?) {
   index = Int(position) % bytes.size
   if new_byte is some(byte) { bytes[index] = byte } else { bytes.truncate(index) }
   _ = refusal(bytes.utf8_lossy())
+}
+
+test "a plot can be pasted from a drawing, with its primes, curly quotes and line ends"
+    with scenarios {
+  plot = """
+    # Pasted from the drawing.
+    length: 26′-0\u{2033}
+    section: 2 x 0.125 aluminum
+    line Short: 200 lb at 2’ 3-1/2”
+    line Mid: 200 lb at 13'-0"
+    line Long: 200 lb at 23'-6"
+    fixture Wash: 21.5 lb at 88 1/2\u{2033}
+    fixture Spot: 33 lb at 5’-2” right of center
+    """
+  report = """
+    Pipe         26'-0" of 2.000 x 0.125 in aluminum, 0.865 lb/ft
+    Total load   76.99 lb, from the pipe and 2 fixtures
+
+    Line  Name   Position    Tension     Rating  Used
+       1  Short  2'-3 1/2"  12.09 lb  200.00 lb    7%
+       2  Mid    13'-0"     47.87 lb  200.00 lb   24%
+       3  Long   23'-6"     17.05 lb  200.00 lb    9%
+
+    Tensions     77.01 lb in all (rounded up, so at most 0.03 lb over the load)
+    Peak stress  2,386 psi at 13'-0"; yield is 25,000 psi
+    Lowest point 0.25 in below level, near 18'-8"
+
+    """
+  expect_report("\u{feff}" + plot.replace("\n", "\r\n") + "\r\n", report)
 }
 
 // ---- A missing length, and several mistakes ----
@@ -117,4 +148,27 @@ test "a length with a stray line break is refused in its turn, and still gives c
     == "2: there's a stray line break inside this line"
   expect refusal("spread: 5 lb from center to 10'\n{length}")
     == "1: a spread load's two marks have to differ"
+}
+
+test "an empty plot is refused" with scenarios {
+  expect_refusal("", "the pipe's length is missing")
+}
+
+test "with no length to find center from, the first other mistake is refused" with scenarios {
+  (rest, message) = each(
+    (`length: 20'-14"`, `line 4: 20'-14" has 12 or more inches after its feet`),
+    (
+      "fixture: 20 lb at 5'-0 1/32\"\nlength: 0'",
+      `line 4: 5'-0 1/32" isn't a whole number of sixteenths of an inch`,
+    ),
+    (`row: 3 x 18 lb from center every 1'-6"`, "the pipe's length is missing"),
+  )
+
+  plot = """
+    section: 1-1/2 sch40 steel
+    line: 500 lb at 8' left of center
+    line: 500 lb at 8' right of center
+    {rest}
+    """
+  expect_refusal(plot, message)
 }

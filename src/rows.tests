@@ -1,5 +1,7 @@
+import server/scenarios
+import ./main { expect_refusal, expect_report, expect_same_answer }
 import ./reading { refusal }
-import ./samples { two_lines }
+import ./samples { three_lines, two_lines }
 
 // ---- Reading a row ----
 
@@ -59,4 +61,55 @@ test "a row that breaks a rule is refused with its line number" {
   )
 
   expect refusal("{two_lines}row: {row}") == "5: {reason}"
+}
+
+// ---- Whole runs ----
+
+test "a row can end exactly at the end of the pipe" with scenarios {
+  plot = """
+    length: 20'-0"
+    section: 1-1/2 sch40 steel
+    line: 500 lb at 2'-0"
+    line: 500 lb at 18'-0"
+    row Pars: 5 x 14.5 lb from 13'-11 3/4" every 18 1/16"
+    """
+  report = """
+    Pipe         20'-0" of 1.900 x 0.145 in steel, 2.721 lb/ft
+    Total load   126.92 lb, from the pipe and 5 fixtures
+
+    Line  Name  Position   Tension     Rating  Used
+       1        2'-0"     31.79 lb  500.00 lb    7%
+       2        18'-0"    95.14 lb  500.00 lb   20%
+
+    Tensions     126.93 lb in all (rounded up, so at most 0.02 lb over the load)
+    Peak stress  4,493 psi at 11'-8 3/16"; yield is 30,000 psi
+    Lowest point 0.62 in below level, near 10'-4"
+
+    """
+  expect_report(plot, report)
+}
+
+test "a row with one fixture too many is refused" with scenarios {
+  plot = """
+    length: 20'-0"
+    section: 1-1/2 sch40 steel
+    line: 500 lb at 2'-0"
+    line: 500 lb at 18'-0"
+    row Pars: 6 x 14.5 lb from 13'-11 3/4" every 18 1/16"
+    """
+  expect_refusal(
+    plot,
+    `line 5: the fixture at 21'-6 1/16" is beyond the right end of the 20'-0" pipe`,
+  )
+}
+
+// The fixtures overlap and their labels collide, so their order shows in the picture.
+test "a row gives the report and the picture that its fixtures would" with scenarios {
+  (before, after) = (`fixture: 18 lb at 57"`, `fixture: 7 lb at 60"`)
+  one_to_a_line = List.filled_by(12, i => "fixture Par: 18 lb at {48 + 4 * i}\"\n").join("")
+  expect_same_answer(
+    "{three_lines}{before}\nrow Par: 12 x 18 lb from 4' every 4\"\n{after}",
+    "{three_lines}{before}\n{one_to_a_line}{after}",
+    in_report: "14 fixtures",
+  )
 }

@@ -1,5 +1,7 @@
+import server/scenarios
+import ./main { expect_refusal }
 import ./reading { refusal }
-import ./samples { two_lines }
+import ./samples { forty_feet, two_lines }
 
 // ---- Statements that can't be read ----
 
@@ -115,4 +117,11 @@ test "a plot with colons or line breaks missing is refused, or loses nothing" (
   }
 
   expect plot == reading.read(typed_plot(meant))
+}
+
+test "a fixture with no colon can't vanish into the next one's name" with scenarios {
+  expect_refusal(
+    "{forty_feet}fixture A 150 lb at 30' fixture B: 5 lb at 10'\n",
+    `line 6: a name can't have "lb at" in it: is a colon or a line break missing?`,
+  )
 }
