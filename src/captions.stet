@@ -63,17 +63,49 @@ fn Scene.counts(self) -> List<(Text, Rgb)> {
   counts
 }
 
-// Where there isn't room for every line's label, those nearest their ratings win. That's decided
+// Moves a label in from the picture's edges, if it has to be.
+fn moved_in(label: Label) -> Label { label.moved_between(edge_margin, F32(width) - edge_margin) }
+
+fn are_crowded(a: Area, b: Area) -> Bool { a.grown(9).overlaps(b) }
+
+// The labels above one line, from the top down.
+data LineCaption { number: Int, lift: read Lift, title: Label, tension: Label, used: Label }
+
+// Where there isn't room for every line's caption, those nearest their ratings win. That's decided
 // without their names, which then get whatever room is left.
 fn Scene.line_labels(self) -> List<Label> {
   lifts = @solution.lifts
-  by_urgency = List.filled_by(lifts.size, i => i).sorted_by(i => -lifts[i].percent_of_rating())
-  kept = arrange(by_urgency.map(i => @line_label(i + 1, lifts[i])))
-  xs = kept.map(((rank, _)) => @x(lifts[by_urgency[rank]].line.at))
-  kept.flat_map(((rank, group)) => {
-    i = by_urgency[rank]
-    [named(group[0], i + 1, lifts[i].line.name, room_around(@x(lifts[i].line.at), xs))] + group[1..]
+  captions = List.filled_by(lifts.size, i => @line_caption(i + 1, lifts[i]))
+  var kept = List<LineCaption>()
+  for caption in captions.sorted_by(it => -it.lift.percent_of_rating()) {
+    if not kept.any(other => caption.crowds(other)) { kept.push(caption) }
+  }
+
+  xs = kept.map(caption => @x(caption.lift.line.at))
+  kept.flat_map(caption => {
+    room = room_around(@x(caption.lift.line.at), xs)
+    [caption.named_title(room), caption.tension, caption.used]
   })
+}
+
+fn Scene.line_caption(self, number: Int, lift: Lift) -> LineCaption {
+  (x, color) = (@x(lift.line.at), line_color(lift))
+  tension = report.pounds(lift.tension)
+  used = if lift.status() is :slack { "slack" } else { "{lift.percent_of_rating()}%" }
+  LineCaption {
+    number,
+    lift,
+    title: moved_in(Label { text: "Line {number}", at: vec2(x, grid_y - 68), color: muted }),
+    tension: moved_in(Label { text: tension, at: vec2(x, grid_y - 50), color: ink, height: 13 }),
+    used: moved_in(Label { text: used, at: vec2(x, grid_y - 30), color, height: 13 }),
+  }
+}
+
+fn LineCaption.areas(self) -> [Area; 3] { [@title.area(), @tension.area(), @used.area()] }
+
+fn LineCaption.crowds(self, other: LineCaption) -> Bool {
+  taken = other.areas()
+  @areas().any(area => taken.any(it => are_crowded(area, it)))
 }
 
 // A name can reach nearly halfway to the next labeled line on each side.
@@ -88,33 +120,28 @@ fn room_around(x: F32, labeled: [F32]) -> (F32, F32) {
 }
 
 // Turns "Line 2" into "2: Short center", or as much of that as there's room for.
-fn named(label: Label, number: Int, name: Str, room: (F32, F32)) -> Label {
-  if name.is_empty() { return label }
+fn LineCaption.named_title(self, room: (F32, F32)) -> Label {
+  if @lift.line.name.is_empty() { return @title }
   (from, to) = room
-  whole = "{number}: {lettering.drawable(name)}"
-  fits = label.letters_in(to - from)
+  whole = "{@number}: {lettering.drawable(@lift.line.name)}"
+  fits = @title.letters_in(to - from)
   text = if whole.size <= fits { whole } else { "{whole[..fits - 2].trim_end()}.." }
-  Label { ..label, text }.moved_between(from, to)
+  Label { ..@title, text }.moved_between(from, to)
 }
 
-fn Scene.line_label(self, number: Int, lift: Lift) -> List<Label> {
-  (x, color) = (@x(lift.line.at), line_color(lift))
-  used = if lift.status() is :slack { "slack" } else { "{lift.percent_of_rating()}%" }
-  [
-    Label { text: "Line {number}", at: vec2(x, grid_y - 68), color: muted },
-    Label { text: report.pounds(lift.tension), at: vec2(x, grid_y - 50), color: ink, height: 13 },
-    Label { text: used, at: vec2(x, grid_y - 30), color, height: 13 },
-  ]
-}
-
+// Where there isn't room for every drawn fixture's label, the heaviest win.
 fn Scene.fixture_labels(self) -> List<Label> {
   heaviest_first = @plot.clusters().sorted_by(cluster => -cluster.pounds.units)
   undersides = @undersides(heaviest_first)
   xs = heaviest_first.map(cluster => @x(cluster.at))
-  arrange(heaviest_first.filter_map(cluster => {
+  var kept = List<Label>()
+  for cluster in heaviest_first {
     centered = weight_label(cluster.pounds, vec2(@x(cluster.at), 0), muted)
-    some([try tucked_under(undersides, centered, xs)])
-  })).flat_map(((_, group)) => group)
+    label = tucked_under(undersides, centered, xs) else continue
+    if not kept.any(other => are_crowded(label.area(), other.area())) { kept.push(label) }
+  }
+
+  kept
 }
 
 // Puts a label below the pipe and every fixture, given each one's x. It slides a little to one side
@@ -122,10 +149,7 @@ fn Scene.fixture_labels(self) -> List<Label> {
 fn tucked_under(undersides: [F32], label: Label, xs: [F32]) -> Label? {
   own = label.at.x
   places = [F32(0), 4, -4, 8, -8, 12, -12].map(shift => {
-    slid = Label { ..label, at: vec2(own + shift, 0) }.moved_between(
-      edge_margin,
-      F32(width) - edge_margin,
-    )
+    slid = moved_in(Label { ..label, at: vec2(own + shift, 0) })
     (first, end) = slid.area().grown(4).columns(width)
     vec2(slid.at.x, 7 + (undersides[first..end].max() else panic("a label has a width")))
   })
@@ -158,21 +182,6 @@ fn Scene.undersides(self, clusters: [Cluster]) -> List<F32> {
   }
 
   lowest
-}
-
-// Moves labels in from the picture's edges, and then keeps each group that's clear of the groups
-// kept before it. Each comes with its index in `groups`.
-fn arrange(groups: [List<Label>]) -> List<(Int, List<Label>)> {
-  var kept = List<(Int, List<Label>)>(), taken = List<Area>()
-  for index, wanted in groups {
-    group = wanted.map(label => label.moved_between(edge_margin, F32(width) - edge_margin))
-    collides = group.any(label => taken.any(area => label.area().grown(9).overlaps(area)))
-    if collides { continue }
-    taken.append(group.map(label => label.area()))
-    kept.push((index, group))
-  }
-
-  kept
 }
 
 fn Scene.draw_peak_callout(self, edit canvas: Canvas) {
