@@ -73,7 +73,7 @@ test "a band changes no pixel of the pipe or of a fixture, and no fixture's labe
   scene = solved(plot).scene()
   var bands = Canvas(width, height, background), rest = Canvas(width, height, background)
   scene.draw_bands(edit bands)
-  for cluster in plot.clusters() { scene.draw_fixture(edit rest, cluster) }
+  for cluster in scene.clusters { scene.draw_fixture(edit rest, cluster) }
   scene.draw_pipe(edit rest)
   expect are_apart(bands.ppm(), rest.ppm())
   expect Set.of(label_texts(:fixtures, plot))
@@ -132,16 +132,17 @@ test "each band's label is in the picture, over its band, and touches nothing" {
     var rest = Canvas(width, height, background)
     for band in bands { scene.fill_along_pipe(edit rest, band.area, band.color) }
     for lift in scene.solution.lifts { scene.draw_line(edit rest, lift) }
-    for cluster in plot.clusters() { scene.draw_fixture(edit rest, cluster) }
+    for cluster in scene.clusters { scene.draw_fixture(edit rest, cluster) }
     scene.draw_pipe(edit rest)
-    scene.draw_captions(edit rest)
+    scene.draw_captions(edit rest, scene.fixture_labels())
 
     labels = scene.band_labels(bands)
     var alone = Canvas(width, height, background)
     for label in labels {
       label.draw_bent(edit alone, x => scene.drop_at(x))
       expect labels.count(other => other.area().grown(4).overlaps(label.area())) == 1
-      under = bands.filter(band => band.area.overlaps(label.area().shifted(vec2(0, 4))))
+      lowered = Label { ..label, at: label.at + vec2(0, 4) }
+      under = bands.filter(band => band.area.overlaps(lowered.area()))
       expect under.size == 1 and weight_label(under[0].pounds, label.at, under[0].color) == label
     }
 

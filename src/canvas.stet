@@ -10,10 +10,6 @@ pub fn Area.grown(self, margin: F32) -> Area {
   Area { top_left: @top_left - step, bottom_right: @bottom_right + step }
 }
 
-pub fn Area.shifted(self, step: Vec2) -> Area {
-  Area { top_left: @top_left + step, bottom_right: @bottom_right + step }
-}
-
 pub fn Area.overlaps(self, other: Area) -> Bool {
   @top_left.x < other.bottom_right.x
     and other.top_left.x < @bottom_right.x

@@ -8,8 +8,8 @@ const ruler_y: F32 = 582
 const legend_y: F32 = 662
 const edge_margin: F32 = 4  // A letter's strokes reach a little outside its label's area.
 
-fn Scene.draw_captions(self, edit canvas: Canvas) {
-  for label in @line_labels() + @fixture_labels() { label.draw(edit canvas) }
+fn Scene.draw_captions(self, edit canvas: Canvas, fixture_labels: [Label]) {
+  for label in @line_labels() + fixture_labels { label.draw(edit canvas) }
   @draw_ruler(edit canvas)
 
   @draw_stress_legend(edit canvas)
@@ -131,8 +131,8 @@ fn LineCaption.named_title(self, room: (F32, F32)) -> Label {
 
 // Where there isn't room for every drawn fixture's label, the heaviest win.
 fn Scene.fixture_labels(self) -> List<Label> {
-  heaviest_first = @plot.clusters().sorted_by(cluster => -cluster.pounds.units)
-  undersides = @undersides(heaviest_first)
+  heaviest_first = @clusters.sorted_by(cluster => -cluster.pounds.units)
+  undersides = @undersides()
   xs = heaviest_first.map(cluster => @x(cluster.at))
   var kept = List<Label>()
   for cluster in heaviest_first {
@@ -169,13 +169,13 @@ fn weight_label(pounds: Pounds, at: Vec2, color: Rgb) -> Label {
 }
 
 // How far down the pipe and its fixtures reach, in each column of the picture.
-fn Scene.undersides(self, clusters: [Cluster]) -> List<F32> {
+fn Scene.undersides(self) -> List<F32> {
   var lowest = List.filled_by(width, x => {
     column = @column(F32(x) + 0.5)
     if left <= F32(x) < right { column.y + pipe_radius * column.slant() } else { 0 }
   })
 
-  for cluster in clusters {
+  for cluster in @clusters {
     lamp = @lamp_area(cluster)
     (first, end) = lamp.grown(1).columns(width)
     for x in first..end { lowest[x] = max(lowest[x], lamp.bottom_right.y) }
@@ -184,10 +184,10 @@ fn Scene.undersides(self, clusters: [Cluster]) -> List<F32> {
   lowest
 }
 
-fn Scene.draw_peak_callout(self, edit canvas: Canvas) {
+fn Scene.draw_peak_callout(self, edit canvas: Canvas, fixture_labels: [Label]) {
   peak = @solution.most_stressed
   from = @pipe_at(peak.at)
-  draw_leader(edit canvas, from, vec2(from.x, callout_y - 7), @fixture_labels())
+  draw_leader(edit canvas, from, vec2(from.x, callout_y - 7), fixture_labels)
 
   yields = @solution.yields(@plot.section)
   Label {

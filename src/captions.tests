@@ -216,7 +216,7 @@ test "each fixture's label gives the weight of the drawn fixture that it's neare
     expect labels.size > 0
     for label in labels {
       middle = (label.area().top_left.x + label.area().bottom_right.x) / 2
-      gaps = plot.clusters()
+      gaps = scene.clusters
         .map(it => (abs(scene.x(it.at) - middle), it.pounds.units / 100))
         .sorted_by(it => it.0)
       expect label.text == "{gaps[0].1} lb"
@@ -229,9 +229,9 @@ test "each fixture's label gives the weight of the drawn fixture that it's neare
 fn expect_clear_fixture_labels(plot: Plot) {
   scene = solved(plot).scene()
   var canvas = Canvas(width, height, background)
-  for cluster in plot.clusters() { scene.draw_fixture(edit canvas, cluster) }
+  for cluster in scene.clusters { scene.draw_fixture(edit canvas, cluster) }
   scene.draw_pipe(edit canvas)
-  scene.draw_captions(edit canvas)
+  scene.draw_captions(edit canvas, scene.fixture_labels())
   file = canvas.ppm()
   for label in scene.fixture_labels() { expect shows(file, label) }
 }
@@ -332,7 +332,7 @@ test "the leader crosses no label, and is only broken beside one" {
   for plot in samples + [reading.read(crowded)] {
     scene = solved(plot).scene()
     var canvas = Canvas(width, height, background)
-    scene.draw_peak_callout(edit canvas)
+    scene.draw_peak_callout(edit canvas, scene.fixture_labels())
     file = canvas.ppm()
 
     top = scene.pipe_at(scene.solution.most_stressed.at)

@@ -46,13 +46,20 @@ const stress_colors = [
 
 const tension_colors = [srgb(0x1fb8a6), srgb(0x7fd34e), srgb(0xf2d338), srgb(0xff8a1e)]
 
-// A solved plot, and the scales that it's drawn to.
-data Scene { plot: read Plot, solution: read Solution, inches_per_pixel: F64, most_tension: Pounds }
+// A solved plot, its fixtures as they're drawn, and the scales that it's drawn to.
+data Scene {
+  plot: read Plot,
+  solution: read Solution,
+  clusters: List<Cluster>,
+  inches_per_pixel: F64,
+  most_tension: Pounds,
+}
 
 fn Scene.of(plot: Plot, solution: Solution) -> Scene {
   Scene {
     plot,
     solution,
+    clusters: plot.clusters(),
     inches_per_pixel: bend_scale(plot, solution.shape),
     most_tension: solution.lifts.map(lift => lift.tension).max() else panic("a pipe has lines"),
   }
@@ -77,10 +84,11 @@ fn bend_scale(plot: Plot, shape: [Point]) -> F64 {
 // Returns a PPM file.
 pub fn draw(plot: Plot, solution: Solution) -> List<u8> {
   scene = Scene.of(plot, solution)
+  fixture_labels = scene.fixture_labels()
   var canvas = Canvas(width, height, background)
   draw_level(edit canvas)
   scene.draw_bands(edit canvas)
-  scene.draw_peak_callout(edit canvas)
+  scene.draw_peak_callout(edit canvas, fixture_labels)
   for lift in solution.lifts.sorted_by(it => it.percent_of_rating()) {
     scene.draw_line(edit canvas, lift)
   }
@@ -89,9 +97,9 @@ pub fn draw(plot: Plot, solution: Solution) -> List<u8> {
     Area { top_left: vec2(left - 40, grid_y - 8), bottom_right: vec2(right + 40, grid_y) },
     faint,
   )
-  for cluster in plot.clusters() { scene.draw_fixture(edit canvas, cluster) }
+  for cluster in scene.clusters { scene.draw_fixture(edit canvas, cluster) }
   scene.draw_pipe(edit canvas)
-  scene.draw_captions(edit canvas)
+  scene.draw_captions(edit canvas, fixture_labels)
   canvas.ppm()
 }
 
