@@ -9,6 +9,11 @@ const lanes_height: F32 = 138  // That's all there is below the grid, where the 
 const lane_height: F32 = 23    // A lane is thinner if there are too many to fit.
 const most_lanes = 32          // Any more would be too thin to see.
 const band_gap: F32 = 4        // Bands that are closer than this go in different lanes.
+const band_height: F32 = 6     // A band is thinner if its lane is.
+
+const label_rise: F32 = 12    // A label's top is this far above its band, so it clears the band.
+const least_overlap: F32 = 8  // About a letter of a label stays over its band, to show whose it is.
+const slack_reach: F32 = 10   // A slack line's waves go this far to each side.
 
 const lane_colors = [srgb(0xb894f0), srgb(0xdcb488), srgb(0xf098c8), srgb(0xb0bccc)]
 
@@ -43,7 +48,7 @@ fn Scene.bands(self) -> List<Band> {
   for index, lane in lanes {
     pitch = min(lane_height, lanes_height / F32(lanes.size))
     bottom = lanes_y - pitch * F32(index)
-    top = bottom - min(6, pitch / 2)
+    top = bottom - min(band_height, pitch / 2)
     color = lane_colors[index % lane_colors.size]
     for Stretch { from, to, pounds } in lane {
       area = Area { top_left: vec2(from, top), bottom_right: vec2(to, bottom) }
@@ -69,16 +74,19 @@ fn Scene.band_labels(self, bands: [Band]) -> List<Label> {
   var labels = List<Label>()
   for band in bands.sorted_by(it => -it.pounds.units) {
     label = band.label_clear_of(taken) else continue
-    taken.push(label.area().grown(5))
+
+    // The next label adds its own clearance, which makes up the gap between two labels.
+    taken.push(label.area().grown(label_gap - clearance))
     labels.push(label)
   }
 
   labels
 }
 
-// All that a line could cross, with room for a slack one's waves.
+// All that a line could cross.
 fn Scene.line_area(self, lift: Lift) -> Area {
-  (x, reach) = (@x(lift.line.at), if lift.status() is :slack { 10 } else { @line_width(lift) / 2 })
+  (x, reach) =
+    (@x(lift.line.at), if lift.status() is :slack { slack_reach } else { @line_width(lift) / 2 })
   Area { top_left: vec2(x - reach, 0), bottom_right: vec2(x + reach, level_y) }
 }
 
@@ -86,20 +94,21 @@ fn Scene.line_area(self, lift: Lift) -> Area {
 // but not over another band.
 fn Band.label_clear_of(self, taken: [Area]) -> Label? {
   Area { top_left, bottom_right } = @area
-  centered = weight_label(@pounds, vec2((top_left.x + bottom_right.x) / 2, top_left.y - 12), @color)
+  centered =
+    weight_label(@pounds, vec2((top_left.x + bottom_right.x) / 2, top_left.y - label_rise), @color)
   overhang = centered.area().bottom_right.x - centered.at.x
-  reach = (bottom_right.x - top_left.x) / 2 + overhang - 8
+  reach = (bottom_right.x - top_left.x) / 2 + overhang - least_overlap
   nearby = Area {
     top_left: centered.area().top_left - vec2(reach + overhang, 0),
     bottom_right: centered.area().bottom_right + vec2(reach + overhang, 0),
-  }.grown(4)
+  }.grown(clearance)
 
   others = taken.filter(area => area != @area and area.overlaps(nearby))
 
-  for distance in 0..=reach.to_int_clamped(0, width) by 4 {
+  for distance in 0..=reach.to_int_clamped(0, width) by slide_step {
     for shift in [F32(-distance), F32(distance)] {
       label = Label { ..centered, at: centered.at + vec2(shift, 0) }.moved_between(left, right)
-      if not others.any(area => area.overlaps(label.area().grown(4))) { return label }
+      if not others.any(area => area.overlaps(label.area().grown(clearance))) { return label }
     }
   }
 

@@ -6,7 +6,25 @@ const caution = srgb(0xffc23c)
 const callout_y: F32 = 548
 const ruler_y: F32 = 582
 const legend_y: F32 = 662
-const edge_margin: F32 = 4  // A letter's strokes reach a little outside its label's area.
+
+// The room around labels, in pixels. A letter's strokes reach a little outside its label's area, so
+// a label keeps this far from the picture's edge, and from any shape that's beside it.
+const clearance: F32 = 4
+
+// Two labels are about a letter apart, or they would read as one.
+const label_gap: F32 = 9
+
+// A name stops this far short of halfway to the next line, so that two names never meet.
+const name_inset: F32 = 8
+
+// A label hangs this far below what it's about: a fixture, or the end of the leader.
+const label_drop: F32 = 7
+
+// The leader breaks off this far from a label that's in its way, so it isn't taken for a stroke.
+const leader_gap: F32 = 5
+
+// A label that has to slide tries places this far apart.
+const slide_step = 4
 
 fn Scene.draw_captions(self, edit canvas: Canvas, fixture_labels: [Label]) {
   for label in @line_labels() + fixture_labels { label.draw(edit canvas) }
@@ -64,9 +82,9 @@ fn Scene.counts(self) -> List<(Text, Rgb)> {
 }
 
 // Moves a label in from the picture's edges, if it has to be.
-fn moved_in(label: Label) -> Label { label.moved_between(edge_margin, F32(width) - edge_margin) }
+fn moved_in(label: Label) -> Label { label.moved_between(clearance, F32(width) - clearance) }
 
-fn are_crowded(a: Area, b: Area) -> Bool { a.grown(9).overlaps(b) }
+fn are_crowded(a: Area, b: Area) -> Bool { a.grown(label_gap).overlaps(b) }
 
 // The labels above one line, from the top down.
 data LineCaption { number: Int, lift: read Lift, title: Label, tension: Label, used: Label }
@@ -110,10 +128,10 @@ fn LineCaption.crowds(self, other: LineCaption) -> Bool {
 
 // A name can reach nearly halfway to the next labeled line on each side.
 fn room_around(x: F32, labeled: [F32]) -> (F32, F32) {
-  var from = edge_margin, to = F32(width) - edge_margin
+  var from = clearance, to = F32(width) - clearance
   for other in labeled {
-    if other < x { from = max(from, (other + x) / 2 + 8) }
-    if other > x { to = min(to, (other + x) / 2 - 8) }
+    if other < x { from = max(from, (other + x) / 2 + name_inset) }
+    if other > x { to = min(to, (other + x) / 2 - name_inset) }
   }
 
   (from, to)
@@ -148,10 +166,10 @@ fn Scene.fixture_labels(self) -> List<Label> {
 // if that lets it sit higher, but never so far that it could be taken for another fixture's.
 fn tucked_under(undersides: [F32], label: Label, xs: [F32]) -> Label? {
   own = label.at.x
-  places = [F32(0), 4, -4, 8, -8, 12, -12].map(shift => {
-    slid = moved_in(Label { ..label, at: vec2(own + shift, 0) })
-    (first, end) = slid.area().grown(4).columns(width)
-    vec2(slid.at.x, 7 + (undersides[first..end].max() else panic("a label has a width")))
+  places = [0, 1, -1, 2, -2, 3, -3].map(steps => {
+    slid = moved_in(Label { ..label, at: vec2(own + F32(steps * slide_step), 0) })
+    (first, end) = slid.area().grown(clearance).columns(width)
+    vec2(slid.at.x, label_drop + (undersides[first..end].max() else panic("a label has a width")))
   })
 
   at = try places.filter(it => is_nearest(own, it.x, xs)).min_by(it => it.y + abs(it.x - own))
@@ -187,7 +205,7 @@ fn Scene.undersides(self) -> List<F32> {
 fn Scene.draw_peak_callout(self, edit canvas: Canvas, fixture_labels: [Label]) {
   peak = @solution.most_stressed
   from = @pipe_at(peak.at)
-  draw_leader(edit canvas, from, vec2(from.x, callout_y - 7), fixture_labels)
+  draw_leader(edit canvas, from, vec2(from.x, callout_y - label_drop), fixture_labels)
 
   yields = @solution.yields(@plot.section)
   Label {
@@ -202,7 +220,7 @@ fn Scene.draw_peak_callout(self, edit canvas: Canvas, fixture_labels: [Label]) {
 // Draws a thin line straight down, with a gap at each label that's in its way.
 fn draw_leader(edit canvas: Canvas, from: Vec2, to: Vec2, labels: [Label]) {
   path = Area { top_left: from, bottom_right: to }
-  gaps = labels.map(label => label.area().grown(5)).filter(area => area.overlaps(path))
+  gaps = labels.map(label => label.area().grown(leader_gap)).filter(area => area.overlaps(path))
   var start = from
   for gap in gaps.sorted_by(area => area.top_left.y) {
     if start.y < gap.top_left.y {
