@@ -172,13 +172,13 @@ fn tucked_under(undersides: [F32], label: Label, xs: [F32]) -> Label? {
     vec2(slid.at.x, label_drop + (undersides[first..end].max() else panic("a label has a width")))
   })
 
-  at = try places.filter(it => is_nearest(own, it.x, xs)).min_by(it => it.y + abs(it.x - own))
+  at = try places.filter(it => reads_as_own(own, it.x, xs)).min_by(it => it.y + abs(it.x - own))
   Label { ..label, at }
 }
 
 // A label's middle has to be a pixel short of halfway to the next fixture, or the eye couldn't
 // tell.
-fn is_nearest(own: F32, middle: F32, xs: [F32]) -> Bool {
+fn reads_as_own(own: F32, middle: F32, xs: [F32]) -> Bool {
   xs.all(x => x == own or abs(x - middle) >= abs(own - middle) + 2)
 }
 

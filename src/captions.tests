@@ -147,7 +147,7 @@ test "two fixtures an inch apart are drawn as one, of their summed weight" {
   heavy = (78, "24'")
   plot = plot_at("60'", ["5'", "17'", "30'", "43'", "55'"], each([light, heavy], [heavy, light]))
   expect label_texts(:fixtures, plot) == ["113 lb"]
-  expect plot.clusters() == [Cluster { at: 24 * foot, pounds: 113 }]
+  expect clusters.find(plot) == [Cluster { at: 24 * foot, pounds: 113 }]
 }
 
 test "a position can hold more than any one fixture may weigh" {

@@ -5,7 +5,7 @@ import ./samples { foot, inch, mark, plot_of }
 
 // Each drawn fixture on a 60 foot pipe, as (pounds, position).
 fn drawn_fixtures(fixtures: [(Int, Int)]) -> List<(Int, Int)> {
-  plot_of(60 * foot, [0, 60 * foot], fixtures).clusters().map(it => (it.pounds.units / 100, it.at))
+  find(plot_of(60 * foot, [0, 60 * foot], fixtures)).map(it => (it.pounds.units / 100, it.at))
 }
 
 test "on a 60 foot pipe, fixtures are drawn as one if they're less than six inches apart" {

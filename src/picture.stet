@@ -4,10 +4,11 @@ part bands, captions
 import math
 import shading { Rgb, Vec2, abs, mix, saturate, sin, smoothstep, sqrt, srgb, vec2, white }
 import ./canvas { Area, Canvas, coverage }
+import ./clusters { Cluster }
 import ./forces { Pounds }
 import ./lettering { Label }
 import ./marks
-import ./plots { Cluster, Plot }
+import ./plots { Plot }
 import ./report
 import ./solutions { Lift, Point, Solution }
 import ./warnings
@@ -59,7 +60,7 @@ fn Scene.of(plot: Plot, solution: Solution) -> Scene {
   Scene {
     plot,
     solution,
-    clusters: plot.clusters(),
+    clusters: clusters.find(plot),
     inches_per_pixel: bend_scale(plot, solution.shape),
     most_tension: solution.lifts.map(lift => lift.tension).max() else panic("a pipe has lines"),
   }

@@ -1,6 +1,4 @@
 // The plot: a pipe, the lines that lift it, and the fixtures and spread loads that hang on it.
-part clusters
-
 import ./forces { Pounds, Weight }
 import ./marks { Sixteenths }
 import ./refusals { Refusal }
