@@ -26,6 +26,22 @@ pub type Plot {
   claim @lines.size >= 2
   claim every i in 1..@lines.size { @lines[i - 1].at < @lines[i].at }
 
+// Left is toward the end that marks are measured from.
+pub type Side = left | right
+
+// Returns the line's index.
+pub fn Plot.outermost_line(self, side: Side) -> Int {
+  claim 0 <= result < @lines.size
+  claim every line in @lines {
+    if side is :left { @lines[result].at <= line.at } else { @lines[result].at >= line.at }
+  }
+
+  match side {
+    :left => 0
+    :right => @lines.size - 1
+  }
+}
+
 // What the pipe and all that's on it weigh, in 192,000ths of a pound. That's what a sixteenth of an
 // inch of pipe weighs at a thousandth of a pound per foot.
 pub spec fn Plot.load(self) -> Int {

@@ -3,8 +3,7 @@ import printf
 import unicode
 import ./forces { Pounds }
 import ./marks
-import ./plots { Plot }
-import ./slack { Tips }
+import ./plots { Plot, Side }
 import ./solutions { Lift, Solution }
 import ./spreads { Spread }
 import ./warnings { Warning }
@@ -17,7 +16,7 @@ pub fn write(plot: Plot, solution: Solution) -> Text {
   tolerance = "rounded up, so at most {pounds(solution.tolerance())} over the load"
   lowest = solution.lowest()
   warning_rows =
-    warnings.find(plot, solution).map(it => "Warning      {warning(it, solution.lifts)}\n")
+    warnings.find(plot, solution).map(it => "Warning      {warning(it, plot, solution.lifts)}\n")
   """
     Pipe         {marks.write(plot.length)} of {tube}, {section.pounds_per_foot()} lb/ft{spread_rows.join("")}
     Total load   {pounds(solution.total_load)}, from {sources(plot)}
@@ -78,16 +77,18 @@ fn stress(plot: Plot, solution: Solution) -> Text {
   "{psi(peak.stress)} at {marks.write(peak.at)}; {verdict}"
 }
 
-fn warning(it: Warning, lifts: [Lift]) -> Text {
+fn warning(it: Warning, plot: Plot, lifts: [Lift]) -> Text {
   match it {
     :close_lines(left) => {
       gap = marks.write(lifts[left + 1].line.at - lifts[left].line.at)
       shared_load = pounds(lifts[left].tension + lifts[left + 1].tension)
       "Lines {left + 1} and {left + 2} are only {gap} apart, so trim decides how they share {shared_load}"
     }
-    :near_tipping(line) => "The pipe is close to tipping: its load is centered near line {line + 1}"
-    :easily_tipped(end) => {
-      "The pipe is close to tipping: {warnings.tipping_margin} lb more at its {end.name} end would tip it"
+    :load_near_line(side) => {
+      "The pipe is close to tipping: its load is centered near line {plot.outermost_line(side) + 1}"
+    }
+    :easily_tipped(side) => {
+      "The pipe is close to tipping: {warnings.extra_pounds} lb more at its {side.name} end would tip it"
     }
     :deep_sag => "The pipe sags more than a hundredth of its length"
   }
@@ -98,7 +99,7 @@ fn nearest_inch(at: Int, plot: Plot) -> Int {
   min((at + marks.per_inch / 2) / marks.per_inch * marks.per_inch, plot.length)
 }
 
-pub fn tipping(side: Tips) -> Text {
+pub fn tipping(side: Side) -> Text {
   "the pipe would tip: its load is centered at or beyond the {side.name}most lift line"
 }
 

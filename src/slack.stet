@@ -1,14 +1,13 @@
 // Finds which lines are taut, given that a line can pull and can't push.
 import big { Integer }
 import ./beam { Beam, Hang }
+import ./plots { Side }
 import ./statics { tips_left, tips_right }
 
-// The weight's center isn't between the outermost lines, so the pipe would drop on this side.
-pub type Tips = left | right
-
+// Fails with the side that would drop, if the weight's center isn't between the outermost lines.
 pub fn settle(beam: Beam) -> Hang {
-  claim (fails Tips.left) == tips_left(beam.loading.plot)
-  claim (fails Tips.right) == tips_right(beam.loading.plot)
+  claim (fails Side.left) == tips_left(beam.loading.plot)
+  claim (fails Side.right) == tips_right(beam.loading.plot)
   claim if succeeds {
     result.only_pulls() and result.carries(beam) and result.beam == beam
   }
@@ -30,7 +29,7 @@ pub fn settle(beam: Beam) -> Hang {
 
 // A pipe that's balanced exactly under its outermost line counts as tipping, since a touch would
 // do it.
-fn tips(beam: Beam, is_taut: [Bool]) -> Tips? {
+fn tips(beam: Beam, is_taut: [Bool]) -> Side? {
   first = is_taut.find(true) else panic("a line is taut")
   last = is_taut.find_last_where(it => it) else panic("a line is taut")
   if beam.loading.moment_about(beam.lines[first].x) >= 0 { return :left }

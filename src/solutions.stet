@@ -5,9 +5,9 @@ import big { Integer }
 import ./beam { Beam, Hang }
 import ./forces { Pounds }
 import ./loading
-import ./plots { Item, Plot }
+import ./plots { Item, Plot, Side }
 import ./sections { Section }
-import ./slack { Tips }
+import ./slack
 import ./statics { Pose, tips_left, tips_right }
 
 // How many steps the pipe's shape is sampled in, which is more than the picture has pixels.
@@ -77,7 +77,7 @@ pub proof fn status_is_true(plot: Plot, lift: Lift, pose: Pose, i: Int) {
 pub fn solve(plot: Plot) -> Solution {
   // A plot is refused just when its pipe would tip, and the refusal names the side that drops.
   claim fails == (tips_left(plot) or tips_right(plot))
-  claim (fails Tips.left) == tips_left(plot) and (fails Tips.right) == tips_right(plot)
+  claim (fails Side.left) == tips_left(plot) and (fails Side.right) == tips_right(plot)
 
   // The pipe can come to rest, and however it does, the tensions are its own, rounded up.
   claim if succeeds {

@@ -4,6 +4,7 @@
 // Distances are in sixteenths from the pipe's left end, and forces are in the unit of `Plot.load`.
 part proofs/statics
 
+import ./forces { Pounds }
 import ./plots { Item, Plot }
 import ./spreads { Spread }
 
@@ -25,15 +26,15 @@ pub spec fn tips_right(plot: Plot) -> Bool {
   twice_load_moment(plot) >= 2 * plot.load() * plot.lines[plot.lines.size - 1].at
 }
 
-// The pipe would tip that way if it also had a fixture of this many hundredths of a pound.
-pub spec fn tips_left_with(plot: Plot, hundredths: Int, at: Int) -> Bool {
-  twice_load_moment(plot) + 2 * 1_920 * hundredths * at
-    <= 2 * (plot.load() + 1_920 * hundredths) * plot.lines[0].at
+// The pipe would tip that way if it also had a fixture of this weight.
+pub spec fn tips_left_with(plot: Plot, extra: Pounds, at: Int) -> Bool {
+  twice_load_moment(plot) + 2 * 1_920 * extra.units * at
+    <= 2 * (plot.load() + 1_920 * extra.units) * plot.lines[0].at
 }
 
-pub spec fn tips_right_with(plot: Plot, hundredths: Int, at: Int) -> Bool {
-  twice_load_moment(plot) + 2 * 1_920 * hundredths * at
-    >= 2 * (plot.load() + 1_920 * hundredths) * plot.lines[plot.lines.size - 1].at
+pub spec fn tips_right_with(plot: Plot, extra: Pounds, at: Int) -> Bool {
+  twice_load_moment(plot) + 2 * 1_920 * extra.units * at
+    >= 2 * (plot.load() + 1_920 * extra.units) * plot.lines[plot.lines.size - 1].at
 }
 
 // Those two say just what would become of a plot that had the fixture added.
@@ -41,8 +42,8 @@ pub proof fn one_more_fixture(plot: Plot, heavier: Plot, extra: Item) {
   require heavier.length == plot.length and heavier.section == plot.section
   require heavier.lines == plot.lines and heavier.spreads == plot.spreads
   require heavier.fixtures == plot.fixtures + [extra]
-  claim tips_left(heavier) == tips_left_with(plot, extra.pounds.units, extra.at)
-  claim tips_right(heavier) == tips_right_with(plot, extra.pounds.units, extra.at)
+  claim tips_left(heavier) == tips_left_with(plot, extra.pounds, extra.at)
+  claim tips_right(heavier) == tips_right_with(plot, extra.pounds, extra.at)
 }
 
 // Where a line meets the pipe, and how hard it pulls.

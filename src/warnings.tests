@@ -101,22 +101,22 @@ test "a load that's centered exactly a tenth of the way in isn't near a line" {
   // an end gets only one warning.
   expect warnings_for(plot_at("10'", [`4'-9"`, `7'-3"`])) == both_ends
   expect warnings_for(plot_at("10'", [`4'-9 1/16"`, `7'-3 1/16"`]))
-    == [:near_tipping(0), :easily_tipped(:right)]
+    == [:load_near_line(:left), :easily_tipped(:right)]
   expect warnings_for(plot_at("10'", [`2'-9"`, `5'-3"`])) == both_ends
   expect warnings_for(plot_at("10'", [`2'-8 15/16"`, `5'-2 15/16"`]))
-    == [:near_tipping(1), :easily_tipped(:left)]
+    == [:load_near_line(:right), :easily_tipped(:left)]
 }
 
 test "a pound that's a sixteenth off center is enough to pass that tenth" {
   expect warnings_for(plot_at("10'", [`4'-9"`, `7'-3"`], [(1, `4'-11 15/16"`)]))
-    == [:near_tipping(0), :easily_tipped(:right)]
+    == [:load_near_line(:left), :easily_tipped(:right)]
   expect warnings_for(plot_at("10'", [`4'-9"`, `7'-3"`], [(1, `5'-0 1/16"`)])) == both_ends
 }
 
 test "the tenth is measured between the outermost lines, even if one is slack" {
   plot = plot_in_feet(20, [0, 10, 20], [(900, 1)])
   expect solutions.solve(plot).lifts[2].status() is :slack
-  expect warnings_for(plot) == [:near_tipping(0)]
+  expect warnings_for(plot) == [:load_near_line(:left)]
 }
 
 // With 100 lb centered at 10', 25 lb at an end moves the center by just 2'.
@@ -304,7 +304,7 @@ test "a pipe that's overloaded and past yield gets its warning too" with scenari
 
 test "an end's warning comes after those for close lines and tipping, and before the sag's" {
   expect warnings_for(plot_at("30'", ["12'", "13'", `15'-2"`]))
-    == [:close_lines(0), :close_lines(1), :near_tipping(2), :easily_tipped(:left), :deep_sag]
+    == [:close_lines(0), :close_lines(1), :load_near_line(:right), :easily_tipped(:left), :deep_sag]
 }
 
 test "warnings come in order: close lines, then tipping, then sag" with scenarios {

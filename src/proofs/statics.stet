@@ -82,12 +82,12 @@ proof fn moving_adds_energy(state: State, length: Int) {
   claim state.moved(length).end_term() >= state.end_term()
   claim if state.shear != 0 { state.moved(length).end_term() > state.end_term() }
 
-  (middle, spread) = (2 * state.bend + state.shear * length, state.shear * length)
+  (middle, change) = (2 * state.bend + state.shear * length, state.shear * length)
 
   // The gain is a sum of squares.
   prove 2 * (state.moved(length).end_term() - state.end_term())
-    == length * (3 * middle * middle + spread * spread)
-  prove middle * middle >= 0 and spread * spread >= 0
+    == length * (3 * middle * middle + change * change)
+  prove middle * middle >= 0 and change * change >= 0
 }
 
 proof fn bending_takes_work(pulls: [Pull], x: Int) {

@@ -19,8 +19,8 @@ proof fn others_turn(pulls: [statics.Pull], i: Int, reach: Int) {
   turn_is_limited(if i == 0 { pulls[1..] } else { pulls[..i] }, pulls[i].at, reach)
 }
 
-proof fn others_share(denominator: Int, load: Int, twice_turn: Int, others: Int, spread: Int) {
-  require denominator > 0, spread > 0, 10 * twice_turn.abs() >= 2 * load * spread
-  require (denominator * twice_turn).abs() <= 2 * others * spread
+proof fn others_share(denominator: Int, load: Int, twice_turn: Int, others: Int, outer_span: Int) {
+  require denominator > 0, outer_span > 0, 10 * twice_turn.abs() >= 2 * load * outer_span
+  require (denominator * twice_turn).abs() <= 2 * others * outer_span
   claim 10 * others >= denominator * load
 }
