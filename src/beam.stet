@@ -35,7 +35,7 @@ pub fn Beam.of(plot: Plot) -> Beam {
 }
 
 // How the beam hangs from some of its lines. Each tension is a numerator over `denominator()`, in
-// the loading's unit. It's negative if the line has to push, and 0 if the line isn't taut.
+// the solver's unit. It's negative if the line has to push, and 0 if the line isn't taut.
 pub type Hang {
   pub readonly beam: read Beam,
   pub readonly is_taut: List<Bool>,
@@ -52,11 +52,12 @@ pub spec fn Hang.carries(self, beam: Beam) -> Bool {
     and @tensions.sum(it => it.value()) == beam.loading.total() * @denominator().value()
 }
 
-// The tensions are those of a pose that's in balance, and level at each taut line.
+// The tensions are those of a pose that's in balance, and level at each taut line. A pose counts in
+// specks, so the same numerators have a larger denominator there.
 pub spec fn Hang.is_pose_on(self, beam: Beam) -> Bool {
   plot = beam.loading.plot
   @pose.balances(plot)
-    and @pose.denominator == 24 * @denominator().value()
+    and @pose.denominator == loading.per_speck * @denominator().value()
     and @is_taut.size == @tensions.size == @pose.pulls.size
     and every i, pull in @pose.pulls {
       pull.tension == @tensions[i].value()

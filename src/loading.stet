@@ -1,14 +1,17 @@
 // The weight that pulls the pipe down: its own, its fixtures' and its spread loads'.
 //
-// Distances are in sixteenths. Forces are in a unit so small that a sixteenth of pipe or of a
-// spread load weighs a multiple of 24 of them, and a fixture a multiple of 6, so no division here
-// has a remainder.
+// Distances are in sixteenths, and forces are in the solver's unit, a 24th of a speck. Each load is
+// converted to it once, by `Loading.of`. Integrating a load only divides it by 2, 6 or 24, so no
+// division here has a remainder.
+import ./forces { specks_per_hundredth }
 import ./marks
 import ./plots { Item, Plot }
 import ./spreads { Spread }
 import ./statics
 
-pub const per_pound = 24 * marks.per_foot * 1_000
+// How many of the solver's units there are in each of the others.
+pub const per_speck = 24
+pub const per_pound = per_speck * marks.per_foot * 1_000
 pub const per_hundredth = per_pound / 100
 
 data PointLoad { at: Int, force: Int }
@@ -20,23 +23,25 @@ pub type Loading {
   points: List<PointLoad>,
   spreads: List<Spread>,
 }
-  claim @length == @plot.length and @per_sixteenth == 24 * @plot.section.pounds_per_foot().units
+  claim @length == @plot.length
+    and @per_sixteenth == per_speck * @plot.section.pounds_per_foot().units
   claim are_loads_of(@points, @plot.fixtures) and @spreads == @plot.spreads
 
 spec fn are_loads_of(points: [PointLoad], fixtures: [Item]) -> Bool {
   points.size == fixtures.size and every i, point in points {
-    point.at == fixtures[i].at and point.force == 24 * 1_920 * fixtures[i].pounds.units
+    point.at == fixtures[i].at
+      and point.force == per_speck * specks_per_hundredth * fixtures[i].pounds.units
   }
 }
 
 pub fn Loading.of(plot: Plot) -> Loading {
   claim result.plot == plot
-  claim result.total() == 24 * plot.load()
+  claim result.total() == per_speck * plot.load()
 
   Loading {
     plot: proof_only(plot),
     length: plot.length,
-    per_sixteenth: 24 * plot.section.pounds_per_foot().units,
+    per_sixteenth: per_speck * plot.section.pounds_per_foot().units,
     points: plot.fixtures.map(it => PointLoad {
       at: it.at,
       force: it.pounds.units * per_hundredth,
@@ -46,7 +51,7 @@ pub fn Loading.of(plot: Plot) -> Loading {
 }
 
 pub fn Loading.total(self) -> i128 {
-  claim result == 24 * @plot.load()
+  claim result == per_speck * @plot.load()
 
   i128(@per_sixteenth) * @length
     + @points.sum(point => i128(point.force))
@@ -55,7 +60,7 @@ pub fn Loading.total(self) -> i128 {
 
 // The moment about `x` of all the weight, which is positive if its center is to the left of `x`.
 pub fn Loading.moment_about(self, x: Int) -> i128 {
-  claim result == 24 * @plot.load() * x - 12 * statics.twice_load_moment(@plot)
+  claim result == per_speck * @plot.load() * x - per_speck / 2 * statics.twice_load_moment(@plot)
 
   proof moments_add_up(@points, @plot.fixtures, @length)
   proof spread_moments_add_up(@spreads, @length)
@@ -65,7 +70,7 @@ pub fn Loading.moment_about(self, x: Int) -> i128 {
 proof fn moments_add_up(points: [PointLoad], fixtures: [Item], end: Int) {
   require are_loads_of(points, fixtures), every it in fixtures { it.at <= end }
   claim points.sum(point => point.force * max(end - point.at, 0))
-    == 46_080
+    == per_hundredth
       * (end * fixtures.sum(it => it.pounds.units) - fixtures.sum(it => it.pounds.units * it.at))
 
   if points.size > 0 { moments_add_up(points[1..], fixtures[1..], end) }
@@ -120,7 +125,7 @@ fn fourth_past(at: Int, x: Int) -> i128 {
 proof fn droops_add_up(points: [PointLoad], fixtures: [Item], x: Int) {
   require are_loads_of(points, fixtures)
   claim points.sum(point => point.force / 6 * max(x - point.at, 0).power(3))
-    == 4 * 1_920 * fixtures.sum(it => it.pounds.units * statics.cube_past(it.at, x))
+    == per_hundredth / 6 * fixtures.sum(it => it.pounds.units * statics.cube_past(it.at, x))
 
   if points.size > 0 { droops_add_up(points[1..], fixtures[1..], x) }
 }

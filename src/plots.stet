@@ -1,5 +1,5 @@
 // The plot: a pipe, the lines that lift it, and the fixtures and spread loads that hang on it.
-import ./forces { Pounds, Weight }
+import ./forces { Weight, specks_per_hundredth }
 import ./marks { Sixteenths }
 import ./refusals { Refusal }
 import ./sections { Section }
@@ -42,11 +42,10 @@ pub fn Plot.outermost_line(self, side: Side) -> Int {
   }
 }
 
-// What the pipe and all that's on it weigh, in 192,000ths of a pound. That's what a sixteenth of an
-// inch of pipe weighs at a thousandth of a pound per foot.
+// What the pipe and all that's on it weigh, in specks.
 pub spec fn Plot.load(self) -> Int {
   @section.pounds_per_foot().units * @length
-    + 1_920 * @fixtures.sum(it => it.pounds.units)
+    + specks_per_hundredth * @fixtures.sum(it => it.pounds.units)
     + @spreads.sum(it => it.load())
 }
 

@@ -3,7 +3,7 @@ part proofs/solutions
 
 import big { Integer }
 import ./beam { Beam, Hang }
-import ./forces { Pounds }
+import ./forces { Pounds, specks_per_hundredth }
 import ./loading
 import ./plots { Item, Plot, Side }
 import ./sections { Section }
@@ -56,8 +56,11 @@ spec fn are_rounded_up(lifts: [Lift], pose: Pose) -> Bool {
   }
 }
 
+// The tension is in specks, over the denominator.
 spec fn rounds_up_to(hundredths: Int, tension: Int, denominator: Int) -> Bool {
-  1_920 * (hundredths - 1) * denominator < tension <= 1_920 * hundredths * denominator
+  specks_per_hundredth * (hundredths - 1) * denominator
+    < tension
+    <= specks_per_hundredth * hundredths * denominator
 }
 
 // Rounding never hides an overload or invents one, and never calls a loaded line slack.
@@ -69,7 +72,7 @@ pub proof fn status_is_true(plot: Plot, lift: Lift, pose: Pose, i: Int) {
   require rounds_up_to(lift.tension.units, pull.tension, pose.denominator)
 
   claim (lift.status() is :overloaded)
-    == (pull.tension > 1_920 * lift.line.pounds.units * pose.denominator)
+    == (pull.tension > specks_per_hundredth * lift.line.pounds.units * pose.denominator)
   claim (lift.status() is :slack) == (pull.tension == 0)
   claim if lift.status() is :slack { pose.height(plot, pull.at) >= 0 }
 }
@@ -90,7 +93,10 @@ pub fn solve(plot: Plot) -> Solution {
     }
   }
 
-  claim if succeeds { 0 <= 1_920 * result.total_load.units - plot.load() < 1_920 }
+  claim if succeeds {
+    0 <= specks_per_hundredth * result.total_load.units - plot.load() < specks_per_hundredth
+  }
+
   claim if succeeds { result.lifts.map(lift => lift.line) == plot.lines }
 
   beam = Beam.of(plot)
@@ -109,7 +115,7 @@ pub fn solve(plot: Plot) -> Solution {
     lifts,
     hang.tensions,
     hang.denominator().value(),
-    24 * plot.load(),
+    loading.per_speck * plot.load(),
     total_load.units,
   )
   Solution {

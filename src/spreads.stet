@@ -1,5 +1,5 @@
 // A spread load: a weight that hangs evenly between two marks, such as a drape or a cable.
-import ./forces { Pounds, Weight }
+import ./forces { Pounds, Weight, specks_per_hundredth }
 import ./marks { Sixteenths }
 import ./refusals { Mistake }
 import ./sections { PoundsPerFoot }
@@ -32,7 +32,8 @@ pub fn Spread.new(
   // None of a total is lost, and it gains less than a thousandth of a pound per foot.
   claim if succeeds {
     match amount {
-      :total(pounds) => 0 <= result.load() - 1_920 * pounds.units < result.to - result.from
+      :total(pounds) =>
+        0 <= result.load() - specks_per_hundredth * pounds.units < result.to - result.from
       :per_foot(rate) => result.per_foot == rate
     }
   }
@@ -50,12 +51,12 @@ pub fn Spread.new(
   Spread { line_number, name, per_foot, from, to }
 }
 
-// In the unit of `Plot.load`.
+// In specks.
 pub spec fn Spread.load(self) -> Int { @per_foot.units * (@to - @from) }
 
 // This is rounded up, and is only for show. The solver and the total load don't use it.
 pub fn Spread.pounds(self) -> Pounds {
-  claim 0 <= 1_920 * result.units - @load() < 1_920
+  claim 0 <= specks_per_hundredth * result.units - @load() < specks_per_hundredth
 
   Pounds.units((@per_foot.units * (@to - @from)).ceil_div(10 * marks.per_foot))
 }

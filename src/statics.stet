@@ -1,10 +1,11 @@
 // What the right answer for a plot is. These definitions are only for claims, and they say nothing
 // about how the program finds that answer.
 //
-// Distances are in sixteenths from the pipe's left end, and forces are in the unit of `Plot.load`.
+// Distances are in sixteenths from the pipe's left end, and forces are in specks. A speck is a
+// 192,000th of a pound, for the reason that src/forces.stet gives. `Plot.load` is the whole weight.
 part proofs/statics
 
-import ./forces { Pounds }
+import ./forces { Pounds, specks_per_hundredth }
 import ./plots { Item, Plot }
 import ./spreads { Spread }
 
@@ -12,7 +13,7 @@ import ./spreads { Spread }
 // each spread load's.
 pub spec fn twice_load_moment(plot: Plot) -> Int {
   plot.section.pounds_per_foot().units * plot.length * plot.length
-    + 2 * 1_920 * plot.fixtures.sum(it => it.pounds.units * it.at)
+    + 2 * specks_per_hundredth * plot.fixtures.sum(it => it.pounds.units * it.at)
     + plot.spreads.sum(it => it.load() * (it.from + it.to))
 }
 
@@ -28,13 +29,13 @@ pub spec fn tips_right(plot: Plot) -> Bool {
 
 // The pipe would tip that way if it also had a fixture of this weight.
 pub spec fn tips_left_with(plot: Plot, extra: Pounds, at: Int) -> Bool {
-  twice_load_moment(plot) + 2 * 1_920 * extra.units * at
-    <= 2 * (plot.load() + 1_920 * extra.units) * plot.lines[0].at
+  twice_load_moment(plot) + 2 * specks_per_hundredth * extra.units * at
+    <= 2 * (plot.load() + specks_per_hundredth * extra.units) * plot.lines[0].at
 }
 
 pub spec fn tips_right_with(plot: Plot, extra: Pounds, at: Int) -> Bool {
-  twice_load_moment(plot) + 2 * 1_920 * extra.units * at
-    >= 2 * (plot.load() + 1_920 * extra.units) * plot.lines[plot.lines.size - 1].at
+  twice_load_moment(plot) + 2 * specks_per_hundredth * extra.units * at
+    >= 2 * (plot.load() + specks_per_hundredth * extra.units) * plot.lines[plot.lines.size - 1].at
 }
 
 // Those two say just what would become of a plot that had the fixture added.
@@ -87,7 +88,7 @@ pub spec fn lift(pulls: [Pull], x: Int) -> Int {
 
 pub spec fn droop(plot: Plot, x: Int) -> Int {
   plot.section.pounds_per_foot().units * x * x * x * x
-    + 4 * 1_920 * plot.fixtures.sum(it => it.pounds.units * cube_past(it.at, x))
+    + 4 * specks_per_hundredth * plot.fixtures.sum(it => it.pounds.units * cube_past(it.at, x))
     + plot.spreads.sum(it => spread_droop(it, x))
 }
 

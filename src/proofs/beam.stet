@@ -185,7 +185,7 @@ proof fn one_more_step(spline: Spline, steps: [Pull], step: Pull) {
 spec fn pose_of(spline: Spline, steps: [Pull], pulls: [Pull]) -> Pose {
   Pose {
     pulls,
-    denominator: 24 * spline.denominator.value(),
+    denominator: loading.per_speck * spline.denominator.value(),
     offset: 4 * ramp(spline, steps, 0),
     tilt: 4 * ramp_slope(spline, steps),
   }
@@ -201,10 +201,14 @@ proof fn height_of_pose(plot: Plot, spline: Spline, steps: [Pull], pulls: [Pull]
 }
 
 proof fn moments_balance(spline: Spline, steps: [Pull], load: Int, twice_moment: Int) {
-  require is_solved(spline, steps), total(steps) == 24 * load * spline.denominator.value()
+  require is_solved(spline, steps),
+    total(steps) == loading.per_speck * load * spline.denominator.value()
   require spline.numerators[steps.size - 1].value()
-    == (24 * load * spline.knots[steps.size - 1].x - 12 * twice_moment) * spline.denominator.value()
-  claim 2 * moment(steps) == 24 * spline.denominator.value() * twice_moment
+    == (
+      loading.per_speck * load * spline.knots[steps.size - 1].x
+        - loading.per_speck / 2 * twice_moment
+    ) * spline.denominator.value()
+  claim 2 * moment(steps) == loading.per_speck * spline.denominator.value() * twice_moment
 
   moment_at_knot(spline, steps, steps.size - 1)
 }
