@@ -16,7 +16,7 @@ import ./loading { Loading }
 import ./marks
 import ./plots { Plot }
 import ./splines { Knot, Spline }
-import ./statics { Pose, Pull, lift, moment, total }
+import ./statics { Pose, Pull, upward_bend, moment, total }
 
 pub type Beam { pub readonly loading: Loading, pub readonly lines: List<Knot> }
   claim @lines.size == @loading.plot.lines.size

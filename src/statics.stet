@@ -70,7 +70,7 @@ pub spec fn Pose.balances(self, plot: Plot) -> Bool {
 // Macaulay's method: EI times the curvature is the moment of all the forces to the left of `x`.
 pub spec fn Pose.height(self, plot: Plot, x: Int) -> Int {
   opaque
-  4 * lift(@pulls, x) - @denominator * droop(plot, x) + @offset + @tilt * x
+  4 * upward_bend(@pulls, x) - @denominator * droop(plot, x) + @offset + @tilt * x
 }
 
 // A line can only pull. One that pulls holds the pipe level with its end, and the pipe hangs at or
@@ -82,10 +82,12 @@ pub spec fn Pose.is_at_rest(self, plot: Plot) -> Bool {
   }
 }
 
-pub spec fn lift(pulls: [Pull], x: Int) -> Int {
+// How far the lines' pulls bend the pipe up at `x`, times 6, the denominator and EI.
+pub spec fn upward_bend(pulls: [Pull], x: Int) -> Int {
   pulls.sum(pull => pull.tension * cube_past(pull.at, x))
 }
 
+// How far the load bends it down there, times 24 and EI.
 pub spec fn droop(plot: Plot, x: Int) -> Int {
   plot.section.pounds_per_foot().units * x * x * x * x
     + 4 * specks_per_hundredth * plot.fixtures.sum(it => it.pounds.units * cube_past(it.at, x))

@@ -123,32 +123,34 @@ proof fn cubics_join(
   claim cubic(x, b, y[1], y[2], g[1], g[2]) == b * (before + step * cube(x))
 }
 
-// So from its own knot on, a piece is the ramp plus the lift of the steps so far.
-proof fn piece_is_lift(spline: Spline, steps: [Pull], k: Int, x: Int) {
+// So from its own knot on, a piece is the ramp plus the upward bend of the steps so far.
+proof fn piece_is_ramp_and_bend(spline: Spline, steps: [Pull], k: Int, x: Int) {
   require is_solved(spline, steps), 0 <= k < steps.size - 1, x >= steps[k].at
-  claim piece(spline, k, x) == spline.gap(k) * (ramp(spline, steps, x) + lift(steps[..k + 1], x))
+  claim piece(spline, k, x)
+    == spline.gap(k) * (ramp(spline, steps, x) + upward_bend(steps[..k + 1], x))
 
-  prove lift(steps[..k + 1], x) == lift(steps[..k], x) + steps[k].tension * cube(x - steps[k].at)
+  prove upward_bend(steps[..k + 1], x)
+    == upward_bend(steps[..k], x) + steps[k].tension * cube(x - steps[k].at)
 
   if k == 0 {
     first_piece(spline, steps, x)
   } else {
-    piece_is_lift(spline, steps, k - 1, x)
-    next_piece(spline, steps, k, x, ramp(spline, steps, x) + lift(steps[..k], x))
+    piece_is_ramp_and_bend(spline, steps, k - 1, x)
+    next_piece(spline, steps, k, x, ramp(spline, steps, x) + upward_bend(steps[..k], x))
   }
 }
 
 proof fn piece_in_span(spline: Spline, steps: [Pull], k: Int, x: Int) {
   require is_solved(spline, steps), 0 <= k < steps.size - 1, steps[k].at <= x <= steps[k + 1].at
-  claim piece(spline, k, x) == spline.gap(k) * (ramp(spline, steps, x) + lift(steps, x))
+  claim piece(spline, k, x) == spline.gap(k) * (ramp(spline, steps, x) + upward_bend(steps, x))
 
-  piece_is_lift(spline, steps, k, x)
-  statics.later_pulls_dont_lift(steps, k + 1, x)
+  piece_is_ramp_and_bend(spline, steps, k, x)
+  statics.later_pulls_dont_bend(steps, k + 1, x)
 }
 
 proof fn meets_knot(spline: Spline, steps: [Pull], k: Int) {
   require is_solved(spline, steps), 0 <= k < steps.size
-  claim ramp(spline, steps, steps[k].at) + lift(steps, steps[k].at)
+  claim ramp(spline, steps, steps[k].at) + upward_bend(steps, steps[k].at)
     == 6 * spline.denominator.value() * spline.knots[k].y
 
   span = min(k, steps.size - 2)
@@ -161,7 +163,7 @@ proof fn meets_knot(spline: Spline, steps: [Pull], k: Int) {
 spec fn act_alike(pulls: [Pull], steps: [Pull]) -> Bool {
   total(pulls) == total(steps)
     and moment(pulls) == moment(steps)
-    and every x: Int { lift(pulls, x) == lift(steps, x) }
+    and every x: Int { upward_bend(pulls, x) == upward_bend(steps, x) }
 }
 
 proof fn one_more_pull(pulls: [Pull], steps: [Pull], pull: Pull) {
@@ -192,10 +194,10 @@ spec fn pose_of(spline: Spline, steps: [Pull], pulls: [Pull]) -> Pose {
 }
 
 proof fn height_of_pose(plot: Plot, spline: Spline, steps: [Pull], pulls: [Pull], x: Int) {
-  require is_solved(spline, steps), lift(pulls, x) == lift(steps, x)
+  require is_solved(spline, steps), upward_bend(pulls, x) == upward_bend(steps, x)
   claim pose_of(spline, steps, pulls).height(plot, x)
     == 4 * (
-      ramp(spline, steps, x) + lift(steps, x)
+      ramp(spline, steps, x) + upward_bend(steps, x)
         - 6 * spline.denominator.value() * statics.droop(plot, x)
     )
 }
@@ -258,14 +260,14 @@ proof fn piece_anywhere(spline: Spline, steps: [Pull], k: Int, x: Int, outer: In
   }
 
   claim piece(spline, k, x) + outer * cube(overhang) * spline.gap(k)
-    == spline.gap(k) * (ramp(spline, steps, x) + lift(steps, x))
+    == spline.gap(k) * (ramp(spline, steps, x) + upward_bend(steps, x))
 
   if x < steps[k].at {
     first_piece(spline, steps, x)
-    statics.later_pulls_dont_lift(steps, 0, x)
+    statics.later_pulls_dont_bend(steps, 0, x)
   } else if x > steps[k + 1].at {
-    piece_is_lift(spline, steps, k, x)
-    prove lift(steps, x) == lift(steps[..k + 1], x) + outer * cube(overhang)
+    piece_is_ramp_and_bend(spline, steps, k, x)
+    prove upward_bend(steps, x) == upward_bend(steps[..k + 1], x) + outer * cube(overhang)
   } else {
     piece_in_span(spline, steps, k, x)
   }

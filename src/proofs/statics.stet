@@ -2,9 +2,9 @@
 // the pipe without doing any work on it, and bending always takes work.
 part of statics
 
-pub proof fn later_pulls_dont_lift(pulls: [Pull], count: Int, x: Int) {
+pub proof fn later_pulls_dont_bend(pulls: [Pull], count: Int, x: Int) {
   require 0 <= count <= pulls.size, every i in count..pulls.size { x <= pulls[i].at }
-  claim lift(pulls, x) == lift(pulls[..count], x)
+  claim upward_bend(pulls, x) == upward_bend(pulls[..count], x)
 }
 
 spec fn is_in_order(pulls: [Pull]) -> Bool {
@@ -13,11 +13,11 @@ spec fn is_in_order(pulls: [Pull]) -> Bool {
   }
 }
 
-// Each pull, times how far the pulls to its left lift the pipe there.
+// Each pull, times how far the pulls to its left bend the pipe up there.
 spec fn work(pulls: [Pull]) -> Int {
   last = pulls.last() else return 0
   earlier = pulls[..pulls.size - 1]
-  work(earlier) + last.tension * lift(earlier, last.at)
+  work(earlier) + last.tension * upward_bend(earlier, last.at)
 }
 
 // The state of a weightless pipe at some point: its shear, bending moment, slope and height.
@@ -38,7 +38,7 @@ spec fn state_at(pulls: [Pull], x: Int) -> State {
     shear: total(pulls),
     bend: total(pulls) * x - moment(pulls),
     slope: pulls.sum(pull => pull.tension * (x - pull.at) * (x - pull.at)),
-    height: lift(pulls, x),
+    height: upward_bend(pulls, x),
   }
 }
 
@@ -123,14 +123,15 @@ proof fn sums_subtract(difference: [Pull], a: [Pull], m: Int, b: [Pull], n: Int,
   require is_difference(difference, a, m, b, n)
   claim total(difference) == m * total(a) - n * total(b)
   claim moment(difference) == m * moment(a) - n * moment(b)
-  claim lift(difference, x) == m * lift(a, x) - n * lift(b, x)
+  claim upward_bend(difference, x) == m * upward_bend(a, x) - n * upward_bend(b, x)
 
   if a.size > 0 { sums_subtract(difference[1..], a[1..], m, b[1..], n, x) }
 }
 
 spec fn does_no_work(pulls: [Pull], i: Int, offset: Int, tilt: Int) -> Bool {
   0 <= i < pulls.size
-    and pulls[i].tension * (4 * lift(pulls[..i], pulls[i].at) + offset + tilt * pulls[i].at) <= 0
+    and pulls[i].tension * (4 * upward_bend(pulls[..i], pulls[i].at) + offset + tilt * pulls[i].at)
+      <= 0
 }
 
 proof fn no_work_in_all(pulls: [Pull], count: Int, offset: Int, tilt: Int) {
@@ -153,11 +154,13 @@ proof fn harder_is_lower(plot: Plot, a: Pose, b: Pose, difference: [Pull], i: In
 
   x = difference[i].at
   sums_subtract(difference, a.pulls, m, b.pulls, n, x)
-  later_pulls_dont_lift(difference, i, x)
+  later_pulls_dont_bend(difference, i, x)
 
   // The load's droop is the same in both poses, so it cancels.
   prove m * a.height(plot, x) - n * b.height(plot, x)
-    == 4 * lift(difference[..i], x) + (m * a.offset - n * b.offset) + (m * a.tilt - n * b.tilt) * x
+    == 4 * upward_bend(difference[..i], x)
+      + (m * a.offset - n * b.offset)
+      + (m * a.tilt - n * b.tilt) * x
 }
 
 pub proof fn lines_are_in_order(plot: Plot) {
