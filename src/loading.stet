@@ -82,10 +82,10 @@ pub fn Loading.moment_about(self, x: Int) -> i128 {
   @moment_left_of(@length) - @total() * (@length - x)
 }
 
-// The moment about `x` of the part that's to its left.
-spec fn SpreadLoad.moment(self, x: Int) -> Int {
+// Twice the moment about `x` of the part that's to its left.
+spec fn SpreadLoad.twice_moment(self, x: Int) -> Int {
   (past_from, past_to) = (max(x - @from, 0), max(x - @to, 0))
-  @per_sixteenth / 2 * (past_from * past_from - past_to * past_to)
+  @per_sixteenth * (past_from * past_from - past_to * past_to)
 }
 
 // The moment about `x` of just the weight to its left.
@@ -93,11 +93,11 @@ pub fn Loading.moment_left_of(self, x: Int) -> i128 {
   claim result
     == @per_sixteenth / 2 * x * x
       + @points.sum(point => point.force * max(x - point.at, 0))
-      + @spreads.sum(it => it.moment(x))
+      + @spreads.sum(it => it.twice_moment(x)) / 2
 
   i128(@per_sixteenth / 2) * x * x
     + @points.sum(point => i128(point.force) * max(x - point.at, 0))
-    + @spreads.sum(it => it.per_sixteenth / 2 * (square_past(it.from, x) - square_past(it.to, x)))
+    + @spreads.sum(it => it.per_sixteenth * (square_past(it.from, x) - square_past(it.to, x))) / 2
 }
 
 // That moment, integrated twice from the pipe's left end.
@@ -105,10 +105,17 @@ pub fn Loading.droop(self, x: Int) -> i128 {
   claim result == statics.droop(@plot, x)
 
   proof droops_add_up(@points, @plot.fixtures, x)
-  proof spread_droops_add_up(@spreads, @plot.spreads, x)
   i128(@per_sixteenth / 24) * x * x * x * x
     + @points.sum(point => i128(point.force / 6) * max(x - point.at, 0).pow(3))
-    + @spreads.sum(it => it.per_sixteenth / 24 * (fourth_past(it.from, x) - fourth_past(it.to, x)))
+    + @droop_of_spreads(x)
+}
+
+// Dividing the sum is quicker than dividing each of its terms.
+fn Loading.droop_of_spreads(self, x: Int) -> i128 {
+  claim result == @plot.spreads.sum(it => statics.spread_droop(it, x))
+
+  proof spread_droops_add_up(@spreads, @plot.spreads, x)
+  @spreads.sum(it => it.per_sixteenth * (fourth_past(it.from, x) - fourth_past(it.to, x))) / 24
 }
 
 // How far `x` is past a mark, squared. That's 0 if it isn't past it.

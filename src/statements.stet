@@ -42,7 +42,10 @@ pub fn read(text: Str) -> Statement {
 }
 
 // Whether the line is meant to give the length, even if what it gives can't be read.
-pub fn is_length(text: Str) -> Bool { split(text) is ("length", none, some(_)) }
+pub fn is_length(text: Str) -> Bool {
+  // The first test is only for speed, since this may be asked of every line.
+  text.trim_start().starts_with("length") and split(text) is ("length", none, some(_))
+}
 
 const space_or_tab = ascii_set(" \t")
 
@@ -57,7 +60,7 @@ fn split(text: Str) -> (Str, Str?, Str?) {
 
 // A statement that has lost its colon and its line break would pass for the next one's name.
 fn read_name(written: Str?) -> Text {
-  name = (written else "").replace("\t", " ")
+  name = written else ""
   words = unicode.split_where(name, c => c.is_space()).filter(word => not word.is_empty())
   for i in 1..words.size {
     if words[i - 1] is "lb" | "lb/ft" and words[i] is "at" | "from" {
@@ -67,7 +70,7 @@ fn read_name(written: Str?) -> Text {
     }
   }
 
-  name.trim()
+  name.trim().replace("\t", " ")
 }
 
 fn read_length(text: Str) -> Length {

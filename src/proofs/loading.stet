@@ -12,9 +12,9 @@ proof fn moments_add_up(points: [PointLoad], fixtures: [Item], end: Int) {
 
 proof fn spread_moments_add_up(loads: [SpreadLoad], spreads: [Spread], end: Int) {
   require are_spread_loads_of(loads, spreads), every it in spreads { it.to <= end }
-  claim loads.sum(it => it.moment(end))
-    == per_speck * end * spreads.sum(it => it.load())
-      - per_speck / 2 * spreads.sum(it => it.load() * (it.from + it.to))
+  claim loads.sum(it => it.twice_moment(end))
+    == 2 * per_speck * end * spreads.sum(it => it.load())
+      - per_speck * spreads.sum(it => it.load() * (it.from + it.to))
 
   if loads.size > 0 {
     spread_moments_add_up(loads[1..], spreads[1..], end)
@@ -25,8 +25,8 @@ proof fn spread_moments_add_up(loads: [SpreadLoad], spreads: [Spread], end: Int)
 proof fn acts_at_its_middle(load: SpreadLoad, spread: Spread, end: Int) {
   require load.from == spread.from, load.to == spread.to, spread.to <= end
   require load.per_sixteenth == per_speck * spread.per_foot.units
-  claim load.moment(end)
-    == per_speck * end * spread.load() - per_speck / 2 * spread.load() * (spread.from + spread.to)
+  claim load.twice_moment(end)
+    == 2 * per_speck * end * spread.load() - per_speck * spread.load() * (spread.from + spread.to)
 }
 
 proof fn droops_add_up(points: [PointLoad], fixtures: [Item], x: Int) {
@@ -40,8 +40,8 @@ proof fn droops_add_up(points: [PointLoad], fixtures: [Item], x: Int) {
 proof fn spread_droops_add_up(loads: [SpreadLoad], spreads: [Spread], x: Int) {
   require are_spread_loads_of(loads, spreads)
   claim loads.sum(
-    it => it.per_sixteenth / 24 * (statics.fourth_past(it.from, x) - statics.fourth_past(it.to, x))
-  ) == spreads.sum(it => statics.spread_droop(it, x))
+    it => it.per_sixteenth * (statics.fourth_past(it.from, x) - statics.fourth_past(it.to, x))
+  ) == per_speck * spreads.sum(it => statics.spread_droop(it, x))
 
   if loads.size > 0 { spread_droops_add_up(loads[1..], spreads[1..], x) }
 }
