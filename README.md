@@ -1,8 +1,13 @@
 # Batten Bending Picture
 
-Works out what each lift line of a flown pipe carries, and where the pipe is most stressed. It solves
-the pipe as a continuous beam, dropping any line that would go slack. It prints each line's tension
-against its rating, and saves a picture of the bent pipe.
+This command is for stage riggers who hang lights and scenery on a flown pipe. Before the pipe goes
+up, it tells you what each lift line will carry, and where the pipe is most stressed. You describe
+the pipe in a text file, called the plot. The command prints each line's tension against its rating,
+and saves a picture of the bent pipe.
+
+## Running it
+
+In this folder, build the program once, and then give it a plot and a name for the picture:
 
     stet build
     tmp/main examples/first-electric.txt -o tmp/batten.ppm
@@ -23,54 +28,32 @@ Peak stress  12,183 psi at 38'-6"; yield is 30,000 psi
 Lowest point 0.89 in below level, near 42'-0"
 ```
 
-In the picture, the pipe goes from blue at no stress, through green at a quarter of yield, to pale
-yellow at yield. Any part past yield is red. A line is wider the more it carries, and goes from green
-to orange as it nears its rating. An overloaded line is red, and a slack one is gray and wavy. Each
-line's name is beside its number. Spread loads are bands above the pipe, stacked where they overlap,
-and labeled with their weight where there's room. The heading counts any overloaded lines and warnings.
-
-Fixtures hang below the pipe. **Two are too close to draw apart if they're less than an inch apart for
-each ten feet of pipe,** which is 6" on a 60' pipe. Starting with the heaviest, each position is drawn
-unless it's that close to one that's drawn already. Every fixture then counts toward the label of the
-nearest one that's drawn. The report still uses each true position. A label's middle is nearer to its
-own fixture than to any other, and where there's no room for that, the label is left out.
-
-`-o` replaces whatever other file it names, without asking. Only the plot that's being read is safe.
+The report numbers the lines from left to right, whatever their order in the plot. A line that would
+have to push up is marked SLACK, and the others share its load. A line that's over its rating is
+marked OVERLOADED. A pipe that would tip, or a plot with a mistake in it, is refused with a reason.
 
 The exit code is 0 if all is within limits, 1 if a line is overloaded or the pipe is past yield, 2 if
 the plot or the command is refused, and 3 if the output couldn't be written.
 
-The answer is for a still load, on lines that don't stretch and are trimmed level. It adds no safety
-factor, and doesn't replace a qualified rigger's judgment. Yield is taken as 30,000 psi for steel
-and 25,000 psi for aluminum. A softer grade yields sooner than the report says.
+`-o` replaces whatever other file it names, without asking. Only the plot that's being read is safe.
+A refused plot saves no picture, so any earlier one is still there.
 
-## Warnings
+## Before you trust the figures
 
-The report ends with a row for each of these that applies. They change no figure and no exit code, so
-read the report even when the code is 0.
-
-```
-Warning      Lines 2 and 3 are only 0'-6" apart, so trim decides how they share 239.71 lb
-Warning      The pipe is close to tipping: its load is centered near line 2
-Warning      The pipe is close to tipping: 25 lb more at its left end would tip it
-Warning      The pipe sags more than a hundredth of its length
-```
-
-- **Close lines.** Two neighboring lines are less than 4'-0" apart. The pipe hardly bends between
-  them, so a little trim can put their whole load on either, even one that's called slack. The weight
-  is the sum of their printed tensions. A pair that are both slack gets no warning. Nor does a pipe
-  with only two lines, since trim can't change their shares.
-- **Close to tipping.** The load, pipe included, is centered nearer to an outermost line than a tenth
-  of the distance between the two outermost lines. A small change in the load could tip the pipe.
-- **25 lb from tipping.** One more fixture of 25 lb, at the very end, would get the pipe refused for
-  tipping. Each end gets its own warning, left first, unless the one above names that end's line.
-- **Deep sag.** The report's lowest point, before rounding, is further below level than a hundredth
-  of the pipe's length. The figures assume a small bend, and are less reliable the deeper it is.
-
-Trim still matters where there's no warning. The example has none, and yet half an inch of trim moves
-a tension by up to 23 lb.
+- **The answer adds no safety factor,** and doesn't replace a qualified rigger's judgment. It's for a
+  still load, on lines that don't stretch and are trimmed level.
+- **Trim matters, even where there's no warning.** The example has none, and yet half an inch of trim
+  moves a tension by up to 23 lb. A real line can carry far more than its figure if it's trimmed
+  short, even one that's called slack.
+- **Yield is taken as 30,000 psi for steel and 25,000 psi for aluminum,** which is the weaker of each
+  metal's usual grades. A softer grade yields sooner than the report says.
+- **The pipe tables haven't been checked against a printed handbook,** and nor have each metal's
+  weight, stiffness and yield. The tests only keep those figures from changing unnoticed.
+- **Read the report's [warnings](#warnings),** even when the exit code is 0.
 
 ## Writing a plot
+
+A plot has one statement on each line, in any order.
 
 ```
 # A comment has a line to itself.
@@ -84,6 +67,7 @@ spread Border: 30 lb from 1'-0" to 19'-0"
 spread: 0.275 lb/ft from 0'-0" to 15'-0"
 ```
 
+- A plot needs one `length`, one `section`, and at least two lift lines, each at its own position.
 - A `line` gives its rating, and a `fixture` its weight. Names are optional, and can't have a colon.
 - A name can't have the word `lb` or `lb/ft` just before the word `at` or `from`, since that's how two
   statements look when they've run together. `45 lb sandbag` is fine. **Only those exact words are
@@ -138,83 +122,109 @@ measured from. It doesn't mean stage left.
 - If the length is an odd number of sixteenths, center falls between two of them. A position from
   center is then refused, since it would have to be rounded.
 
-## What's proved, and what's tested
+## Warnings
 
-The proofs start from the numbers that were read from the plot, and stop at the figures that go to the
-report and the picture. Reading the plot's words, printing the report and drawing the picture are only
-tested, and so is the stress. The proofs cover every run that ends without a crash.
+The report ends with a row for each of these that applies. They change no figure and no exit code.
 
-Proved about the plot:
-- A mark's feet, inches and fraction convert to sixteenths exactly, or it's refused.
-- A distance left or right of center lands exactly that far from the middle of the pipe, on that side.
-  It's refused if center falls between two sixteenths.
-- Every fixture, line and spread load in an accepted plot is wholly on the pipe. When one is refused
-  for being beyond an end, it really is, and the line number is its own.
-- A row becomes as many fixtures as it says, each of the row's weight and in its right place.
-- A spread load keeps its two marks and its weight. Turning a total into pounds per foot loses
-  nothing, and adds less than 0.001 lb/ft. The weight that's shown is rounded up to 0.01 lb.
+```
+Warning      Lines 2 and 3 are only 0'-6" apart, so trim decides how they share 239.71 lb
+Warning      The pipe is close to tipping: its load is centered near line 2
+Warning      The pipe is close to tipping: 25 lb more at its left end would tip it
+Warning      The pipe sags more than a hundredth of its length
+```
 
-Proved about the answer:
-- A pipe is refused for tipping just when its load is centered at or beyond an outermost line, and the
-  side is right. The solver answers every other plot.
-- Each tension is the true one, rounded up to 0.01 lb, so none is negative or below the true one.
-- A line counts as overloaded just when its true tension is above its rating. It counts as slack just
-  when its true tension is 0, and the pipe then hangs at or above it.
-- The total load is the pipe, the fixtures and the spread loads, rounded up once to 0.01 lb. The
-  tensions add up to at least that, and to at most 0.01 lb more for each line.
-- A spread load is carried whole, centered between its marks.
-- Splitting a load given per foot into two that meet changes no tension, no refusal for tipping, and
-  no warning for close lines or tipping.
-- The warning for close lines and both kinds for tipping are found just when their rules apply, for
-  the right lines and ends.
-- With no tipping warning, one more fixture of up to 25 lb can't tip the pipe, wherever it hangs. And
+- **Two lines are close.** They are neighbors, and less than 4'-0" apart. The pipe hardly bends
+  between them, so a little trim can put their whole load on either, even one that's called slack.
+  The weight is the sum of their printed tensions. A pair that are both slack gets no warning. Nor
+  does a pipe with only two lines, since trim can't change their shares.
+- **The load is centered near a line.** The load, pipe included, is centered nearer to an outermost
+  line than a tenth of the distance between the two outermost lines. A small change in the load
+  could tip the pipe.
+- **25 lb would tip the pipe.** One more fixture of 25 lb, at the very end, would get the pipe
+  refused for tipping. Each end gets its own warning, left first, unless the one above names that
+  end's line.
+- **The pipe sags deeply.** The report's lowest point, before rounding, is further below level than
+  a hundredth of the pipe's length. The figures assume a small bend, and are less reliable the
+  deeper it is.
+
+## The picture
+
+The picture is a PPM file. The pipe goes from blue at no stress, through green at a quarter of yield,
+to pale yellow at yield. Any part past yield is red. A line is wider the more it carries, and goes from
+green to orange as it nears its rating. An overloaded line is red, and a slack one is gray and wavy.
+Each line's name is beside its number. Spread loads are bands above the pipe, stacked where they
+overlap, and labeled with their weight where there's room. The heading counts any overloaded lines and
+warnings.
+
+Fixtures hang below the pipe. **Two are too close to draw apart if they're less than an inch apart for
+each ten feet of pipe,** which is 6" on a 60' pipe. Starting with the heaviest, each position is drawn
+unless it's that close to one that's drawn already. Every fixture then counts toward the label of the
+nearest one that's drawn. The report still counts each fixture, at its true position. A label's middle
+is nearer to its own fixture than to any other, and where there's no room for that, it's left out.
+
+## What's proved
+
+A proof holds for every plot, where a test only tries some. These proofs start from the numbers that
+were read from the plot, stop at the figures that go to the report and the picture, and cover every
+run that ends without a crash.
+
+- **Positions are exact.** A mark's feet, inches and fraction convert to whole sixteenths, and a
+  distance from center lands on the right one, or else it's refused. A row becomes as many fixtures
+  as it says, each in its place and of the row's weight.
+- **Everything in an accepted plot is wholly on the pipe.** When the check of the pipe's ends
+  refuses something, it really is beyond an end, and the line number is its own.
+- **Each tension is the true one, rounded up to 0.01 lb,** so none is negative. A line is overloaded
+  just when its true tension is above its rating. It's slack just when that tension is 0, and the
+  pipe then hangs at or above it.
+- **The tensions add up.** The total load is rounded up once to 0.01 lb. The tensions come to at
+  least that, and to at most 0.01 lb more for each line.
+- **A spread load is carried whole, centered between its marks.** Turning its total into pounds per
+  foot adds less than 0.001 lb/ft, and the weight that's shown is rounded up to 0.01 lb. Splitting a
+  load given per foot into two that meet changes no tension, no refusal for tipping, and no warning
+  for close lines or tipping.
+- **A pipe is refused for tipping just when its load is centered at or beyond an outermost line,**
+  and the side is right. With no tipping warning, one more fixture of up to 25 lb can't tip it, and
   neither outermost line's true tension is over nine tenths of the load.
-- The weight for a drawn fixture's label is that of all the fixtures that are nearest to it, and each
-  fixture is counted just once. Drawn fixtures are at least an inch apart for each ten feet of pipe.
-  Each is where a fixture really hangs, and every fixture is less than that distance from one.
-
-Proved about a run:
-- It exits with 0 just when the picture and the report were written, no line is overloaded, and the
-  stress that was found isn't past yield. A warning never changes that.
-- A refused plot gets no picture or report.
-- A run that gives no answer exits with 2 if the plot couldn't be read, was refused, or is the file
-  named for the picture. It exits with 3 if the output couldn't be written.
-- The picture is only saved after a check that its file isn't the plot's.
+- **The warnings for close lines and for tipping are found just when their rules apply,** for the
+  right lines and ends.
+- **Each fixture counts toward just one drawn fixture, the nearest,** which is too close to it to
+  draw apart. Drawn fixtures are never that close to each other, and each is where a fixture really
+  hangs.
+- **A run exits with 0 just when all is well:** the picture and the report were written, no line is
+  overloaded, and the stress that was found isn't past yield. It exits with 2 if the plot couldn't
+  be read, was refused, or is the file named for the picture, and with 3 if the output couldn't be
+  written.
+- **A refused plot gets no picture or report,** and the picture is only saved after a check that its
+  file isn't the plot's.
 
 The "true" tensions are those that balance the pipe, with it level at each line that pulls, and at or
 above each that doesn't. It's proved that only one set of tensions can do that. They come from
-ordinary beam theory for small bends, with rigid, level lines, as [src/statics.stet](src/statics.stet)
-states it. That file is the one to read to judge the proofs. They use the printed weights per foot,
-which are rounded up, and extra weight in one place can slightly lighten a line in another.
+ordinary beam theory for small bends, with rigid, level lines. To judge the proofs, read how
+[src/statics.stet](src/statics.stet) states it. They use the printed weights per foot, which are
+rounded up, and extra weight in one place can slightly lighten a line in another. No proof can show
+that a real pipe follows the theory.
 
-No proof can show that a real pipe follows the theory. A real line can carry far more than its figure
-if it's trimmed short, even one that's called slack.
+## What's only tested
 
-Checked on every run, with a crash in place of an answer if it fails:
-- The solver's divisions leave no remainder, its denominator is positive, and no number overflows.
-- Each label's box is inside the picture. For a band's label, that's before it's bent to follow the
-  pipe.
+- **Reading the plot's words is only tested.** That includes counting its lines, accepting every
+  good plot, and wording a refusal. So is getting the same report and picture from a row as from its
+  fixtures, and from a position from center as from its plain mark.
+- **The stress, the sag and a slack line's rise are only tested,** against textbook formulas and a
+  separate model that tries every set of lines. So are the verdict on yield, the warning for sag,
+  and the rule that splitting a spread load changes none of these. Stress is only found at whole
+  sixteenths, which can miss the peak on a span of a few inches or less. The lowest point is the
+  lowest of some 2,000 places, so a sag that only passes the limit between two is missed.
+- **Printing the report is only tested,** by comparing it with that model's on 1,400 plots. That
+  includes the order and the wording of the warnings.
+- **Drawing the picture is only tested.** That includes choosing the heaviest positions to draw, and
+  keeping each label clear of the rest and nearest to its own fixture.
+- **It's only tested that the solver finishes without a crash.** A plot with 1,000 lines takes a few
+  seconds.
+- **Two exit codes are only tested:** 2 for a wrong command line, and 141 for a closed output pipe.
 
-Only tested:
-- That the solver doesn't crash, and that its search for slack lines ends. A plot with 1,000 lines
-  takes a few seconds.
-- The stress, whether it's past yield, the sag, and how far the pipe rises at a slack line. These are
-  compared with textbook formulas, and with a separate model that tries every set of lines. Stress is
-  only found at whole sixteenths, which can miss the peak on a span of a few inches or less.
-- The warning for sag, and the warnings' order and wording. The lowest point is the lowest of some
-  2,000 places along the pipe, so a sag that only passes the limit between two of them is missed.
-- The printed report, which is compared with that model's on 1,400 plots, of standard and custom
-  sections in both metals, with positions at any sixteenth. Half of them have spread loads.
-- That splitting a spread load changes no stress and no sag warning.
-- That a row gives the same report and picture as its fixtures.
-- That a position from center gives the same report and picture as its mark from the left end, and
-  counts as the same place.
-- Reading the plot's text: that nothing in it is missed or misread, that its lines are counted right,
-  and that a good plot isn't refused.
-- The wording of refusals.
-- That the heaviest positions are the ones that are drawn, whatever their order in the plot.
-- The picture, including that no label overlaps a fixture, the pipe or another label, and that a
-  fixture's label is nearest to that fixture.
-- The exit codes for a wrong command line, which is 2, and for a closed output pipe, which is 141.
-- The pipe tables and each metal's weight, stiffness and yield. The tests keep these from changing
-  unnoticed, but their figures haven't been checked against a printed handbook.
+A few rules are checked on every run, which crashes rather than give a wrong answer. The solver's
+divisions must leave no remainder, its denominator must be positive, and no number may overflow. Each
+label must be inside the picture, though a band's is checked before it's bent to follow the pipe.
+
+To run the proofs and the tests, use `stet prove` and `stet test --scripts`. Each subject's tests are
+beside its code in src/, as src/rows.tests is beside src/rows.stet.
